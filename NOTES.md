@@ -1,0 +1,16 @@
+# Notes
+
+## Open questions
+- **What is the power model?** SPEC.md doesn't give one. This assumes a panel whose pixels make their own light: power is proportional to each channel's light, at a cost that the caller gives for each. It leaves out a white subpixel, backlight zones, heat, and whatever the set draws on a black screen.
+- **What are "raw light values"?** This takes them as linear red, green and blue in the panel's own primaries, in thousandths of a nit. Decoding PQ or HLG is the caller's job.
+- **Who knows where the cuts are?** The package guesses, unless the caller says.
+- **How slow is "slowly"?** This allows 25% a second. Nobody has judged that on a real panel.
+
+## Rules that must always hold
+1. No frame comes out drawing more power than the panel's budget, however suddenly the picture changes.
+2. No pixel comes out brighter than the panel's peak.
+3. Within a frame, a brighter gray never comes out darker.
+4. Darker tones come out exactly as they went in.
+5. A color keeps its hue and saturation when it's dimmed.
+6. The picture doesn't pump: the curve changes slowly, except at a scene cut or to keep rule 1.
+7. The SIMD code gives exactly what the plain fixed-point code gives.
