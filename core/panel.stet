@@ -1,0 +1,45 @@
+// A panel's limits, and the model of the power that it draws.
+//
+// A pixel's *load* is the microwatts that the panel would draw with that color on the whole screen.
+// A frame's load is the sum of its pixels', and its power is their mean. Budgets are compared as
+// loads, so that nothing is rounded.
+
+import ./picture { Pixel, nit }
+
+// This keeps the panel's light within 24 bits, which the vector code needs to divide exactly.
+pub const max_peak_nits = 16_000
+
+pub type PeakNits = Int where 1 <= it <= max_peak_nits
+
+// What one channel draws for each nit, when it's lit on the whole screen. A large television's is
+// about 400. The upper limit keeps a pixel's load within 46 bits.
+pub type MilliwattsPerNit = Int where 1 <= it <= 5000
+
+pub data Costs { red: MilliwattsPerNit, green: MilliwattsPerNit, blue: MilliwattsPerNit }
+
+pub fn Costs.load(self, pixel: Pixel) -> Int {
+  @red * pixel.red + @green * pixel.green + @blue * pixel.blue
+}
+
+// The budget is for making light, so it leaves out what the set draws on a black screen.
+pub data Panel { peak_nits: PeakNits, budget_milliwatts: u32, costs: Costs }
+
+pub fn Panel.peak(self) -> Int { @peak_nits * nit }
+
+// The greatest load that a frame of this size may have.
+pub fn Panel.allowed_load(self, pixel_count: Size) -> i128 {
+  i128(@budget_milliwatts) * 1000 * pixel_count
+}
+
+// The brightest white that the panel can show on the whole screen.
+pub fn Panel.full_screen_white(self) -> Int {
+  min(@peak(), Int(@allowed_load(1)) / @costs.load(Pixel.gray(1)))
+}
+
+// A frame's power, rounded up.
+pub fn milliwatts(load: i128, pixel_count: Size) -> Int {
+  require load >= 0, pixel_count > 0
+
+  load_per_milliwatt = i128(pixel_count) * 1000
+  Int((load + load_per_milliwatt - 1) / load_per_milliwatt)
+}
