@@ -1,0 +1,85 @@
+import random
+import ./samples { noise, television }
+
+const highest_peak = 16_000_000
+
+fn expect_plain_answer(curve: Curve, costs: Costs, pixels: [Pixel]) {
+  var frame = Frame.of_pixels(pixels)
+  load = map_frame(curve, costs, edit frame)
+
+  var expected_load: i128 = 0
+  for i, pixel in pixels {
+    expected = curve.map(pixel)
+    expect frame.pixel(i) == expected
+    expected_load += costs.load(expected)
+  }
+
+  expect load == expected_load
+}
+
+// The ends of a range are where divisors reach 0, so they come up half the time.
+fn any_between(edit rng: random.Rng, low: Int, high: Int) -> Int {
+  match rng.below(4) {
+    0 => low
+    1 => high
+    else => low + rng.below(high - low + 1)
+  }
+}
+
+fn any_curve(edit rng: random.Rng) -> Curve {
+  peak = any_between(edit rng, 1, highest_peak)
+  dark_limit = any_between(edit rng, 0, (peak - 1) / 2)
+  knee = any_between(edit rng, 2 * dark_limit, peak)
+  Curve { dark_limit, knee, ceiling: any_between(edit rng, 2 * dark_limit, peak), peak }
+}
+
+test "vectors match the plain version on any curve and size" (seed: Int, extra: u8, costs: Costs) {
+  var rng = random.new(seed)
+  curve = any_curve(edit rng)
+  for bits in [24, 25, 32] {
+    expect_plain_answer(curve, costs, noise(edit rng, block_size + Int(extra), bits))
+  }
+}
+
+test "vectors match around each bend of the curve, and at their own limit" (seed: Int) {
+  var rng = random.new(seed)
+  curve = any_curve(edit rng)
+  edges: List<Int> = [curve.dark_limit, curve.knee, curve.peak, vector_limit]
+  for edge in edges {
+    first = max(edge - block_size, 1)
+    pixels = List.filled_by(2 * block_size, i => {
+      Pixel { red: u32(first + i), green: u32(first + i - 1), blue: 1 }
+    })
+
+    expect_plain_answer(curve, television.costs, pixels)
+  }
+}
+
+// Returns the light whose product with `shown` is just short of a multiple of `level`.
+fn nearest_miss(shown: Int, level: Int) -> u32 {
+  var remainder = level, next_remainder = shown, factor = 0, next_factor = 1
+  while next_remainder > 0 {
+    quotient = remainder / next_remainder
+    (remainder, next_remainder) = (next_remainder, remainder - quotient * next_remainder)
+    (factor, next_factor) = (next_factor, factor - quotient * next_factor)
+  }
+
+  u32((-factor).floor_mod(level))
+}
+
+test "vectors don't round up a quotient that's as near to whole as it can be" (seed: Int) {
+  var rng = random.new(seed), pixels = List<Pixel>()
+  curve = any_curve(edit rng)
+  for _ in 0..block_size {
+    level = u32(vector_limit - 1 - rng.below(1 << 20))
+    pixels.push(Pixel { red: level, green: nearest_miss(curve.at(level), level), blue: 0 })
+  }
+
+  expect_plain_answer(curve, television.costs, pixels)
+}
+
+test "a frame of several bands is mapped to its last pixel" {
+  var rng = random.new(1)
+  curve = Curve { dark_limit: 62_500, knee: 500_000, ceiling: 700_000, peak: 1_000_000 }
+  expect_plain_answer(curve, television.costs, noise(edit rng, 2 * band_size + 77, 24))
+}
