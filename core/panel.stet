@@ -12,13 +12,14 @@ pub const max_peak_nits = 16_000
 pub type PeakNits = Int where 1 <= it <= max_peak_nits
 
 // What one channel draws for each nit, when it's lit on the whole screen. A large television's is
-// about 400. The upper limit keeps a pixel's load within 46 bits.
-pub type MilliwattsPerNit = Int where 1 <= it <= 5000
+// about 400. The upper limit keeps a pixel's load within 46 bits, and a u32 is quicker than an Int
+// for vectors to multiply.
+pub type MilliwattsPerNit = u32 where 1 <= it <= 5000
 
 pub data Costs { red: MilliwattsPerNit, green: MilliwattsPerNit, blue: MilliwattsPerNit }
 
 pub fn Costs.load(self, pixel: Pixel) -> Int {
-  @red * pixel.red + @green * pixel.green + @blue * pixel.blue
+  Int(@red) * pixel.red + Int(@green) * pixel.green + Int(@blue) * pixel.blue
 }
 
 // The budget is for making light, so it leaves out what the set draws on a black screen.
