@@ -29,3 +29,22 @@ pub fn noise(edit rng: random.Rng, pixel_count: Size, bits: Int) -> List<Pixel> 
 
   pixels
 }
+
+// The power model, written out apart from the package's own code. The unit is a microwatt for each
+// pixel of the frame.
+pub fn total_microwatts(panel: Panel, pixels: [Pixel]) -> Int {
+  red = pixels.sum(pixel => Int(pixel.red))
+  green = pixels.sum(pixel => Int(pixel.green))
+  blue = pixels.sum(pixel => Int(pixel.blue))
+  red * panel.costs.red + green * panel.costs.green + blue * panel.costs.blue
+}
+
+pub fn is_within_budget(panel: Panel, pixels: [Pixel]) -> Bool {
+  total_microwatts(panel, pixels) <= Int(panel.budget_milliwatts) * 1000 * pixels.size
+}
+
+// Its budget is anything from nothing to more than it could use, and usually tight.
+pub fn any_panel(edit rng: random.Rng, costs: Costs) -> Panel {
+  peak_nits = 1 + Int(any_light(edit rng, 14)) % 16_000
+  Panel { peak_nits, budget_milliwatts: any_light(edit rng, 24), costs }
+}

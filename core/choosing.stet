@@ -1,0 +1,58 @@
+// Chooses the best curve for one frame, without regard to the frames around it.
+
+import ./bins
+import ./curve { Curve, PanelLight }
+import ./panel { Panel }
+import ./survey { Survey }
+
+// A quarter of full-screen white. The dim shoulder tends to twice this, so it never takes more than
+// half of the budget, and the other half keeps some contrast in a scene that's bright all over.
+pub fn dark_limit(panel: Panel) -> PanelLight { panel.full_screen_white() / 4 }
+
+// A picture that's past the peak needs a lower knee the further past it is. For one that fits, the
+// knee is as low as leaves it unchanged, so that a new highlight finds a shoulder and isn't
+// clipped.
+pub fn ideal_knee(panel: Panel, brightest: u32) -> PanelLight {
+  claim panel.peak() / 2 <= result <= panel.peak()
+  claim if brightest <= panel.peak() { result >= brightest }
+
+  max(panel.peak() / 2, panel.peak() - (panel.peak() - brightest).abs())
+}
+
+// The curve with this knee and the highest ceiling that the frame is sure to afford.
+pub fn affordable_curve(panel: Panel, knee: PanelLight, survey: Survey) -> Curve {
+  require panel.peak() / 2 <= knee <= panel.peak()
+  claim result.dark_limit == dark_limit(panel)
+    and result.knee == knee
+    and result.peak == panel.peak()
+
+  allowed = panel.allowed_load(survey.pixel_count)
+  bright = Curve { dark_limit: dark_limit(panel), knee, ceiling: panel.peak(), peak: panel.peak() }
+  bright_load = load_at_most(bright, survey)
+  if bright_load <= allowed { return bright }
+
+  // Any frame can afford this curve. On a tiny budget, rounding may keep the bound from showing it.
+  dim = Curve { ..bright, ceiling: bright.lowest_ceiling() }
+  dim_load = load_at_most(dim, survey)
+  if dim_load >= allowed { return dim }
+
+  // Every tone moves in a straight line as the ceiling goes from one to the other, so the load does
+  // too.
+  rise = (allowed - dim_load) * (bright.ceiling - dim.ceiling) / (bright_load - dim_load)
+  Curve { ..dim, ceiling: dim.ceiling + Int(rise) }
+}
+
+// An upper bound on the frame's load under a curve, which is less than 1% too high. No pixel in a
+// bin goes in below the bin's lowest level, or comes out above what its highest does.
+fn load_at_most(curve: Curve, survey: Survey) -> i128 {
+  var total: i128 = 0
+  for bin, load in survey.loads {
+    if load == 0 { continue }
+
+    (lowest, highest) = bins.levels(bin)
+    shown = curve.at(highest)
+    total += if shown >= lowest { load } else { (load * shown + lowest - 1) / lowest }
+  }
+
+  total
+}

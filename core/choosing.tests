@@ -1,0 +1,48 @@
+import random
+
+import ./panel { Costs }
+import ./picture { Frame, Pixel, nit }
+import ./samples { any_panel, is_within_budget, noise, television, total_microwatts }
+
+fn curve_for(panel: Panel, pixels: [Pixel]) -> Curve {
+  survey = Survey.of(Frame.of_pixels(pixels), panel.costs)
+  affordable_curve(panel, ideal_knee(panel, survey.brightest), survey)
+}
+
+test "the knee is highest for a picture that just fits" {
+  expect ideal_knee(television, 0) == 500 * nit
+  expect ideal_knee(television, 800 * nit) == 800 * nit
+  expect ideal_knee(television, 1000 * nit) == 1000 * nit
+  expect ideal_knee(television, 1100 * nit) == 900 * nit
+  expect ideal_knee(television, u32.max_value()) == 500 * nit
+}
+
+test "a small highlight gets the whole peak" {
+  pixels = List.filled(99, Pixel.gray(20 * nit)) + [Pixel.gray(4000 * nit)]
+  expect curve_for(television, pixels).ceiling == 1000 * nit
+}
+
+test "a screen of one bright color uses 99% to 100% of the budget" (extra: u32) {
+  light = u32(260 * nit + extra % (each(100, 10_000, 1_000_000) * nit))
+  pixel = each(Pixel.gray(light), Pixel { red: 0, green: 0, blue: 3 * light })
+  shown = curve_for(television, [pixel]).map(pixel)
+  expect 297_000_000 <= total_microwatts(television, [shown]) <= 300_000_000
+}
+
+test "a wall that's just over the budget doesn't crush the lamp in front of it" {
+  lamp = Pixel.gray(4000 * nit)
+  within = curve_for(television, List.filled(999, Pixel.gray(248 * nit)) + [lamp])
+  over = curve_for(television, List.filled(999, Pixel.gray(253 * nit)) + [lamp])
+  expect within.ceiling == 1000 * nit and over.ceiling < 1000 * nit
+  expect over.map(lamp).level() >= within.map(lamp).level() / 100 * 97
+}
+
+test "any frame can afford its curve, on any panel" (seed: Int, extra: u8, costs: Costs) {
+  var rng = random.new(seed)
+  panel = any_panel(edit rng, costs)
+  for bits in [8, 24, 32] {
+    pixels = noise(edit rng, 1 + Int(extra), bits)
+    curve = curve_for(panel, pixels)
+    expect is_within_budget(panel, pixels.map(pixel => curve.map(pixel)))
+  }
+}
