@@ -1,0 +1,91 @@
+// Moves the curve from frame to frame, slowly enough that the picture doesn't pump.
+
+import ./choosing { affordable_curve, dark_limit, ideal_knee }
+import ./curve { Curve, PanelLight }
+import ./panel { Panel }
+import ./survey { Survey }
+
+const percent_per_second = 25
+
+pub type FramesPerSecond = u16 where it > 0
+
+// How a frame's curve follows from the one before.
+pub type Change =
+  // It was chosen afresh, for the first frame or a new scene.
+  | cut
+  // It moved slowly, or not at all.
+  | eased
+  // Its ceiling had to drop faster than that, to keep within the budget.
+  | forced
+
+// What one frame asked of the curve.
+data Demand { brightest: u32, affordable_ceiling: PanelLight }
+
+pub type Pacer {
+  pub readonly panel: Panel,
+  frames_per_second: FramesPerSecond,
+  previous: Curve? = none,
+  // The scene's last second. The curve heads for what would suit all of those frames, so that it
+  // holds still through a flicker or a strobe.
+  recent: Deque<Demand> = Deque(),
+}
+
+pub fn Pacer.new(panel: Panel, frames_per_second: FramesPerSecond) -> Pacer {
+  Pacer { panel, frames_per_second }
+}
+
+pub fn Pacer.next(edit self, survey: Survey, is_cut: Bool) -> (Curve, Change) {
+  claim @panel == old @panel and @frames_per_second == old @frames_per_second
+  claim @previous == result.0
+  claim result.0.peak == @panel.peak() and result.0.dark_limit == dark_limit(@panel)
+  claim (result.1 is :cut) == (is_cut or old @previous is none)
+  claim if not is_cut and old @previous is some(before) {
+    is_slow(before.knee, result.0.knee, @frames_per_second)
+      and is_slow(before.ceiling, result.0.ceiling, @frames_per_second) == (result.1 is :eased)
+      and (result.1 is :eased or result.0.ceiling < before.ceiling)
+  }
+
+  if is_cut {
+    @previous = none
+    @recent.clear()
+  }
+
+  var brightest = survey.brightest
+  for demand in @recent { brightest = max(brightest, demand.brightest) }
+  knee = step_toward(ideal_knee(@panel, brightest), @previous?.knee, @frames_per_second)
+  affordable = affordable_curve(@panel, knee, survey)
+
+  var target = affordable.ceiling
+  for demand in @recent { target = min(target, demand.affordable_ceiling) }
+  eased_ceiling = step_toward(target, @previous?.ceiling, @frames_per_second)
+  curve = Curve { ..affordable, ceiling: min(eased_ceiling, affordable.ceiling) }
+  change: Change = if @previous is none {
+    :cut
+  } else if curve.ceiling < eased_ceiling {
+    :forced
+  } else {
+    :eased
+  }
+
+  @previous = curve
+  @recent.push_back(Demand { brightest: survey.brightest, affordable_ceiling: affordable.ceiling })
+  if @recent.size > @frames_per_second { _ = @recent.pop_front() }
+  (curve, change)
+}
+
+// One frame's move toward a target. The first frame of a scene goes straight there.
+fn step_toward(
+  target: PanelLight,
+  previous: PanelLight?,
+  frames_per_second: FramesPerSecond,
+) -> PanelLight {
+  from = previous else return target
+  step = max(from * percent_per_second / (100 * Int(frames_per_second)), 1)
+  Int(target).clamp(from - step, from + step)
+}
+
+// At most a quarter of the value in a second's frames, or the smallest step that there is.
+spec fn is_slow(before: Int, after: Int, frames_per_second: Int) -> Bool {
+  distance = (after - before).abs()
+  distance <= 1 or 4 * frames_per_second * distance <= before
+}

@@ -1,0 +1,53 @@
+import ./picture { Frame, Pixel, nit }
+import ./samples { television }
+
+// A wall with a small lamp on it.
+fn room(wall_nits: u32, lamp_nits: u32) -> Survey {
+  pixels = List.filled(99, Pixel.gray(wall_nits * nit)) + [Pixel.gray(lamp_nits * nit)]
+  Survey.of(Frame.of_pixels(pixels), television.costs)
+}
+
+test "a cut forgets the scene before it" {
+  var pacer = Pacer.new(television, 24)
+  (first, change) = pacer.next(room(10, 800), false)
+  expect change == :cut and first.knee == 800 * nit and first.ceiling == 1000 * nit
+  _ = pacer.next(room(3000, 4000), true)
+  expect pacer.next(room(10, 800), true) == (first, :cut)
+}
+
+test "a flash drops the ceiling at once, and it waits a second and then takes five to recover" {
+  rate = FramesPerSecond(each(24, 60))
+  night = room(10, 4000)
+  var pacer = Pacer.new(television, rate)
+  _ = pacer.next(night, false)
+  (dropped, change) = pacer.next(room(3000, 4000), false)
+  expect change == :forced and dropped.ceiling < 300 * nit
+
+  for _ in 0..rate { expect pacer.next(night, false) == (dropped, :eased) }
+  for _ in 0..5 * rate {
+    expect dropped.ceiling < pacer.next(night, false).0.ceiling < 1000 * nit
+  }
+
+  for _ in 0..rate / 2 { _ = pacer.next(night, false) }
+  expect pacer.next(night, false).0.ceiling == 1000 * nit
+}
+
+test "the curve holds still through a strobe" {
+  period = each(2, 7, 24)
+  night = room(10, 600)
+  flash = room(900, 900)
+  var pacer = Pacer.new(television, 24)
+  (first, _) = pacer.next(flash, false)
+  for i in 1..72 {
+    expect pacer.next(if i % period == 0 { flash } else { night }, false) == (first, :eased)
+  }
+}
+
+test "a lamp that lights up moves the knee slowly, and gets there" {
+  var pacer = Pacer.new(television, 25)
+  _ = pacer.next(room(10, 800), false)
+  lit = room(10, 4000)
+  expect pacer.next(lit, false).0.knee == 792 * nit
+  for _ in 0..50 { _ = pacer.next(lit, false) }
+  expect pacer.next(lit, false).0.knee == 500 * nit
+}
