@@ -1,0 +1,92 @@
+// The rules in NOTES.md, checked on the frames that a caller gets back.
+
+import random
+
+import ./core/samples {
+  any_light, any_panel, is_within_budget, noise, television, total_microwatts,
+}
+
+fn Mapper.show(edit self, pixels: [Pixel], scene: Scene) -> (List<Pixel>, Settings) {
+  var frame = Frame.of_pixels(pixels)
+  settings = @fit(edit frame, scene)
+  (List.filled_by(pixels.size, i => frame.pixel(i)), settings)
+}
+
+fn expect_rules_within_a_frame(panel: Panel, pixels: [Pixel], shown: [Pixel], settings: Settings) {
+  expect is_within_budget(panel, shown)
+  expect settings.milliwatts == total_microwatts(panel, shown).ceil_div(1000 * shown.size)
+
+  var grays = List<(u32, u32)>()
+  for i, pixel in pixels {
+    Pixel { red, green, blue } = shown[i]
+    expect max(red, max(green, blue)) <= panel.peak_nits * 1000
+    expect shown[i] == settings.curve.map(pixel)
+    if pixel.level() <= panel.full_screen_white() / 4 { expect shown[i] == pixel }
+    if pixel == Pixel.gray(pixel.red) { grays.push((pixel.red, red)) }
+  }
+
+  expect grays.sorted().map(((_, light)) => light).is_sorted()
+}
+
+test "every frame of a wild film keeps the rules, on any panel" (
+  seed: Int,
+  scenes: [Scene; 6],
+  costs: Costs,
+  rate: FramesPerSecond,
+) {
+  var rng = random.new(seed)
+  panel = any_panel(edit rng, costs)
+  var mapper = Mapper.new(panel, rate)
+  for scene in scenes {
+    bits = rng.below(33)
+    var pixels = noise(edit rng, 1 + rng.below(100), bits)
+    for _ in 0..rng.below(100) { pixels.push(Pixel.gray(any_light(edit rng, bits))) }
+
+    (shown, settings) = mapper.show(pixels, scene)
+    expect_rules_within_a_frame(panel, pixels, shown, settings)
+  }
+}
+
+test "a jump from black to a full screen keeps the rules, on the most extreme panels" {
+  cost = MilliwattsPerNit(each(1, 5000))
+  panel = Panel {
+    peak_nits: each(1, 16_000),
+    budget_milliwatts: each(0, 1, 300_000, u32.max_value()),
+    costs: Costs { red: cost, green: cost, blue: cost },
+  }
+
+  var mapper = Mapper.new(panel, 60)
+  for light in [0, each(1, 16_777_215, u32.max_value())] {
+    pixels = List.filled(65, Pixel.gray(light))
+    (shown, settings) = mapper.show(pixels, :same)
+    expect_rules_within_a_frame(panel, pixels, shown, settings)
+  }
+}
+
+test "a scene that the panel can show as it is comes out unchanged" {
+  pixels = List.filled(90, Pixel.gray(100 * nit)) + List.filled(10, Pixel.gray(1000 * nit))
+  var mapper = Mapper.new(television, 24)
+  (shown, settings) = mapper.show(pixels, :new)
+  expect shown == pixels
+  expect settings.milliwatts == 228_000 and settings.brightest_input == 1000 * nit
+}
+
+// This looks at what a viewer would see, and not at the curve's settings.
+test "steady patches move under 1% a frame, unless they dim to keep the budget" (seed: Int) {
+  patches = [100, 250, 600, 900].map(nits => Pixel.gray(u32(nits * nit)))
+  var rng = random.new(seed), mapper = Mapper.new(television, 60), before = List<Pixel>()
+  for _ in 0..4 {
+    pixels = patches + List.filled(20, Pixel.gray(u32(rng.below((200 * nit) << rng.below(6)))))
+    for _ in 0..1 + rng.below(90) {
+      (shown, settings) = mapper.show(pixels, :same)
+      for i, was in before {
+        rise = Int(shown[i].green) - was.green
+        expect rise <= was.green / 100
+        expect -rise <= was.green / 100
+          or (settings.change == :forced and settings.milliwatts >= 297_000)
+      }
+
+      before = copy shown[..patches.size]
+    }
+  }
+}
