@@ -6,6 +6,7 @@
 pub module
 
 import ./core/curve
+import ./core/cuts { CutDetector }
 import ./core/mapping
 import ./core/pacing { Pacer }
 import ./core/panel
@@ -28,8 +29,8 @@ pub type FramesPerSecond = pacing.FramesPerSecond
 pub type Curve = curve.Curve
 pub type Change = pacing.Change
 
-// Whether a frame starts a new scene.
-pub type Scene = new | same
+// Whether a frame starts a new scene. If the film's metadata doesn't say, the mapper guesses.
+pub type Scene = new | same | unknown
 
 // What was done to a frame.
 pub data Settings {
@@ -42,25 +43,32 @@ pub data Settings {
   milliwatts: Int,
 }
 
-pub type Mapper { pacer: Pacer }
+pub type Mapper { pacer: Pacer, detector: CutDetector }
 
 // Round the frame rate to a whole number, such as 24 for 23.976.
 pub fn Mapper.new(panel: Panel, frames_per_second: FramesPerSecond) -> Mapper {
   claim result.panel() == panel
 
-  Mapper { pacer: Pacer.new(panel, frames_per_second) }
+  Mapper {
+    pacer: Pacer.new(panel, frames_per_second),
+    detector: CutDetector.new(frames_per_second),
+  }
 }
 
 pub fn Mapper.panel(self) -> Panel { @pacer.panel }
 
 // Replaces the frame's light with what the panel should show.
-pub fn Mapper.fit(edit self, edit frame: Frame, scene: Scene) -> Settings {
+pub fn Mapper.fit(edit self, edit frame: Frame, scene: Scene = :unknown) -> Settings {
   claim @panel() == (old self).panel()
   claim result.curve.peak == @panel().peak_nits * 1000
   claim result.curve.dark_limit == @panel().full_screen_white() / 4
 
+  // The detector sees every frame, so that it can take over if the caller stops saying.
+  seems_new = @detector.observe(frame)
+  is_cut = scene is :new or (scene is :unknown and seems_new)
+
   survey = Survey.of(frame, @panel().costs)
-  (chosen, change) = @pacer.next(survey, scene is :new)
+  (chosen, change) = @pacer.next(survey, is_cut)
   load = mapping.map_frame(chosen, @panel().costs, edit frame)
 
   // The curve was chosen by an upper bound on the load, so only a bug could get here.

@@ -90,3 +90,26 @@ test "steady patches move under 1% a frame, unless they dim to keep the budget" 
     }
   }
 }
+
+fn room(wall_nits: u32) -> List<Pixel> {
+  [Pixel.gray(4000 * nit)] + List.filled(99, Pixel.gray(wall_nits * nit))
+}
+
+test "the caller's word on cuts overrides the guess" {
+  var mapper = Mapper.new(television, 24)
+  expect mapper.show(room(5), :same).1.change == :cut
+  expect mapper.show(room(5), :unknown).1.change == :eased
+  expect mapper.show(room(5), :new).1.change == :cut
+  expect mapper.show(room(900), :same).1.change == :forced
+  expect mapper.show(room(900), :unknown).1.change == :eased
+  expect mapper.show(room(50), :unknown).1.change == :cut
+}
+
+test "a lamp doesn't pump with a strobe behind it" {
+  var mapper = Mapper.new(television, 24)
+  _ = mapper.show(room(5), :unknown)
+  lamp = mapper.show(room(900), :unknown).0[0]
+  for i in 1..72 {
+    expect mapper.show(room(if i % 6 == 0 { 900 } else { 5 }), :unknown).0[0] == lamp
+  }
+}
