@@ -3,6 +3,7 @@
 import ./bins
 import ./curve { Curve, PanelLight }
 import ./panel { Panel }
+import ./picture { Pixel }
 import ./survey { Survey }
 
 // A quarter of full-screen white. The dim shoulder tends to twice this, so it never takes more than
@@ -55,4 +56,17 @@ fn load_at_most(curve: Curve, survey: Survey) -> i128 {
   }
 
   total
+}
+
+// However suddenly the picture changes, there's always a curve to fall back on.
+pub proof fn any_frame_affords_the_lowest_ceiling(panel: Panel, curve: Curve, pixel: Pixel) {
+  require curve.dark_limit == dark_limit(panel), curve.ceiling == curve.lowest_ceiling()
+  claim panel.costs.load(curve.map(pixel)) <= panel.budget_milliwatts * 1000
+
+  spec shown = curve.map(pixel)
+  spec white = panel.full_screen_white()
+  prove shown.red <= white and shown.green <= white and shown.blue <= white
+  prove panel.costs.red * shown.red <= panel.costs.red * white
+  prove panel.costs.green * shown.green <= panel.costs.green * white
+  prove panel.costs.blue * shown.blue <= panel.costs.blue * white
 }

@@ -34,6 +34,10 @@ pub fn Panel.allowed_load(self, pixel_count: Size) -> i128 {
 
 // The brightest white that the panel can show on the whole screen.
 pub fn Panel.full_screen_white(self) -> Int {
+  spec white_cost = @costs.red + @costs.green + @costs.blue
+  claim 0 <= result <= @peak() and result * white_cost <= @budget_milliwatts * 1000
+  claim result == @peak() or (result + 1) * white_cost > @budget_milliwatts * 1000
+
   min(@peak(), Int(@allowed_load(1)) / @costs.load(Pixel.gray(1)))
 }
 
