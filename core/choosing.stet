@@ -66,7 +66,4 @@ pub proof fn any_frame_affords_the_lowest_ceiling(panel: Panel, curve: Curve, pi
   spec shown = curve.map(pixel)
   spec white = panel.full_screen_white()
   prove shown.red <= white and shown.green <= white and shown.blue <= white
-  prove panel.costs.red * shown.red <= panel.costs.red * white
-  prove panel.costs.green * shown.green <= panel.costs.green * white
-  prove panel.costs.blue * shown.blue <= panel.costs.blue * white
 }

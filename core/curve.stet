@@ -94,8 +94,6 @@ pub proof fn a_brighter_gray_is_never_darker(curve: Curve, darker: u32, brighter
   require darker <= brighter
   claim curve.map(Pixel.gray(darker)).level() <= curve.map(Pixel.gray(brighter)).level()
 
-  a_gray_stays_gray(curve, darker)
-  a_gray_stays_gray(curve, brighter)
   curve_rises(curve, darker, brighter)
 }
 
@@ -104,6 +102,8 @@ proof fn curve_rises(curve: Curve, darker: u32, brighter: u32) {
   claim curve.at(darker) <= curve.at(brighter)
 
   spec lowest = curve.lowest_ceiling()
+
+  // Both shoulders rise, so a fixed mix of them does.
   shoulder_rises(curve.dark_limit, lowest, darker, brighter)
   shoulder_rises(curve.knee, curve.peak, darker, brighter)
   mix_rises(
@@ -126,9 +126,6 @@ proof fn mix_rises(
 ) {
   require dim <= next_dim, bright <= next_bright, part <= whole, whole > 0
   claim mix(dim, bright, part, whole) <= mix(next_dim, next_bright, part, whole)
-
-  prove dim * (whole - part) <= next_dim * (whole - part)
-  prove bright * part <= next_bright * part
 }
 
 proof fn shoulder_rises(knee: PanelLight, limit: PanelLight, darker: u32, brighter: u32) {
@@ -140,10 +137,6 @@ proof fn shoulder_rises(knee: PanelLight, limit: PanelLight, darker: u32, bright
     spec excess = darker - knee
     spec next_excess = brighter - knee
     spec rise = excess * room / (excess + room)
-    prove rise <= room
-    prove rise * (excess + room) <= excess * room
-    prove rise * (next_excess - excess) <= room * (next_excess - excess)
-    prove rise * (next_excess + room) <= next_excess * room
     prove rise <= next_excess * room / (next_excess + room)
   }
 }
