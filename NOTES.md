@@ -14,3 +14,13 @@
 5. A color keeps its hue and saturation when it's dimmed.
 6. The picture doesn't pump: the curve changes slowly, except at a scene cut or to keep rule 1.
 7. The SIMD code gives exactly what the plain fixed-point code gives.
+
+## Other rules
+- A mapper's first frame always counts as a cut.
+- A frame is guessed to be a cut if its spread of light is more than a stop away from that of every frame in the last second. So a first flash counts as a cut, and a return to a scene within a second doesn't.
+- At a cut, a picture that's within both the peak and the budget comes out unchanged.
+- The knee is never below half of the peak, and the ceiling never below twice the limit of the dark tones.
+- If a scene's brightest pixel is right at the peak, a brighter highlight that then appears is clipped, with its hue kept, until the knee eases down.
+- The peak limits each channel, and not a pixel's luminance.
+- A budget of 0 gives a black picture.
+- `Frame.new` refuses planes that are empty or of different sizes.
