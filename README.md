@@ -44,7 +44,7 @@ To see the settings follow a short film, run `stet build demo/main.stet -o tmp/d
 Everything above the dark tones shares a power saving, so in a scene that's bright all over, even a small highlight stays well below the peak.
 
 ## Speed
-These are times for a frame that's all highlights, on a 2.7 GHz Xeon, from `stet build src/bench/main.stet -o tmp/bench && tmp/bench`.
+These are times for a frame that's all highlights, on a 2.7 GHz Xeon, from `stet build src/bench/main.stet -o tmp/bench && tmp/bench stills`.
 
 | | 1080p | 4K | 8K |
 |-|-|-|-|

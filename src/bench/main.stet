@@ -1,8 +1,12 @@
-// Times `Mapper.fit` on full-size frames, and fails unless every pixel matches the plain version.
-// Ordinary tests run vector code a lane at a time, so this is what checks the real instructions.
+// Times `Mapper.fit`, on a 4K film or on still pictures. Ordinary tests run vector code a lane at a
+// time, so this also checks the real instructions: every pixel of a still has to match the plain
+// version, and the film prints a digest of all its pixels and settings.
 
 import highlights { Costs, Curve, Frame, Mapper, Panel, Pixel, nit }
+import parallel
 import random
+
+import ./film { Scene }
 
 const rounds = 9
 
@@ -13,12 +17,13 @@ const television = Panel {
 }
 
 table Screen | title: Str | pixel_count: Size {
+  tiny       | "10x10"    | 10 * 10
   full_hd    | "1080p"    | 1920 * 1080
   four_k     | "4K"       | 3840 * 2160
   eight_k    | "8K"       | 7680 * 4320
 }
 
-type Picture = shadows | white | noise | gray_ramp
+type Picture = shadows | white | noise | gray_ramp | blinding
 
 type Mismatch { input: Pixel, output: Pixel, curve: Curve }
 
@@ -28,7 +33,62 @@ Mismatch is Shown {
   }
 }
 
-fn main() {
+fn main() -> u8 {
+  match Env.args() {
+    ["film"] => play_film()
+    ["stills"] => show_stills()
+    else => {
+      Log.line("usage: bench film | bench stills")
+      return 2
+    }
+  }
+
+  0
+}
+
+// Only `fit` is timed. Each picture is drawn into the same frame, as a decoder would.
+fn play_film() {
+  black = List.filled(film.width * film.height, u32(0))
+  var frame = Frame.new(black, black, black)
+  var mapper = Mapper.new(television, film.frames_per_second)
+  var total = 0s, digest: u64 = 0
+  for scene in Scene.all {
+    var time = 0s, milliwatts = 0
+    for number in 0..film.frames_per_scene {
+      film.draw(scene, number, edit frame)
+      start = Clock.monotonic()
+      settings = mapper.fit(edit frame)
+      time += Clock.monotonic() - start
+
+      milliwatts += settings.milliwatts
+      for byte in "{settings}".bytes { digest = stir(digest, byte) }
+      for row in parallel.filled_by(film.height, y => row_digest(frame, y)) {
+        digest = stir(digest, row)
+      }
+    }
+
+    watts = milliwatts / film.frames_per_scene / 1000
+    Console.print("{scene.name}: {time / film.frames_per_scene} a frame, at {watts} W")
+    total += time
+  }
+
+  Console.print("whole film: {total}")
+  Console.print("digest: {digest.hex(16)}")
+}
+
+fn stir(digest: u64, value: u64) -> u64 { (digest.rotate_left(5) ^ value) *% 0x9e37_79b9_7f4a_7c15 }
+
+fn row_digest(frame: Frame, y: Int) -> u64 {
+  var digest: u64 = 0
+  for i in y * film.width..(y + 1) * film.width {
+    Pixel { red, green, blue } = frame.pixel(i)
+    digest = stir(digest, u64(red) ^ (u64(green) << 20) ^ (u64(blue) <<% 40))
+  }
+
+  digest
+}
+
+fn show_stills() {
   for screen in Screen.all {
     for picture in Picture.all {
       (fit_time, plain_time) = measure(draw(picture, screen.pixel_count))
@@ -50,6 +110,7 @@ fn plane(picture: Picture, pixel_count: Size, edit rng: random.Rng) -> List<u32>
     :white => u32(10_000 * nit)
     :noise => u32(rng.below(10_000 * nit))
     :gray_ramp => u32(i % (1 << 24))  // At 8K, this has every level that vectors handle.
+    :blinding => u32(rng.below(1 << 32))
   })
 }
 
