@@ -1,7 +1,9 @@
 import random
+import ./blocks { level_limit }
 import ./samples { noise, television }
 
 const highest_peak = 16_000_000
+const highest_narrow_peak = (1 << 22) - 1
 
 fn expect_plain_answer(curve: Curve, costs: Costs, pixels: [Pixel]) {
   var frame = Frame.of_pixels(pixels)
@@ -26,10 +28,13 @@ fn any_between(edit rng: random.Rng, low: Int, high: Int) -> Int {
   }
 }
 
+// Each test that calls this runs once with a curve that suits F32, and once with any curve at all.
 fn any_curve(edit rng: random.Rng) -> Curve {
-  peak = any_between(edit rng, 1, highest_peak)
+  is_narrow = each(true, false)
+  peak = any_between(edit rng, 1, if is_narrow { highest_narrow_peak } else { highest_peak })
   dark_limit = any_between(edit rng, 0, (peak - 1) / 2)
-  knee = any_between(edit rng, 2 * dark_limit, peak)
+  lowest_knee = max(2 * dark_limit, if is_narrow { peak.ceil_div(2) } else { 0 })
+  knee = any_between(edit rng, lowest_knee, peak)
   Curve { dark_limit, knee, ceiling: any_between(edit rng, 2 * dark_limit, peak), peak }
 }
 
@@ -44,7 +49,7 @@ test "vectors match the plain version on any curve and size" (seed: Int, extra: 
 test "vectors match around each bend of the curve, and at their own limit" (seed: Int) {
   var rng = random.new(seed)
   curve = any_curve(edit rng)
-  edges: List<Int> = [curve.dark_limit, curve.knee, curve.peak, vector_limit]
+  edges: List<Int> = [curve.dark_limit, curve.knee, curve.peak, level_limit]
   for edge in edges {
     first = max(edge - block_size, 1)
     pixels = List.filled_by(2 * block_size, i => {
@@ -71,11 +76,34 @@ test "vectors don't round up a quotient that's as near to whole as it can be" (s
   var rng = random.new(seed), pixels = List<Pixel>()
   curve = any_curve(edit rng)
   for _ in 0..block_size {
-    level = u32(vector_limit - 1 - rng.below(1 << 20))
+    level = u32(level_limit - 1 - rng.below(1 << 20))
     pixels.push(Pixel { red: level, green: nearest_miss(curve.at(level), level), blue: 0 })
   }
 
   expect_plain_answer(curve, television.costs, pixels)
+}
+
+// An estimate is furthest off where the quotient is largest.
+test "vectors match where every channel comes out near the peak" (seed: Int) {
+  var rng = random.new(seed), pixels = List<Pixel>()
+  curve = any_curve(edit rng)
+  for _ in 0..2 * block_size {
+    level = u32(any_between(edit rng, curve.peak, level_limit - 1))
+    pixels.push(Pixel {
+      red: level - 1,
+      green: level - u32(rng.below(level / 64 + 1)),
+      blue: level,
+    })
+  }
+
+  expect_plain_answer(curve, television.costs, pixels)
+}
+
+test "the sums of the brightest output don't wrap" {
+  peak = each(highest_narrow_peak, highest_narrow_peak + 1)
+  curve = Curve { dark_limit: 0, knee: peak, ceiling: peak, peak }
+  pixels = List.filled(narrow.max_pixels + block_size, Pixel.gray(level_limit - 1))
+  expect_plain_answer(curve, Costs { red: 5000, green: 5000, blue: 5000 }, pixels)
 }
 
 test "a frame of several bands is mapped to its last pixel" {

@@ -1,0 +1,175 @@
+// Applies a curve in F32, which has twice the lanes of F64, and still gives exactly the integer
+// answers. Every level here is a whole number that an F32 holds exactly. Only quotients are
+// estimated, and each is then corrected by its exact remainder.
+
+import ./blocks { LightSums, any_above, block_size, lanes, level_limit, rows }
+import ./curve { Curve }
+import ./panel { Costs }
+
+// No quotient is larger than the peak. Below this, which is 4,194 nits, an estimate that has been
+// rounded twice, by at most 2^-24 of its size each time, is off by less than a half.
+const peak_limit = 1 << 22
+
+// The most pixels for one call. Any more, and their sums could wrap.
+pub const max_pixels = lanes * ((1 << 32) / peak_limit)
+
+// An F32 near this has no bits for a fraction. So adding it rounds a number to the nearest whole
+// one, and leaves that in the low bits of the sum.
+const rounder: F32 = 12_582_912.0
+
+// A knee below half of the peak could take a divisor past `level_limit`. A mapper never chooses
+// one.
+pub fn suits(curve: Curve) -> Bool { curve.peak < peak_limit and 2 * curve.knee >= curve.peak }
+
+// Maps whole blocks, up to the first that reaches `level_limit`. Returns how many pixels that was,
+// and their load.
+pub simd fn map_blocks(
+  curve: Curve,
+  costs: Costs,
+  edit red: [u32],
+  edit green: [u32],
+  edit blue: [u32],
+) -> (Size, Int) {
+  require suits(curve), red.size <= max_pixels, green.size == red.size, blue.size == red.size
+
+  // A darker pixel is treated as if it had this level, whose gain is 1. That also keeps 0 from
+  // being a divisor.
+  lowest_level = F32(max(curve.dark_limit, 1))
+  var sums = LightSums.new(), start: Size = 0
+  while start + block_size <= red.size {
+    var brightest = [u32(0); lanes], levels = [[F32(0); lanes]; rows]
+    for row in 0..rows {
+      for k in 0..lanes {
+        i = start + row * lanes + k
+        level = max(red[i], max(green[i], blue[i]))
+        brightest[k] = max(brightest[k], level)
+        levels[row][k] = larger(to_float(level), lowest_level)
+      }
+    }
+
+    if not any_above(brightest, u32(curve.unchanged_up_to())) {
+      for row in 0..rows {
+        at = start + row * lanes
+        blocks.prefetch(red, green, blue, at)
+        sums.add_row(red[at..], green[at..], blue[at..])
+      }
+
+      start += block_size
+      continue
+    }
+
+    var inverses = [[F32(0); lanes]; rows], shown = copy levels
+    for row in 0..rows {
+      for k in 0..lanes { inverses[row][k] = 1.0 / levels[row][k] }
+    }
+
+    if any_above(brightest, u32(curve.knee)) {
+      if any_above(brightest, level_limit - 1) { break }
+
+      for row in 0..rows {
+        for k in 0..lanes { shown[row][k] = bright_shoulder(curve, levels[row][k]) }
+      }
+    }
+
+    if curve.ceiling < curve.peak {
+      for row in 0..rows {
+        for k in 0..lanes {
+          dim = dim_shoulder(curve, levels[row][k], inverses[row][k])
+          shown[row][k] = mix(curve, dim, shown[row][k])
+        }
+      }
+    }
+
+    for row in 0..rows {
+      at = start + row * lanes
+      blocks.prefetch(red, green, blue, at)
+      reds = scale_row(red[at..], shown[row], levels[row], inverses[row])
+      greens = scale_row(green[at..], shown[row], levels[row], inverses[row])
+      blues = scale_row(blue[at..], shown[row], levels[row], inverses[row])
+      sums.add_row(reds, greens, blues)
+      for k in 0..lanes { red[at + k] = reds[k] }
+      for k in 0..lanes { green[at + k] = greens[k] }
+      for k in 0..lanes { blue[at + k] = blues[k] }
+    }
+
+    start += block_size
+  }
+
+  (start, sums.load(costs))
+}
+
+// Past its knee, a shoulder is `limit - room² / (excess + room)`, rounded down. That's the formula
+// in curve.stet, with a dividend that's the same for every pixel.
+inline fn bright_shoulder(curve: Curve, level: F32) -> F32 {
+  room = F32(curve.peak - curve.knee)
+
+  // With no room the dividend is 0, so `max(…, 1)` changes no answer.
+  divisor = larger(level, F32(curve.knee)) + F32(max(curve.peak - curve.knee, 1) - curve.knee)
+  guess = -(room * room) / divisor + rounder
+  smaller(level, round_down(guess, -room, room, divisor) + (F32(curve.peak) - rounder))
+}
+
+// This shoulder's room is its knee, so its divisor is the level itself.
+inline fn dim_shoulder(curve: Curve, level: F32, inverse: F32) -> F32 {
+  room = F32(curve.dark_limit)
+  guess = inverse.mul_add(-(room * room), rounder)
+  round_down(guess, -room, room, level) + (2.0 * room - rounder)
+}
+
+inline fn mix(curve: Curve, dim: F32, bright: F32) -> F32 {
+  part = F32(curve.ceiling - curve.lowest_ceiling())
+  whole = F32(curve.peak - curve.lowest_ceiling())
+  gap = bright - dim
+  rise = gap.mul_add(part / whole, rounder) - rounder
+  mixed = dim + rise
+  if is_too_high(rise, gap, part, whole) { mixed - 1.0 } else { mixed }
+}
+
+// Each light times `shown / level`, rounded down.
+inline fn scale_row(
+  lights: [u32],
+  shown: [F32; lanes],
+  levels: [F32; lanes],
+  inverses: [F32; lanes],
+) -> [u32; lanes] {
+  require lights.size >= lanes
+
+  var scaled = [u32(0); lanes]
+  for k in 0..lanes {
+    light = to_float(lights[k])
+    guess = light.mul_add(shown[k] * inverses[k], rounder)
+
+    // `larger` changes nothing, but it shows that this isn't NaN, which `bits` would test for.
+    scaled[k] = larger(round_down(guess, light, shown[k], levels[k]), rounder).bits() % peak_limit
+  }
+
+  scaled
+}
+
+// Rounds `a * b / divisor` down, given a guess that's one of the whole numbers on either side of
+// it. The guess and the result both include `rounder`.
+inline fn round_down(guess: F32, a: F32, b: F32, divisor: F32) -> F32 {
+  if is_too_high(guess - rounder, a, b, divisor) { guess - 1.0 } else { guess }
+}
+
+// Whether `quotient * divisor > a * b`, exactly, for whole numbers with `a * b` within ±2^46.
+//
+// The rounded product is taken from both sides. What's left on the right is its rounding error,
+// which is exact. What's left on the left is exact too, unless it's past ±2^24, and then it's too
+// far from the right for rounding to matter.
+inline fn is_too_high(quotient: F32, a: F32, b: F32, divisor: F32) -> Bool {
+  product = a * b
+  quotient.mul_add(divisor, -product) > a.mul_add(b, -product)
+}
+
+// Below `level_limit`, nothing wraps. AVX2 converts only signed numbers.
+inline fn to_float(light: u32) -> F32 { F32(i32.wrap(light)) }
+
+// These are one instruction each, since they don't look for NaN.
+inline fn larger(a: F32, b: F32) -> F32 {
+  if a > b { a } else { b }
+}
+
+inline fn smaller(a: F32, b: F32) -> F32 {
+  if a < b { a } else { b }
+}
