@@ -11,7 +11,6 @@ import ./core/mapping
 import ./core/pacing { Pacer }
 import ./core/panel
 import ./core/picture
-import ./core/survey { Survey }
 
 pub type PanelLight = curve.PanelLight
 
@@ -67,9 +66,9 @@ pub fn Mapper.fit(edit self, edit frame: Frame, scene: Scene = :unknown) -> Sett
   seems_new = @detector.observe(frame)
   is_cut = scene is :new or (scene is :unknown and seems_new)
 
-  survey = Survey.of(frame, @panel().costs)
+  survey = @pacer.survey(frame, is_cut)
   (chosen, change) = @pacer.next(survey, is_cut)
-  load = mapping.map_frame(chosen, @panel().costs, edit frame)
+  load = mapping.map_frame(chosen, @panel().costs, survey, edit frame)
 
   // The curve was chosen by an upper bound on the load, so only a bug could get here.
   milliwatts = panel.milliwatts(load, frame.pixel_count())

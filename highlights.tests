@@ -2,8 +2,10 @@
 
 import random
 
+import ./core/bins
+import ./core/survey { Survey, stretch_size }
 import ./core/samples {
-  any_light, any_panel, is_within_budget, noise, television, total_microwatts,
+  any_light, any_panel, is_within_budget, noise, patches, television, total_microwatts,
 }
 
 fn Mapper.show(edit self, pixels: [Pixel], scene: Scene) -> (List<Pixel>, Settings) {
@@ -47,6 +49,45 @@ test "every frame of a wild film keeps the rules, on any panel" (
   }
 }
 
+// Every pixel goes in its bin, and nothing is skipped. The pacer doesn't read the marks.
+fn plain_survey(costs: Costs, pixels: [Pixel]) -> Survey {
+  var loads = List<i128>.filled(bins.count, 0), brightest: u32 = 0
+  for pixel in pixels {
+    loads[bins.of(pixel.level())] += costs.load(pixel)
+    brightest = max(brightest, pixel.level())
+  }
+
+  marks = List.filled(pixels.size.ceil_div(stretch_size), u64.max_value())
+  Survey { pixel_count: pixels.size, brightest, floor: 0, marks, unmarked_load: 0, loads }
+}
+
+test "skipping blocks changes no answer, as a film goes in and out of its budget" (
+  seed: Int,
+  is_cut: [Bool; 6],
+  costs: Costs,
+) {
+  var rng = random.new(seed)
+  peak_nits = any_panel(edit rng, costs).peak_nits
+  white_cost = Int(costs.red + costs.green + costs.blue)
+  budget_milliwatts = u32(rng.below(white_cost * peak_nits / 2 + 1))
+  panel = Panel { peak_nits, budget_milliwatts, costs }
+  rate = FramesPerSecond(1 + rng.below(3))
+
+  var mapper = Mapper.new(panel, rate), plain = Pacer.new(panel, rate)
+  for starts_scene in is_cut {
+    var pixels = List<Pixel>()
+    for limit in [panel.full_screen_white() / 4, rng.below(panel.peak()), panel.peak() / 2] {
+      pixels += patches(edit rng, 1 + rng.below(200), limit)
+      pixels += List.filled(rng.below(200), Pixel.gray(u32(limit)))
+    }
+
+    (shown, settings) = mapper.show(pixels, if starts_scene { :new } else { :same })
+    expect (settings.curve, settings.change)
+      == plain.next(plain_survey(costs, pixels), starts_scene)
+    expect_rules_within_a_frame(panel, pixels, shown, settings)
+  }
+}
+
 test "a jump from black to a full screen keeps the rules, on the most extreme panels" {
   cost = MilliwattsPerNit(each(1, 5000))
   panel = Panel {
@@ -73,10 +114,10 @@ test "a scene that the panel can show as it is comes out unchanged" {
 
 // This looks at what a viewer would see, and not at the curve's settings.
 test "steady patches move under 1% a frame, unless they dim to keep the budget" (seed: Int) {
-  patches = [100, 250, 600, 900].map(nits => Pixel.gray(u32(nits * nit)))
+  grays = [100, 250, 600, 900].map(nits => Pixel.gray(u32(nits * nit)))
   var rng = random.new(seed), mapper = Mapper.new(television, 60), before = List<Pixel>()
   for _ in 0..4 {
-    pixels = patches + List.filled(20, Pixel.gray(u32(rng.below((200 * nit) << rng.below(6)))))
+    pixels = grays + List.filled(20, Pixel.gray(u32(rng.below((200 * nit) << rng.below(6)))))
     for _ in 0..1 + rng.below(90) {
       (shown, settings) = mapper.show(pixels, :same)
       for i, was in before {
@@ -86,7 +127,7 @@ test "steady patches move under 1% a frame, unless they dim to keep the budget" 
           or (settings.change == :forced and settings.milliwatts >= 297_000)
       }
 
-      before = copy shown[..patches.size]
+      before = copy shown[..grays.size]
     }
   }
 }

@@ -20,6 +20,26 @@ pub fn ideal_knee(panel: Panel, brightest: u32) -> PanelLight {
   max(panel.peak() / 2, panel.peak() - (panel.peak() - brightest).abs())
 }
 
+// The lowest that a knee can be. Only a lowered ceiling changes anything darker.
+pub fn lowest_knee(panel: Panel) -> PanelLight { panel.peak() / 2 }
+
+// The curve with this knee that saves no power.
+fn bright_curve(panel: Panel, knee: PanelLight) -> Curve {
+  require panel.peak() / 2 <= knee <= panel.peak()
+
+  Curve { dark_limit: dark_limit(panel), knee, ceiling: panel.peak(), peak: panel.peak() }
+}
+
+// Whether a survey tells `affordable_curve` all that one with a lower floor would. It does if every
+// curve that has to be tried leaves its unmarked blocks alone.
+pub fn is_detailed_enough(panel: Panel, knee: PanelLight, survey: Survey) -> Bool {
+  require panel.peak() / 2 <= knee <= panel.peak()
+
+  if survey.floor <= dark_limit(panel) { return true }
+  survey.floor <= knee
+    and load_at_most(bright_curve(panel, knee), survey) <= panel.allowed_load(survey.pixel_count)
+}
+
 // The curve with this knee and the highest ceiling that the frame is sure to afford.
 pub fn affordable_curve(panel: Panel, knee: PanelLight, survey: Survey) -> Curve {
   require panel.peak() / 2 <= knee <= panel.peak()
@@ -28,7 +48,7 @@ pub fn affordable_curve(panel: Panel, knee: PanelLight, survey: Survey) -> Curve
     and result.peak == panel.peak()
 
   allowed = panel.allowed_load(survey.pixel_count)
-  bright = Curve { dark_limit: dark_limit(panel), knee, ceiling: panel.peak(), peak: panel.peak() }
+  bright = bright_curve(panel, knee)
   bright_load = load_at_most(bright, survey)
   if bright_load <= allowed { return bright }
 
@@ -43,10 +63,11 @@ pub fn affordable_curve(panel: Panel, knee: PanelLight, survey: Survey) -> Curve
   Curve { ..dim, ceiling: dim.ceiling + Int(rise) }
 }
 
-// An upper bound on the frame's load under a curve, which is less than 1% too high. No pixel in a
-// bin goes in below the bin's lowest level, or comes out above what its highest does.
+// An upper bound on the frame's load under a curve. No pixel in a bin goes in below the bin's
+// lowest level, or comes out above what its highest does. If the curve leaves the unmarked blocks
+// alone, the bound is less than 1% too high.
 fn load_at_most(curve: Curve, survey: Survey) -> i128 {
-  var total: i128 = 0
+  var total = survey.unmarked_load
   for bin, load in survey.loads {
     if load == 0 { continue }
 

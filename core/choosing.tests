@@ -5,7 +5,7 @@ import ./picture { Frame, Pixel, nit }
 import ./samples { any_panel, is_within_budget, noise, television, total_microwatts }
 
 fn curve_for(panel: Panel, pixels: [Pixel]) -> Curve {
-  survey = Survey.of(Frame.of_pixels(pixels), panel.costs)
+  survey = Survey.of(Frame.of_pixels(pixels), panel.costs, dark_limit(panel))
   affordable_curve(panel, ideal_knee(panel, survey.brightest), survey)
 }
 

@@ -1,13 +1,14 @@
 import random
 import ./blocks { level_limit }
-import ./samples { noise, television }
+import ./samples { noise, patches, television }
 
 const highest_peak = 16_000_000
 const highest_narrow_peak = (1 << 22) - 1
 
-fn expect_plain_answer(curve: Curve, costs: Costs, pixels: [Pixel]) {
+fn expect_plain_answer(curve: Curve, costs: Costs, pixels: [Pixel], floor: Int = 0) {
   var frame = Frame.of_pixels(pixels)
-  load = map_frame(curve, costs, edit frame)
+  surveyed = Survey.of(frame, costs, floor)
+  load = map_frame(curve, costs, surveyed, edit frame)
 
   var expected_load: i128 = 0
   for i, pixel in pixels {
@@ -103,11 +104,30 @@ test "the sums of the brightest output don't wrap" {
   peak = each(highest_narrow_peak, highest_narrow_peak + 1)
   curve = Curve { dark_limit: 0, knee: peak, ceiling: peak, peak }
   pixels = List.filled(narrow.max_pixels + block_size, Pixel.gray(level_limit - 1))
-  expect_plain_answer(curve, Costs { red: 5000, green: 5000, blue: 5000 }, pixels)
+  expect_plain_answer(curve, Costs { red: 5000, green: 5000, blue: 5000 }, pixels, highest_peak)
 }
 
 test "a frame of several bands is mapped to its last pixel" {
   var rng = random.new(1)
   curve = Curve { dark_limit: 62_500, knee: 500_000, ceiling: 700_000, peak: 1_000_000 }
-  expect_plain_answer(curve, television.costs, noise(edit rng, 2 * band_size + 77, 24))
+  expect_plain_answer(curve, television.costs, noise(edit rng, 2 * survey.band_size + 77, 24))
+}
+
+test "blocks are skipped only if the curve leaves them alone" (seed: Int, costs: Costs) {
+  var rng = random.new(seed)
+  curve = any_curve(edit rng)
+  floor = min(curve.unchanged_up_to() + rng.below(2), highest_peak)
+  expect_plain_answer(
+    curve,
+    costs,
+    patches(edit rng, 1 + rng.below(2 * stretch_size), floor),
+    floor,
+  )
+}
+
+test "marks are followed through a frame of several bands" {
+  var rng = random.new(1)
+  curve = Curve { dark_limit: 62_500, knee: 500_000, ceiling: 1_000_000, peak: 1_000_000 }
+  pixels = patches(edit rng, survey.band_size + job_size + 77, curve.knee)
+  expect_plain_answer(curve, television.costs, pixels, curve.knee)
 }

@@ -1,8 +1,9 @@
 // Moves the curve from frame to frame, slowly enough that the picture doesn't pump.
 
-import ./choosing { affordable_curve, dark_limit, ideal_knee }
+import ./choosing { affordable_curve, dark_limit, ideal_knee, is_detailed_enough, lowest_knee }
 import ./curve { Curve, PanelLight }
 import ./panel { Panel }
+import ./picture { Frame }
 import ./survey { Survey }
 
 const percent_per_second = 25
@@ -34,6 +35,18 @@ pub fn Pacer.new(panel: Panel, frames_per_second: FramesPerSecond) -> Pacer {
   Pacer { panel, frames_per_second }
 }
 
+// Surveys a frame in just enough detail for `next`. A frame that's within the budget needs only its
+// highlights sorted into bins, and most frames are like the one before.
+pub fn Pacer.survey(self, frame: Frame, is_cut: Bool) -> Survey {
+  was_over_budget = @recent.last() is some(demand) and demand.affordable_ceiling < @panel.peak()
+  if not was_over_budget {
+    quick = Survey.of(frame, @panel.costs, lowest_knee(@panel))
+    if is_detailed_enough(@panel, @next_knee(quick.brightest, is_cut), quick) { return quick }
+  }
+
+  Survey.of(frame, @panel.costs, dark_limit(@panel))
+}
+
 pub fn Pacer.next(edit self, survey: Survey, is_cut: Bool) -> (Curve, Change) {
   claim @panel == old @panel and @frames_per_second == old @frames_per_second
   claim @previous == result.0
@@ -45,14 +58,12 @@ pub fn Pacer.next(edit self, survey: Survey, is_cut: Bool) -> (Curve, Change) {
       and (result.1 is :eased or result.0.ceiling < before.ceiling)
   }
 
+  knee = @next_knee(survey.brightest, is_cut)
   if is_cut {
     @previous = none
     @recent.clear()
   }
 
-  var brightest = survey.brightest
-  for demand in @recent { brightest = max(brightest, demand.brightest) }
-  knee = step_toward(ideal_knee(@panel, brightest), @previous?.knee, @frames_per_second)
   affordable = affordable_curve(@panel, knee, survey)
 
   var target = affordable.ceiling
@@ -71,6 +82,14 @@ pub fn Pacer.next(edit self, survey: Survey, is_cut: Bool) -> (Curve, Change) {
   @recent.push_back(Demand { brightest: survey.brightest, affordable_ceiling: affordable.ceiling })
   if @recent.size > @frames_per_second { _ = @recent.pop_front() }
   (curve, change)
+}
+
+fn Pacer.next_knee(self, brightest: u32, is_cut: Bool) -> PanelLight {
+  if is_cut { return ideal_knee(@panel, brightest) }
+
+  var recent_brightest = brightest
+  for demand in @recent { recent_brightest = max(recent_brightest, demand.brightest) }
+  step_toward(ideal_knee(@panel, recent_brightest), @previous?.knee, @frames_per_second)
 }
 
 // One frame's move toward a target. The first frame of a scene goes straight there.

@@ -4,7 +4,7 @@ import ./samples { television }
 // A wall with a small lamp on it.
 fn room(wall_nits: u32, lamp_nits: u32) -> Survey {
   pixels = List.filled(99, Pixel.gray(wall_nits * nit)) + [Pixel.gray(lamp_nits * nit)]
-  Survey.of(Frame.of_pixels(pixels), television.costs)
+  Survey.of(Frame.of_pixels(pixels), television.costs, dark_limit(television))
 }
 
 test "a cut forgets the scene before it" {

@@ -30,6 +30,25 @@ pub fn noise(edit rng: random.Rng, pixel_count: Size, bits: Int) -> List<Pixel> 
   pixels
 }
 
+// Runs of pixels that reach `limit` and no further, with runs of brighter ones between them. A run
+// may be one pixel or many blocks.
+pub fn patches(edit rng: random.Rng, pixel_count: Size, limit: Int) -> List<Pixel> {
+  var pixels = List<Pixel>(), is_bright = rng.below(2) == 0
+  while pixels.size < pixel_count {
+    level = u32(if is_bright { limit + 1 + any_light(edit rng, 25) } else { limit })
+    for _ in 0..=any_light(edit rng, 12) {
+      var channels = [u32(rng.below(level + 1)), u32(rng.below(level + 1)), level]
+      channels.swap(2, rng.below(3))
+      pixels.push(Pixel { red: channels[0], green: channels[1], blue: channels[2] })
+    }
+
+    is_bright = not is_bright
+  }
+
+  pixels.truncate(pixel_count)
+  pixels
+}
+
 // The power model, written out apart from the package's own code. The unit is a microwatt for each
 // pixel of the frame.
 pub fn total_microwatts(panel: Panel, pixels: [Pixel]) -> Int {
