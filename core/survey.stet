@@ -11,17 +11,14 @@ import ./blocks { LightSums, any_above, block_size, lanes, rows }
 import ./curve { PanelLight }
 import ./panel { Costs }
 import ./picture { Frame, Pixel }
+import ./tally { Tally }
 
-// The pixels in one job for a core. Any more, and their load could overflow.
-pub const band_size = 1 << 17
+// The pixels in one job for a core.
+pub const band_size = tally.max_pixels
 
 // A *stretch* has a block for each bit of a u64.
 pub const stretch_size = 64 * block_size
 pub const stretches_per_band = band_size / stretch_size
-
-// Neighbors often share a bin, and each addition to one total has to wait for the last. So they
-// take turns among several totals, which is twice as fast on a flat picture.
-const totals_per_bin = 4
 
 pub data Survey {
   pixel_count: Size,
@@ -35,7 +32,19 @@ pub data Survey {
   loads: List<i128>,
 } where loads.size == bins.count and marks.size == pixel_count.ceil_div(stretch_size)
 
-data BandSurvey { brightest: u32, unmarked_load: Int, loads: List<Int> }
+// Its loads start at `first_bin`, and have no zeros at either end.
+data BandSurvey {
+  brightest: u32 = 0,
+  unmarked_load: Int = 0,
+  first_bin: Size = 0,
+  loads: List<Int> = [],
+}
+
+fn BandSurvey.new(brightest: u32, unmarked_load: Int, loads: [Int]) -> BandSurvey {
+  end = (loads.find_last_where(load => load != 0) else -1) + 1
+  first_bin = loads.find_where(load => load != 0) else 0
+  BandSurvey { brightest, unmarked_load, first_bin, loads: copy loads[first_bin..end] }
+}
 
 pub fn Survey.of(frame: Frame, costs: Costs, floor: PanelLight) -> Survey {
   var marks = List<u64>.filled(frame.pixel_count().ceil_div(stretch_size), 0)
@@ -60,7 +69,7 @@ pub fn Survey.of(frame: Frame, costs: Costs, floor: PanelLight) -> Survey {
   for band in bands {
     brightest = max(brightest, band.brightest)
     unmarked_load += band.unmarked_load
-    for bin, load in band.loads { loads[bin] += load }
+    for i, load in band.loads { loads[band.first_bin + i] += load }
   }
 
   Survey { pixel_count: frame.pixel_count(), brightest, floor, marks, unmarked_load, loads }
@@ -78,7 +87,7 @@ fn plain_survey_band(
   require red.size <= band_size, green.size == red.size, blue.size == red.size
   require marks.size == red.size.ceil_div(stretch_size)
 
-  var band = BandSurvey { brightest: 0, unmarked_load: 0, loads: List.filled(bins.count, 0) }
+  var brightest: u32 = 0, unmarked_load = 0, loads = List.filled(bins.count, 0)
   marks.fill(0)
   for block in 0..red.size.ceil_div(block_size) {
     pixels = List.filled_by(min(block_size, red.size - block * block_size), k => {
@@ -89,16 +98,16 @@ fn plain_survey_band(
     is_marked = pixels.any(pixel => pixel.level() > floor)
     if is_marked { marks[block / 64] |= u64(1) << (block % 64) }
     for pixel in pixels {
-      band.brightest = max(band.brightest, pixel.level())
+      brightest = max(brightest, pixel.level())
       if is_marked {
-        band.loads[bins.of(pixel.level())] += costs.load(pixel)
+        loads[bins.of(pixel.level())] += costs.load(pixel)
       } else {
-        band.unmarked_load += costs.load(pixel)
+        unmarked_load += costs.load(pixel)
       }
     }
   }
 
-  band
+  BandSurvey.new(brightest, unmarked_load, loads)
 }
 
 simd fn survey_band(
@@ -113,38 +122,39 @@ simd fn survey_band(
   require marks.size == red.size.ceil_div(stretch_size)
   tested claim same as plain_survey_band
 
-  var totals = List.filled(bins.count * totals_per_bin, 0), unmarked_load = 0
-  var brightest = [u32(0); lanes], places = [u32(0); block_size], loads = [0; block_size]
+  small_limit = tally.small_limit(costs)
+  var binned = Tally.new(), unmarked_load = 0, highest = [u32(0); lanes]
   for stretch in 0..marks.size {
     var sums = LightSums.new(), marked: u64 = 0
-    for block in 0..64 {
+    for block in 0..min(red.size / block_size - 64 * stretch, 64) {
       start = stretch * stretch_size + block * block_size
-      if start + block_size > red.size { break }
-
+      reds = red[start..start + block_size]
+      greens = green[start..start + block_size]
+      blues = blue[start..start + block_size]
       var tops = [u32(0); lanes]
       for row in 0..rows {
         blocks.prefetch(red, green, blue, start + row * lanes)
         for k in 0..lanes {
-          i = start + row * lanes + k
-          tops[k] = max(tops[k], max(red[i], max(green[i], blue[i])))
+          i = row * lanes + k
+          tops[k] = max(tops[k], max(reds[i], max(greens[i], blues[i])))
         }
       }
 
-      for k in 0..lanes { brightest[k] = max(brightest[k], tops[k]) }
-      if any_above(tops, u32(floor)) {
-        marked |= u64(1) << block
-        for k in 0..block_size {
-          pixel = Pixel { red: red[start + k], green: green[start + k], blue: blue[start + k] }
-          places[k] = bins.of(pixel.level()) * totals_per_bin + u32(k % totals_per_bin)
-          loads[k] = costs.load(pixel)
+      for k in 0..lanes { highest[k] = max(highest[k], tops[k]) }
+      if not any_above(tops, u32(floor)) {
+        for row in 0..rows {
+          at = row * lanes
+          sums.add_row(reds[at..], greens[at..], blues[at..])
         }
 
-        for k in 0..block_size { totals[places[k]] += loads[k] }
+        continue
+      }
+
+      marked |= u64(1) << block
+      if any_above(tops, small_limit) {
+        binned.add_block(costs, reds, greens, blues)
       } else {
-        for row in 0..rows {
-          at = start + row * lanes
-          sums.add_row(red[at..], green[at..], blue[at..])
-        }
+        binned.add_small_block(costs, reds, greens, blues)
       }
     }
 
@@ -152,12 +162,25 @@ simd fn survey_band(
     unmarked_load += sums.load(costs)
   }
 
+  // The last block may be short.
   end = red.size.round_down(block_size)
-  var last_marks = List<u64>.filled(Int(end < red.size), 0)
-  var band = plain_survey_band(costs, floor, red[end..], green[end..], blue[end..], edit last_marks)
-  for mark in last_marks { marks[end / stretch_size] |= mark << (end / block_size % 64) }
-  for level in brightest { band.brightest = max(band.brightest, level) }
-  band.unmarked_load += unmarked_load
-  for bin in 0..bins.count { band.loads[bin] += totals.chunk(bin, totals_per_bin).sum() }
-  band
+  var brightest: u32 = 0
+  for i in end..red.size {
+    brightest = max(brightest, max(red[i], max(green[i], blue[i])))
+  }
+
+  for i in end..red.size {
+    pixel = Pixel { red: red[i], green: green[i], blue: blue[i] }
+    if brightest > floor {
+      marks[end / stretch_size] |= u64(1) << (end / block_size % 64)
+      binned.add_pixel(costs, pixel)
+    } else {
+      unmarked_load += costs.load(pixel)
+    }
+  }
+
+  for level in highest { brightest = max(brightest, level) }
+  if marks.all(marked => marked == 0) { return BandSurvey { brightest, unmarked_load } }
+
+  BandSurvey.new(brightest, unmarked_load, binned.loads(brightest))
 }

@@ -22,12 +22,21 @@ fn expect_plain_answer(costs: Costs, pixels: [Pixel], floor: PanelLight = 0) {
 
 test "vectors match the plain version at any size" (seed: Int, extra: u8, costs: Costs) {
   var rng = random.new(seed)
-  expect_plain_answer(costs, noise(edit rng, 1 + Int(extra), 32))
+  for bits in [8, 18, 32] {
+    expect_plain_answer(costs, noise(edit rng, 1 + Int(extra), bits))
+  }
 }
 
 test "only blocks that pass the floor are marked" (seed: Int, floor: PanelLight, costs: Costs) {
   var rng = random.new(seed)
   expect_plain_answer(costs, patches(edit rng, 1 + rng.below(2 * stretch_size), floor), floor)
+}
+
+test "loads are exact on both sides of the limit of 32 bits" (costs: Costs, extra: u8) {
+  cheapest = Costs { red: 1, green: 1, blue: 1 }
+  panel_costs = each(costs, cheapest)
+  level = tally.small_limit(panel_costs) + u32(each(0, 1))
+  expect_plain_answer(panel_costs, List.filled(block_size + Int(extra), Pixel.gray(level)))
 }
 
 test "a frame of several bands is surveyed to its last pixel" {
