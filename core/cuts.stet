@@ -10,40 +10,76 @@ import ./picture { Frame, nit }
 const sample_count = 1024
 
 // The bins of a sample of a frame's pixels, from darkest to brightest.
-type Signature = List<u32>
+type Signature = [u16; sample_count]
 
-pub type CutDetector { frames_remembered: Size, recent: Deque<Signature> = Deque() }
+pub type CutDetector {
+  frames_remembered: Size,
+  // The newest is first, since it's the likeliest to match.
+  recent: Deque<Signature> = Deque(),
+  // Which pixels are sampled, in a frame of `pixel_count`.
+  pixel_count: Size = 0,
+  positions: List<Size> = [],
+}
 
 pub fn CutDetector.new(frames_remembered: Size) -> CutDetector { CutDetector { frames_remembered } }
 
 // Returns true if the frame is unlike all of the recent ones. Comparing it with only the last would
 // make a cut of both ends of every flash in a strobe.
 pub fn CutDetector.observe(edit self, frame: Frame) -> Bool {
-  current = signature(frame)
+  if frame.pixel_count() != @pixel_count {
+    @pixel_count = frame.pixel_count()
+    @positions = sample_positions(@pixel_count)
+  }
+
+  current = signature(frame, @positions)
   is_cut = @recent.all(earlier => are_unlike(earlier, current))
-  @recent.push_back(current)
-  if @recent.size > @frames_remembered { _ = @recent.pop_front() }
+  @recent.push_front(current)
+  if @recent.size > @frames_remembered { _ = @recent.pop_back() }
   is_cut
 }
 
 // Whether samples of the same rank are more than a stop apart, on average.
 fn are_unlike(first: Signature, second: Signature) -> Bool {
   var distance = 0
-  for rank, bin in first { distance += (Int(bin) - second[rank]).abs() }
+  for rank in 0..sample_count { distance += (Int(first[rank]) - second[rank]).abs() }
   distance > sample_count * bins.per_stop
 }
 
-fn signature(frame: Frame) -> Signature {
-  // Evenly spaced samples could all fall in a few columns. The fixed seed scatters them in the same
-  // way in every frame.
-  var rng = random.new(0), samples = List<u32>()
+// Evenly spaced samples could all fall in a few columns. The fixed seed scatters them in the same
+// way in every frame.
+fn sample_positions(pixel_count: Size) -> List<Size> {
+  var rng = random.new(0), positions = List<Size>()
   for i in 0..sample_count {
-    index = (i * frame.pixel_count() + rng.below(frame.pixel_count())) / sample_count
-
-    // Noise near black spans many stops that nobody sees.
-    samples.push(bins.of(max(frame.pixel(index).level(), nit)))
+    positions.push((i * pixel_count + rng.below(pixel_count)) / sample_count)
   }
 
-  samples.sort_by_int(bin => bin)
-  samples
+  positions
+}
+
+fn signature(frame: Frame, positions: [Size]) -> Signature {
+  // Each read misses the cache. They overlap if the loop does little else, and more on several
+  // cores.
+  var samples = [u32(0); sample_count]
+  samples.parallel_chunks(sample_count / 4, (start, edit chunk) => {
+    for i in 0..chunk.size { chunk[i] = frame.pixel(positions[start + i]).level() }
+  })
+
+  // Noise near black spans many stops that nobody sees.
+  for edit sample in samples { sample = bins.of(max(sample, nit)) }
+
+  counting_sort(samples)
+}
+
+fn counting_sort(samples: [u32; sample_count]) -> Signature {
+  var ranks = [u16(0); bins.count], total: u16 = 0
+  for bin in samples { ranks[bin] += 1 }
+  for edit rank in ranks { (rank, total) = (total, total + rank) }
+
+  var sorted = [u16(0); sample_count]
+  for bin in samples {
+    sorted[ranks[bin]] = u16(bin)
+    ranks[bin] += 1
+  }
+
+  sorted
 }

@@ -44,3 +44,28 @@ test "a cut is seen beside a black border" {
     expect detector.observe(Frame.of_pixels(pixels))
   }
 }
+
+fn plain_signature(frame: Frame) -> List<Int> {
+  var rng = random.new(0), samples = List<Int>()
+  for i in 0..sample_count {
+    index = (i * frame.pixel_count() + rng.below(frame.pixel_count())) / sample_count
+    samples.push(bins.of(max(frame.pixel(index).level(), nit)))
+  }
+
+  samples.sorted()
+}
+
+test "it matches the plain version, even as the frames change size" (seed: Int) {
+  var rng = random.new(seed), detector = CutDetector.new(2), history = List<List<Int>>()
+  for _ in 0..6 {
+    frame = Frame.of_pixels(noise(edit rng, [1, 50, 1500][rng.below(3)], 16 + rng.below(17)))
+    current = plain_signature(frame)
+    is_cut = history.last_items(2).all(earlier => {
+      List.filled_by(sample_count, i => (earlier[i] - current[i]).abs()).sum() > 128 * sample_count
+    })
+
+    expect detector.observe(frame) == is_cut
+    expect detector.recent[0].map(bin => Int(bin)) == current
+    history.push(current)
+  }
+}
