@@ -11,13 +11,6 @@ pub inline fn of(level: u32) -> u32 {
   u32(dropped_bits) * per_stop + (level >> dropped_bits)
 }
 
-// The same for a level below 2^24, in fewer steps. A float's top bits are its stop and its place in
-// that stop.
-pub inline fn of_small(level: u32) -> u32 {
-  top_bits = F32(i32.wrap(level)).bits() >> 16
-  if level < per_stop { level } else { top_bits -% 133 * per_stop }
-}
-
 // The lowest and the highest level in a bin.
 pub fn levels(bin: Bin) -> (u32, u32) {
   dropped_bits = max(bin / per_stop - 1, 0)

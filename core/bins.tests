@@ -14,10 +14,3 @@ test "a level is within its bin" (level: u32) {
   (lowest, highest) = levels(of(level))
   expect lowest <= level <= highest
 }
-
-test "a float finds the same bin, at both ends of each" {
-  for bin in 0..=of((1 << 24) - 1) {
-    (lowest, highest) = levels(bin)
-    expect of_small(lowest) == bin and of_small(highest) == bin
-  }
-}

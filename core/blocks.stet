@@ -1,7 +1,7 @@
 // The shapes that vector code works in. A *row* is one vector's worth of pixels, which is also a
 // cache line of each plane. A *block* is several rows, so that their work overlaps.
 
-import masks
+import masks { Lane16 }
 
 import ./panel { Costs }
 
@@ -12,22 +12,61 @@ pub const block_size = rows * lanes
 // Floats hold and divide levels exactly only below this, which is 16,777 nits.
 pub const level_limit = 1 << 24
 
-// The processor's own prefetching stops at each page. Half or twice this distance is slower.
+// In pixels. The processor's own prefetching stops at the end of each page.
 const prefetch_distance = 1024
 
 // Starts loading a row that comes well after the one at `start`.
-pub inline fn prefetch(red: [u32], green: [u32], blue: [u32], start: Size) {
-  red.prefetch(start + prefetch_distance)
-  green.prefetch(start + prefetch_distance)
-  blue.prefetch(start + prefetch_distance)
+pub inline fn prefetch(plane: [u32], start: Size) { plane.prefetch(start + prefetch_distance) }
+
+pub inline fn prefetch_block(red: [u32], green: [u32], blue: [u32], start: Size) {
+  for row in 0..rows {
+    prefetch(red, start + row * lanes)
+    prefetch(green, start + row * lanes)
+    prefetch(blue, start + row * lanes)
+  }
 }
 
-pub inline fn any_above(levels: [u32; lanes], limit: u32) -> Bool {
-  masks.bitmask_x16(k => levels[k] > limit) != 0
+// The highest level in one lane of a block.
+pub inline fn lane_top(red: [u32], green: [u32], blue: [u32], lane: Lane16) -> u32 {
+  require red.size == block_size, green.size == block_size, blue.size == block_size
+
+  max(
+    max(level_at(red, green, blue, lane), level_at(red, green, blue, lane + lanes)),
+    max(level_at(red, green, blue, lane + 2 * lanes), level_at(red, green, blue, lane + 3 * lanes)),
+  )
+}
+
+pub inline fn level_at(red: [u32], green: [u32], blue: [u32], i: Size) -> u32 {
+  require i < red.size, i < green.size, i < blue.size
+
+  max(red[i], max(green[i], blue[i]))
+}
+
+// Whether no level in a block is above `limit`. The claim is what frees later arithmetic of its
+// guards, and callers don't use it if this is marked `inline`.
+pub fn is_within(red: [u32], green: [u32], blue: [u32], limit: u32) -> Bool {
+  require red.size == block_size, green.size == block_size, blue.size == block_size
+  claim if result {
+    every k in 0..block_size { max(red[k], max(green[k], blue[k])) <= limit }
+  }
+
+  masks.bitmask_x16(lane => lane_top(red, green, blue, lane) > limit) == 0
+}
+
+// Adds up each lane of one plane of a block.
+pub inline fn lane_sums(plane: [u32]) -> [u32; lanes] {
+  require plane.size == block_size, plane.all(light => light < level_limit)
+
+  var sums = [u32(0); lanes]
+  for k in 0..lanes {
+    sums[k] = plane[k] + plane[k + lanes] + plane[k + 2 * lanes] + plane[k + 3 * lanes]
+  }
+
+  sums
 }
 
 // Each channel's light, added up in each lane. A load is linear, so the costs can wait until the
-// end. Callers add few enough rows that a lane never wraps.
+// end. A lane has room for 256 rows of levels below `level_limit`.
 pub type LightSums {
   red: [u32; lanes] = [0; lanes],
   green: [u32; lanes] = [0; lanes],
@@ -40,9 +79,9 @@ pub inline fn LightSums.add_row(edit self, red: [u32], green: [u32], blue: [u32]
   require red.size >= lanes, green.size >= lanes, blue.size >= lanes
 
   for k in 0..lanes {
-    @red[k] +%= red[k]
-    @green[k] +%= green[k]
-    @blue[k] +%= blue[k]
+    @red[k] += red[k]
+    @green[k] += green[k]
+    @blue[k] += blue[k]
   }
 }
 

@@ -2,7 +2,7 @@
 // answers. Every level here is a whole number that an F32 holds exactly. Only quotients are
 // estimated, and each is then corrected by its exact remainder.
 
-import ./blocks { LightSums, any_above, block_size, lanes, level_limit, rows }
+import ./blocks { LightSums, block_size, is_within, lane_sums, lanes, level_at, level_limit, rows }
 import ./curve { Curve }
 import ./panel { Costs }
 
@@ -10,12 +10,15 @@ import ./panel { Costs }
 // rounded twice, by at most 2^-24 of its size each time, is off by less than a half.
 const peak_limit = 1 << 22
 
-// The most pixels for one call. Any more, and their sums could wrap.
+// The most pixels for one call. Any more, and their sums could overflow.
 pub const max_pixels = lanes * ((1 << 32) / peak_limit)
 
 // An F32 near this has no bits for a fraction. So adding it rounds a number to the nearest whole
 // one, and leaves that in the low bits of the sum.
 const rounder: F32 = 12_582_912.0
+
+type Block = [[F32; lanes]; rows]
+type Scaled = u32 where it < peak_limit
 
 // A knee below half of the peak could take a divisor past `level_limit`. A mapper never chooses
 // one.
@@ -37,35 +40,30 @@ pub simd fn map_blocks(
   lowest_level = F32(max(curve.dark_limit, 1))
   var sums = LightSums.new(), start: Size = 0
   while start + block_size <= red.size {
-    var brightest = [u32(0); lanes], levels = [[F32(0); lanes]; rows]
-    for row in 0..rows {
-      for k in 0..lanes {
-        i = start + row * lanes + k
-        level = max(red[i], max(green[i], blue[i]))
-        brightest[k] = max(brightest[k], level)
-        levels[row][k] = larger(to_float(level), lowest_level)
-      }
-    }
-
-    if not any_above(brightest, u32(curve.unchanged_up_to())) {
-      for row in 0..rows {
-        at = start + row * lanes
-        blocks.prefetch(red, green, blue, at)
-        sums.add_row(red[at..], green[at..], blue[at..])
-      }
-
+    reds = red[start..start + block_size]
+    greens = green[start..start + block_size]
+    blues = blue[start..start + block_size]
+    if is_within(reds, greens, blues, u32(curve.unchanged_up_to())) {
+      blocks.prefetch_block(red, green, blue, start)
+      sums.add_row(lane_sums(reds), lane_sums(greens), lane_sums(blues))
       start += block_size
       continue
     }
 
-    var inverses = [[F32(0); lanes]; rows], shown = copy levels
+    passes_knee = not is_within(reds, greens, blues, u32(curve.knee))
+    if passes_knee and not is_within(reds, greens, blues, level_limit - 1) { break }
+
+    var levels: Block = [[0.0; lanes]; rows], inverses: Block = [[0.0; lanes]; rows]
     for row in 0..rows {
-      for k in 0..lanes { inverses[row][k] = 1.0 / levels[row][k] }
+      for k in 0..lanes {
+        levels[row][k] =
+          larger(to_float(level_at(reds, greens, blues, row * lanes + k)), lowest_level)
+        inverses[row][k] = 1.0 / levels[row][k]
+      }
     }
 
-    if any_above(brightest, u32(curve.knee)) {
-      if any_above(brightest, level_limit - 1) { break }
-
+    var shown = copy levels
+    if passes_knee {
       for row in 0..rows {
         for k in 0..lanes { shown[row][k] = bright_shoulder(curve, levels[row][k]) }
       }
@@ -80,18 +78,10 @@ pub simd fn map_blocks(
       }
     }
 
-    for row in 0..rows {
-      at = start + row * lanes
-      blocks.prefetch(red, green, blue, at)
-      reds = scale_row(red[at..], shown[row], levels[row], inverses[row])
-      greens = scale_row(green[at..], shown[row], levels[row], inverses[row])
-      blues = scale_row(blue[at..], shown[row], levels[row], inverses[row])
-      sums.add_row(reds, greens, blues)
-      for k in 0..lanes { red[at + k] = reds[k] }
-      for k in 0..lanes { green[at + k] = greens[k] }
-      for k in 0..lanes { blue[at + k] = blues[k] }
-    }
-
+    red_sums = scale_block(edit red, start, shown, levels, inverses)
+    green_sums = scale_block(edit green, start, shown, levels, inverses)
+    blue_sums = scale_block(edit blue, start, shown, levels, inverses)
+    sums.add_row(red_sums, green_sums, blue_sums)
     start += block_size
   }
 
@@ -125,25 +115,39 @@ inline fn mix(curve: Curve, dim: F32, bright: F32) -> F32 {
   if is_too_high(rise, gap, part, whole) { mixed - 1.0 } else { mixed }
 }
 
-// Each light times `shown / level`, rounded down.
-inline fn scale_row(
-  lights: [u32],
-  shown: [F32; lanes],
-  levels: [F32; lanes],
-  inverses: [F32; lanes],
+// Multiplies one plane of a block by `shown / level`, rounding down. Returns the sum in each lane.
+inline fn scale_block(
+  edit plane: [u32],
+  start: Size,
+  shown: Block,
+  levels: Block,
+  inverses: Block,
 ) -> [u32; lanes] {
-  require lights.size >= lanes
+  require start + block_size <= plane.size
 
-  var scaled = [u32(0); lanes]
-  for k in 0..lanes {
-    light = to_float(lights[k])
-    guess = light.mul_add(shown[k] * inverses[k], rounder)
+  var scaled = [[Scaled(0); lanes]; rows], sums = [u32(0); lanes]
+  for row in 0..rows {
+    at = start + row * lanes
+    blocks.prefetch(plane, at)
+    for k in 0..lanes {
+      scaled[row][k] = scale(plane[at + k], shown[row][k], levels[row][k], inverses[row][k])
+    }
 
-    // `larger` changes nothing, but it shows that this isn't NaN, which `bits` would test for.
-    scaled[k] = larger(round_down(guess, light, shown[k], levels[k]), rounder).bits() % peak_limit
+    for k in 0..lanes { plane[at + k] = scaled[row][k] }
   }
 
-  scaled
+  for k in 0..lanes {
+    sums[k] = scaled[0][k] + scaled[1][k] + scaled[2][k] + scaled[3][k]
+  }
+
+  sums
+}
+
+inline fn scale(light: u32, shown: F32, level: F32, inverse: F32) -> Scaled {
+  guess = to_float(light).mul_add(shown * inverse, rounder)
+
+  // `larger` changes nothing, but it shows that this isn't NaN, which `bits` would test for.
+  larger(round_down(guess, to_float(light), shown, level), rounder).bits() % peak_limit
 }
 
 // Rounds `a * b / divisor` down, given a guess that's one of the whole numbers on either side of

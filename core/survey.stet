@@ -7,7 +7,7 @@
 import parallel
 
 import ./bins
-import ./blocks { LightSums, any_above, block_size, lanes, rows }
+import ./blocks { LightSums, block_size, is_within, lane_sums, lanes }
 import ./curve { PanelLight }
 import ./panel { Costs }
 import ./picture { Frame, Pixel }
@@ -131,30 +131,21 @@ simd fn survey_band(
       reds = red[start..start + block_size]
       greens = green[start..start + block_size]
       blues = blue[start..start + block_size]
-      var tops = [u32(0); lanes]
-      for row in 0..rows {
-        blocks.prefetch(red, green, blue, start + row * lanes)
-        for k in 0..lanes {
-          i = row * lanes + k
-          tops[k] = max(tops[k], max(reds[i], max(greens[i], blues[i])))
-        }
+      blocks.prefetch_block(red, green, blue, start)
+      for k in 0..lanes {
+        highest[k] = max(highest[k], blocks.lane_top(reds, greens, blues, k))
       }
 
-      for k in 0..lanes { highest[k] = max(highest[k], tops[k]) }
-      if not any_above(tops, u32(floor)) {
-        for row in 0..rows {
-          at = row * lanes
-          sums.add_row(reds[at..], greens[at..], blues[at..])
-        }
-
+      if is_within(reds, greens, blues, u32(floor)) {
+        sums.add_row(lane_sums(reds), lane_sums(greens), lane_sums(blues))
         continue
       }
 
       marked |= u64(1) << block
-      if any_above(tops, small_limit) {
-        binned.add_block(costs, reds, greens, blues)
-      } else {
+      if is_within(reds, greens, blues, small_limit) {
         binned.add_small_block(costs, reds, greens, blues)
+      } else {
+        binned.add_block(costs, reds, greens, blues)
       }
     }
 
@@ -164,23 +155,22 @@ simd fn survey_band(
 
   // The last block may be short.
   end = red.size.round_down(block_size)
-  var brightest: u32 = 0
-  for i in end..red.size {
-    brightest = max(brightest, max(red[i], max(green[i], blue[i])))
-  }
-
+  var brightest: u32 = 0, last_load = 0
   for i in end..red.size {
     pixel = Pixel { red: red[i], green: green[i], blue: blue[i] }
-    if brightest > floor {
-      marks[end / stretch_size] |= u64(1) << (end / block_size % 64)
-      binned.add_pixel(costs, pixel)
-    } else {
-      unmarked_load += costs.load(pixel)
-    }
+    brightest = max(brightest, pixel.level())
+    last_load += costs.load(pixel)
+  }
+
+  if brightest > floor {
+    marks[end / stretch_size] |= u64(1) << (end / block_size % 64)
+    binned.add_block(costs, red[end..], green[end..], blue[end..])
+  } else {
+    unmarked_load += last_load
   }
 
   for level in highest { brightest = max(brightest, level) }
   if marks.all(marked => marked == 0) { return BandSurvey { brightest, unmarked_load } }
 
-  BandSurvey.new(brightest, unmarked_load, binned.loads(brightest))
+  BandSurvey.new(brightest, unmarked_load, binned.by_bin(brightest))
 }

@@ -1,53 +1,77 @@
-// Adds up one band's load by bin. Vectors work out each pixel's bin and load, and then plain code
+// Adds up one band's load by bin. Vectors work out each pixel's slot and load, and then plain code
 // adds them in, which is most of the cost of a survey.
+
+import hint
 
 import ./bins
 import ./blocks { block_size, level_limit }
 import ./panel { Costs }
 import ./picture { Pixel }
 
-// Any more, and their load could overflow.
+// The most pixels for one tally. Any more, and their load could overflow.
 pub const max_pixels = 1 << 17
 
-type Place = u32 where it < bins.count
+// The pixels that a loop adds in one pass. Unrolled much further, it can be over twice as slow,
+// depending on where its code lands.
+const group_size = 4
+
+// A vector finds a level's bin by converting it to a float, and taking five bits of the exponent
+// and seven of the fraction. That *slot* is different for each bin, apart from black, which has no
+// load.
+const slot_count = 32 * bins.per_stop
+type Slot = u32 where it < slot_count
+
+// From `bins.per_stop` up, the slots are in the order of the bins, and this far ahead of them.
+const slot_offset = 5 * bins.per_stop
+
+inline fn slot_of_exact(level: F32) -> Slot { (level.bits() >> 16) % slot_count }
+
+// Clearing the ninth bit from the top keeps a large level from being rounded into the next bin.
+inline fn slot_of(level: u32) -> Slot { slot_of_exact(F32(level & ~(level >> 8))) }
+
+// Neighbors often share a bin, and each addition to one total has to wait for the last. So they
+// take turns between two, which is nearly twice as fast on a flat picture. With grain, four are
+// slower.
+type Totals = [[Int; padded_count]; 2]
+
+// If a slot's two totals were a whole number of pages apart, the processor would take them for the
+// same one, and wait after all.
+const padded_count = slot_count + 256
 
 pub type Tally {
-  // Neighbors often share a bin, and each addition to one total has to wait for the last. So they
-  // take turns between two, which is nearly twice as fast on a flat picture. With grain, four
-  // are slower.
-  totals: [[Int; bins.count]; 2] = [[0; bins.count]; 2],
+  totals: Totals = [[0; padded_count]; 2],
   // Scratch space, which is here so that it isn't cleared for each block.
-  places: [Place; block_size] = [0; block_size],
+  slots: [Slot; block_size] = [0; block_size],
+  loads: [Int; block_size] = [0; block_size],
   small_loads: [u32; block_size] = [0; block_size],
 }
 
 pub inline fn Tally.new() -> Tally { Tally {} }
 
-pub inline fn Tally.add_pixel(edit self, costs: Costs, pixel: Pixel) {
-  @totals[0][bins.of(pixel.level())] += costs.load(pixel)
-}
+// Adds a block, which may be short.
+pub simd fn Tally.add_block(edit self, costs: Costs, red: [u32], green: [u32], blue: [u32]) {
+  require red.size <= block_size, green.size == red.size, blue.size == red.size
 
-pub inline fn Tally.add_block(edit self, costs: Costs, red: [u32], green: [u32], blue: [u32]) {
-  require red.size == block_size, green.size == block_size, blue.size == block_size
-
-  var places = [u32(0); block_size], loads = [0; block_size]
-  for k in 0..block_size {
+  hint.no_inline()  // If the size were known, the loops would be unrolled. See `group_size`.
+  for k in 0..red.size {
     pixel = Pixel { red: red[k], green: green[k], blue: blue[k] }
-    places[k] = bins.of(pixel.level())
-    loads[k] = costs.load(pixel)
+    @slots[k] = slot_of(pixel.level())
+    @loads[k] = costs.load(pixel)
   }
 
-  for k in 0..block_size { @totals[k % 2][places[k]] += loads[k] }
+  for k in 0..red.size { @totals[k % 2][@slots[k]] += @loads[k] }
 }
 
-// Up to this level, a pixel's load fits in 32 bits, and a float can find its bin. On a large
-// television it's about 3,500 nits.
+// Up to this level, a pixel's load fits in 32 bits, and its level in a float. On a large television
+// it's about 3,500 nits.
 pub fn small_limit(costs: Costs) -> u32 {
+  claim result < level_limit
+  claim Int(result) * costs.red + Int(result) * costs.green + Int(result) * costs.blue < 1 << 32
+
   min(u32.max_value() / (costs.red + costs.green + costs.blue), level_limit - 1)
 }
 
-// A quicker `add_block`, for one with no level above `small_limit`. So no load wraps, and nor does
-// a total of `max_pixels` loads.
+// A quicker `add_block`, for one that's within `small_limit`.
 pub inline fn Tally.add_small_block(
   edit self,
   costs: Costs,
@@ -56,16 +80,24 @@ pub inline fn Tally.add_small_block(
   blue: [u32],
 ) {
   require red.size == block_size, green.size == block_size, blue.size == block_size
+  require every k in 0..block_size { max(red[k], max(green[k], blue[k])) <= small_limit(costs) }
 
   for k in 0..block_size {
-    @places[k] = bins.of_small(max(red[k], max(green[k], blue[k])))
-    @small_loads[k] = costs.red *% red[k] +% costs.green *% green[k] +% costs.blue *% blue[k]
+    @slots[k] = slot_of_exact(F32(i32(max(red[k], max(green[k], blue[k])))))
+    @small_loads[k] = costs.red * red[k] + costs.green * green[k] + costs.blue * blue[k]
   }
 
-  for k in 0..block_size { @totals[k % 2][@places[k]] +%= Int(@small_loads[k]) }
+  for first in 0..block_size by group_size {
+    for k in 0..group_size { @totals[k % 2][@slots[first + k]] += @small_loads[first + k] }
+  }
 }
 
 // The load in each bin, up to the one that holds `brightest`.
-pub inline fn Tally.loads(self, brightest: u32) -> List<Int> {
-  List.filled_by(bins.of(brightest) + 1, bin => @totals[0][bin] + @totals[1][bin])
+pub inline fn Tally.by_bin(self, brightest: u32) -> List<Int> {
+  var loads = List.filled(bins.of(brightest) + 1, 0)
+  for level in 1..min(bins.per_stop, loads.size) { loads[level] = @total(slot_of(u32(level))) }
+  for bin in bins.per_stop..loads.size { loads[bin] = @total(u32(bin + slot_offset)) }
+  loads
 }
+
+inline fn Tally.total(self, slot: Slot) -> Int { @totals[0][slot] + @totals[1][slot] }

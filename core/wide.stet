@@ -18,10 +18,7 @@ pub simd fn map_blocks(
 
   var load = 0, start: Size = 0
   while start + block_size <= red.size {
-    for row in 0..blocks.rows {
-      blocks.prefetch(red, green, blue, start + row * blocks.lanes)
-    }
-
+    blocks.prefetch_block(red, green, blue, start)
     edit reds = red[start..start + block_size]
     edit greens = green[start..start + block_size]
     edit blues = blue[start..start + block_size]
