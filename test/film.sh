@@ -1,6 +1,12 @@
 #!/bin/sh
-# Every pixel and setting of the 4K film has to stay as it was before the package was tuned.
+# Every pixel and setting of the 4K film has to stay as it was before the package was tuned. This
+# makes its own builds, so that it runs optimized code, both with AVX-512 and without.
 set -e
-report=$("$PROGRAM" film)
-echo "$report"
-echo "$report" | grep -qx 'digest: c2e57049f9de6e0f'
+folder=$(mktemp -d)
+trap 'rm -rf "$folder"' EXIT
+for flag in "" --no-avx512; do
+  stet build src/bench/main.stet $flag -o "$folder/bench"
+  report=$("$folder/bench" film)
+  echo "$report"
+  echo "$report" | grep -qx 'digest: c2e57049f9de6e0f'
+done

@@ -16,6 +16,9 @@ const television = Panel {
   costs: Costs { red: 350, green: 300, blue: 550 },
 }
 
+// It's too bright for F32, so it gets the other vector code.
+const billboard = Panel { ..television, peak_nits: 10_000, budget_milliwatts: 2_400_000 }
+
 table Screen | title: Str | pixel_count: Size {
   tiny       | "10x10"    | 10 * 10
   full_hd    | "1080p"    | 1920 * 1080
@@ -90,11 +93,16 @@ fn row_digest(frame: Frame, y: Int) -> u64 {
 
 fn show_stills() {
   for screen in Screen.all {
-    for picture in Picture.all {
-      (fit_time, plain_time) = measure(draw(picture, screen.pixel_count))
-      Console.print("{screen.title} {picture.name}: fit {fit_time}, plain curve alone {plain_time}")
-    }
+    for picture in Picture.all { show(television, screen, picture) }
   }
+
+  show(billboard, :eight_k, :gray_ramp)
+}
+
+fn show(panel: Panel, screen: Screen, picture: Picture) {
+  (fit_time, plain_time) = measure(panel, draw(picture, screen.pixel_count))
+  title = "{screen.title} {picture.name} at {panel.peak_nits} nits"
+  Console.print("{title}: fit {fit_time}, plain curve alone {plain_time}")
 }
 
 fn draw(picture: Picture, pixel_count: Size) -> Frame {
@@ -115,8 +123,8 @@ fn plane(picture: Picture, pixel_count: Size, edit rng: random.Rng) -> List<u32>
 }
 
 // Returns the median time of a fit, and the time that the plain version took to check one.
-fn measure(input: Frame) -> (Duration, Duration) {
-  var mapper = Mapper.new(television, 60), output = copy input
+fn measure(panel: Panel, input: Frame) -> (Duration, Duration) {
+  var mapper = Mapper.new(panel, 60), output = copy input
   curve = mapper.fit(edit output).curve
   plain_start = Clock.monotonic()
   check_against_plain(curve, input, output)
