@@ -85,6 +85,10 @@ pub fn Pacer.next(edit self, survey: Survey, is_cut: Bool) -> (Curve, Change) {
 }
 
 fn Pacer.next_knee(self, brightest: u32, is_cut: Bool) -> PanelLight {
+  claim if not is_cut and @previous is some(before) {
+    is_slow(before.knee, result, @frames_per_second)
+  }
+
   if is_cut { return ideal_knee(@panel, brightest) }
 
   var recent_brightest = brightest
