@@ -145,7 +145,7 @@ simd fn survey_band(
       if is_within(reds, greens, blues, small_limit) {
         binned.add_small_block(costs, reds, greens, blues)
       } else {
-        binned.add_block(costs, reds, greens, blues)
+        binned.add_first_block(costs, red[start..], green[start..], blue[start..])
       }
     }
 
@@ -164,7 +164,7 @@ simd fn survey_band(
 
   if brightest > floor {
     marks[end / stretch_size] |= u64(1) << (end / block_size % 64)
-    binned.add_block(costs, red[end..], green[end..], blue[end..])
+    binned.add_first_block(costs, red[end..], green[end..], blue[end..])
   } else {
     unmarked_load += last_load
   }

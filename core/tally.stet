@@ -1,8 +1,6 @@
 // Adds up one band's load by bin. Vectors work out each pixel's slot and load, and then plain code
 // adds them in, which is most of the cost of a survey.
 
-import hint
-
 import ./bins
 import ./blocks { block_size, level_limit }
 import ./panel { Costs }
@@ -48,18 +46,25 @@ pub type Tally {
 
 pub inline fn Tally.new() -> Tally { Tally {} }
 
-// Adds a block, which may be short.
-pub simd fn Tally.add_block(edit self, costs: Costs, red: [u32], green: [u32], blue: [u32]) {
-  require red.size <= block_size, green.size == red.size, blue.size == red.size
+// Adds the first block of these planes, which may be short. Its size isn't a constant, so its loops
+// aren't unrolled (see `group_size`).
+pub inline fn Tally.add_first_block(
+  edit self,
+  costs: Costs,
+  red: [u32],
+  green: [u32],
+  blue: [u32],
+) {
+  require green.size == red.size, blue.size == red.size
 
-  hint.no_inline()  // If the size were known, the loops would be unrolled. See `group_size`.
-  for k in 0..red.size {
+  size = min(red.size, block_size)
+  for k in 0..size {
     pixel = Pixel { red: red[k], green: green[k], blue: blue[k] }
     @slots[k] = slot_of(pixel.level())
     @loads[k] = costs.load(pixel)
   }
 
-  for k in 0..red.size { @totals[k % 2][@slots[k]] += @loads[k] }
+  for k in 0..size { @totals[k % 2][@slots[k]] += @loads[k] }
 }
 
 // Up to this level, a pixel's load fits in 32 bits, and its level in a float. On a large television
@@ -71,7 +76,7 @@ pub fn small_limit(costs: Costs) -> u32 {
   min(u32.max_value() / (costs.red + costs.green + costs.blue), level_limit - 1)
 }
 
-// A quicker `add_block`, for one that's within `small_limit`.
+// A quicker way to add a whole block that's within `small_limit`.
 pub inline fn Tally.add_small_block(
   edit self,
   costs: Costs,

@@ -4,7 +4,7 @@ test "both ends of every bin are tallied in that bin" {
   var tally = Tally.new(), expected = List<Int>()
   for bin in 0..bins.count {
     (lowest, highest) = bins.levels(bin)
-    tally.add_block(costs, [lowest, 0], [0, highest], [0, 0])
+    tally.add_first_block(costs, [lowest, 0], [0, highest], [0, 0])
     expected.push(Int(lowest) + 2 * Int(highest))
   }
 
