@@ -36,21 +36,25 @@ Pixel { red: 911262, green: 455631, blue: 0 }
 To see the settings follow a short film, run `stet build demo/main.stet -o tmp/demo && tmp/demo`.
 
 ## How it works
-1. A SIMD pass estimates each pixel's power, and totals it by brightness (core/survey.stet).
+1. A SIMD pass estimates each pixel's power, and marks the blocks of 64 pixels that a curve might change. It totals those by brightness, and only adds up the rest (core/survey.stet). While a scene is within the budget, only its highlights are marked.
 2. Those totals bound the power under any curve, so the brightest safe one is known before a pixel is changed (core/choosing.stet). Its *knee* is where highlights start to bend toward the peak, and its *ceiling* comes down to save power (core/curve.stet).
 3. The curve moves toward one that suits the whole of the last second (core/pacing.stet), or jumps at a cut (core/cuts.stet).
-4. A second SIMD pass applies it, and measures the exact power (core/mapping.stet).
+4. A second SIMD pass applies it, and measures the exact power of the result (core/mapping.stet). It skips the unmarked blocks if the curve leaves them alone. It works in F32 and corrects each quotient by its remainder (core/narrow.stet), or in F64 for a peak above 4,194 nits (core/wide.stet).
 
 Everything above the dark tones shares a power saving, so in a scene that's bright all over, even a small highlight stays well below the peak.
 
 ## Speed
-These are times for a frame that's all highlights, on a 2.7 GHz Xeon, from `stet build src/bench/main.stet -o tmp/bench && tmp/bench stills`.
+These are times for a frame of a made-up 4K film, from `stet build src/bench/main.stet -o tmp/bench && tmp/bench film`. The machine was a shared 2.7 GHz Xeon, where they vary by a quarter, and whose cache holds a whole frame.
 
-| | 1080p | 4K | 8K |
-|-|-|-|-|
-| Four cores, AVX-512 | 2.5 ms | 9.5 ms | 38 ms |
+| | Night | Interior | Daylight, over the budget | All 600 frames |
+|-|-|-|-|-|
+| Four cores, AVX-512 | 1.6 ms | 2.1 ms | 5 ms | 1.8 s |
+| Four cores, AVX2 | 1.7 ms | 2.3 ms | 6.5 ms | 2.1 s |
+| One core, AVX-512 | 6.4 ms | 8 ms | 16 ms | 6.1 s |
 
-A 4K frame takes 15 ms with only AVX2, and 36 ms on one core, where the plain curve alone takes about 160 ms. Pixels above 16,777 nits, which no PQ film has, go through the plain code, and a 4K frame full of them takes 44 ms on four cores.
+A night frame takes little longer than reading it once. Besides the frame, the package uses about 3 MB.
+
+`tmp/bench stills` times other sizes and pictures. On four cores, a 4K frame that's all highlights takes 6 ms, where the plain curve alone takes about 160 ms on one. Pixels above 16,777 nits, which no PQ film has, go through the plain code, and a 4K frame full of them takes 45 ms. The F32 code is built on fused multiply-adds, and hasn't been timed on a processor without them.
 
 ## What's proved, and what isn't
 **Proved of the plain fixed-point curve,** for every curve and pixel:
@@ -66,5 +70,6 @@ A 4K frame takes 15 ms with only AVX2, and 36 ms on one core, where the plain cu
 
 **Only tested:**
 - The SIMD passes match the plain versions exactly, in pixels and in power, and `fit` applies the curve that was chosen. The proofs above reach real frames only through this. The tests include the hardest roundings, and every pixel of frames up to 8K in the built program.
+- Skipping blocks changes no pixel and no setting.
 - A drop is forced only when the budget needs it, steady patches don't pump, the curve holds still through a strobe, and it recovers afterward.
 - Cuts are found, and motion, fades and repeated flashes aren't taken for them. All of the test pictures are made up.
