@@ -48,12 +48,7 @@ fn BandSurvey.new(brightest: u32, unmarked_load: Int, loads: [Int]) -> BandSurve
 
 pub fn Survey.of(frame: Frame, costs: Costs, floor: PanelLight) -> Survey {
   var marks = List<u64>.filled(frame.pixel_count().ceil_div(stretch_size), 0)
-  var bands = List.filled(frame.pixel_count().ceil_div(band_size), BandSurvey {
-    brightest: 0,
-    unmarked_load: 0,
-    loads: [],
-  })
-
+  var bands = List.filled(frame.pixel_count().ceil_div(band_size), BandSurvey {})
   parallel.each_index(bands.size, band => {
     bands[band] = survey_band(
       costs,
