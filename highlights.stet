@@ -46,7 +46,8 @@ pub type Mapper { pacer: Pacer, detector: CutDetector }
 
 // Round the frame rate to a whole number, such as 24 for 23.976.
 pub fn Mapper.new(panel: Panel, frames_per_second: FramesPerSecond) -> Mapper {
-  claim result.panel() == panel
+  claim result.panel() == panel and result.frames_per_second() == frames_per_second
+  claim result.last_curve() is none
 
   Mapper {
     pacer: Pacer.new(panel, frames_per_second),
@@ -56,11 +57,22 @@ pub fn Mapper.new(panel: Panel, frames_per_second: FramesPerSecond) -> Mapper {
 
 pub fn Mapper.panel(self) -> Panel { @pacer.panel }
 
+pub spec fn Mapper.frames_per_second(self) -> Int { @pacer.frames_per_second }
+
+pub spec fn Mapper.last_curve(self) -> Curve? { @pacer.previous }
+
 // Replaces the frame's light with what the panel should show.
 pub fn Mapper.fit(edit self, edit frame: Frame, scene: Scene = :unknown) -> Settings {
-  claim @panel() == (old self).panel()
+  claim @panel() == (old self).panel() and @frames_per_second() == (old self).frames_per_second()
+  claim @last_curve() == result.curve
   claim result.curve.peak == @panel().peak_nits * 1000
   claim result.curve.dark_limit == @panel().full_screen_white() / 4
+
+  // The picture doesn't pump.
+  claim if result.change is not :cut {
+    (old self).last_curve() is some(before)
+      and pacing.moves_slowly(before, result.curve, result.change, @frames_per_second())
+  }
 
   // The detector sees every frame, so that it can take over if the caller stops saying.
   seems_new = @detector.observe(frame)

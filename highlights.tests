@@ -132,6 +132,16 @@ test "steady patches move under 1% a frame, unless they dim to keep the budget" 
   }
 }
 
+test "a lamp takes as long to recover from a flash at any frame rate" {
+  rate = FramesPerSecond(each(24, 60, 120, 240))
+  var mapper = Mapper.new(television, rate)
+  dimmed = mapper.show(room(3000), :new).1.curve.ceiling
+
+  // After a second's wait, a second at 25% compounds to 28%.
+  for _ in 1..2 * rate { _ = mapper.show(room(5), :same) }
+  expect mapper.show(room(5), :same).1.curve.ceiling * 100 / dimmed == 128
+}
+
 fn room(wall_nits: u32) -> List<Pixel> {
   [Pixel.gray(4000 * nit)] + List.filled(99, Pixel.gray(wall_nits * nit))
 }

@@ -24,8 +24,8 @@ data Demand { brightest: u32, affordable_ceiling: PanelLight }
 
 pub type Pacer {
   pub readonly panel: Panel,
-  frames_per_second: FramesPerSecond,
-  previous: Curve? = none,
+  pub readonly frames_per_second: FramesPerSecond,
+  pub readonly previous: Curve? = none,
   // The scene's last second. The curve heads for what would suit all of those frames, so that it
   // holds still through a flicker or a strobe.
   recent: Deque<Demand> = Deque(),
@@ -53,31 +53,15 @@ pub fn Pacer.next(edit self, survey: Survey, is_cut: Bool) -> (Curve, Change) {
   claim result.0.peak == @panel.peak() and result.0.dark_limit == dark_limit(@panel)
   claim (result.1 is :cut) == (is_cut or old @previous is none)
   claim if not is_cut and old @previous is some(before) {
-    is_slow(before.knee, result.0.knee, @frames_per_second)
-      and is_slow(before.ceiling, result.0.ceiling, @frames_per_second) == (result.1 is :eased)
-      and (result.1 is :eased or result.0.ceiling < before.ceiling)
+    moves_slowly(before, result.0, result.1, @frames_per_second)
   }
 
   knee = @next_knee(survey.brightest, is_cut)
-  if is_cut {
-    @previous = none
-    @recent.clear()
-  }
-
   affordable = affordable_curve(@panel, knee, survey)
+  (ceiling, change) = @next_ceiling(affordable.ceiling, is_cut)
+  curve = Curve { ..affordable, ceiling }
 
-  var target = affordable.ceiling
-  for demand in @recent { target = min(target, demand.affordable_ceiling) }
-  eased_ceiling = step_toward(target, @previous?.ceiling, @frames_per_second)
-  curve = Curve { ..affordable, ceiling: min(eased_ceiling, affordable.ceiling) }
-  change: Change = if @previous is none {
-    :cut
-  } else if curve.ceiling < eased_ceiling {
-    :forced
-  } else {
-    :eased
-  }
-
+  if is_cut { @recent.clear() }
   @previous = curve
   @recent.push_back(Demand { brightest: survey.brightest, affordable_ceiling: affordable.ceiling })
   if @recent.size > @frames_per_second { _ = @recent.pop_front() }
@@ -96,15 +80,44 @@ fn Pacer.next_knee(self, brightest: u32, is_cut: Bool) -> PanelLight {
   step_toward(ideal_knee(@panel, recent_brightest), @previous?.knee, @frames_per_second)
 }
 
+fn Pacer.next_ceiling(self, affordable: PanelLight, is_cut: Bool) -> (PanelLight, Change) {
+  claim (result.1 is :cut) == (is_cut or @previous is none)
+  claim if not is_cut and @previous is some(before) {
+    is_slow(before.ceiling, result.0, @frames_per_second) == (result.1 is :eased)
+      and (result.1 is :eased or result.0 < before.ceiling)
+  }
+
+  if is_cut or @previous is none { return (affordable, :cut) }
+
+  var target = affordable
+  for demand in @recent { target = min(target, demand.affordable_ceiling) }
+  eased = step_toward(target, @previous?.ceiling, @frames_per_second)
+  if eased > affordable { (affordable, :forced) } else { (eased, :eased) }
+}
+
 // One frame's move toward a target. The first frame of a scene goes straight there.
 fn step_toward(
   target: PanelLight,
   previous: PanelLight?,
   frames_per_second: FramesPerSecond,
 ) -> PanelLight {
+  claim if previous is some(before) { is_slow(before, result, frames_per_second) }
+
   from = previous else return target
   step = max(from * percent_per_second / (100 * Int(frames_per_second)), 1)
   Int(target).clamp(from - step, from + step)
+}
+
+// Neither setting moves quickly, apart from a drop in the ceiling that's reported as `:forced`.
+pub spec fn moves_slowly(
+  before: Curve,
+  after: Curve,
+  change: Change,
+  frames_per_second: Int,
+) -> Bool {
+  is_slow(before.knee, after.knee, frames_per_second)
+    and is_slow(before.ceiling, after.ceiling, frames_per_second) == (change is :eased)
+    and (change is :eased or after.ceiling < before.ceiling)
 }
 
 // At most a quarter of the value in a second's frames, or the smallest step that there is.
