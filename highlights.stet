@@ -12,6 +12,8 @@ import ./core/pacing { Pacer }
 import ./core/panel
 import ./core/picture
 
+pub type Demand = pacing.Demand
+
 pub type PanelLight = curve.PanelLight
 
 // Light is linear, and counted in thousandths of a nit.
@@ -47,7 +49,7 @@ pub type Mapper { pacer: Pacer, detector: CutDetector }
 // Round the frame rate to a whole number, such as 24 for 23.976.
 pub fn Mapper.new(panel: Panel, frames_per_second: FramesPerSecond) -> Mapper {
   claim result.panel() == panel and result.frames_per_second() == frames_per_second
-  claim result.last_curve() is none
+  claim result.last_curve() is none and result.last_second() == []
 
   Mapper {
     pacer: Pacer.new(panel, frames_per_second),
@@ -61,8 +63,12 @@ pub spec fn Mapper.frames_per_second(self) -> Int { @pacer.frames_per_second }
 
 pub spec fn Mapper.last_curve(self) -> Curve? { @pacer.previous }
 
+// What each of the scene's latest frames asked of the curve, oldest first.
+pub spec fn Mapper.last_second(self) -> [pacing.Demand] { @pacer.recent.items() }
+
 // Replaces the frame's light with what the panel should show.
 pub fn Mapper.fit(edit self, edit frame: Frame, scene: Scene = :unknown) -> Settings {
+  spec earlier = if result.change is :cut { [] } else { (old self).last_second() }
   claim @panel() == (old self).panel() and @frames_per_second() == (old self).frames_per_second()
   claim @last_curve() == result.curve
   claim result.curve.peak == @panel().peak_nits * 1000
@@ -73,6 +79,19 @@ pub fn Mapper.fit(edit self, edit frame: Frame, scene: Scene = :unknown) -> Sett
     (old self).last_curve() is some(before)
       and pacing.moves_slowly(before, result.curve, result.change, @frames_per_second())
   }
+
+  // The curve keeps up with the scene's last second, and so recovers from anything before that.
+  claim @last_second().last() is some(latest)
+    and latest.brightest == result.brightest_input
+    and @last_second() == (earlier + [latest]).last_items(@frames_per_second())
+    and pacing.follows(
+      @panel(),
+      earlier + [latest],
+      (old self).last_curve(),
+      result.curve,
+      result.change,
+      @frames_per_second(),
+    )
 
   // The detector sees every frame, so that it can take over if the caller stops saying.
   seems_new = @detector.observe(frame)

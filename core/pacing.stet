@@ -20,7 +20,7 @@ pub type Change =
   | forced
 
 // What one frame asked of the curve.
-data Demand { brightest: u32, affordable_ceiling: PanelLight }
+pub data Demand { brightest: u32, affordable_ceiling: PanelLight }
 
 pub type Pacer {
   pub readonly panel: Panel,
@@ -28,8 +28,9 @@ pub type Pacer {
   pub readonly previous: Curve? = none,
   // The scene's last second. The curve heads for what would suit all of those frames, so that it
   // holds still through a flicker or a strobe.
-  recent: Deque<Demand> = Deque(),
+  pub readonly recent: Deque<Demand> = Deque(),
 }
+  claim @recent.size <= @frames_per_second and @recent.is_empty() == (@previous is none)
 
 pub fn Pacer.new(panel: Panel, frames_per_second: FramesPerSecond) -> Pacer {
   Pacer { panel, frames_per_second }
@@ -48,6 +49,7 @@ pub fn Pacer.survey(self, frame: Frame, is_cut: Bool) -> Survey {
 }
 
 pub fn Pacer.next(edit self, survey: Survey, is_cut: Bool) -> (Curve, Change) {
+  spec earlier = if is_cut { [] } else { (old @recent).items() }
   claim @panel == old @panel and @frames_per_second == old @frames_per_second
   claim @previous == result.0
   claim result.0.peak == @panel.peak() and result.0.dark_limit == dark_limit(@panel)
@@ -55,6 +57,12 @@ pub fn Pacer.next(edit self, survey: Survey, is_cut: Bool) -> (Curve, Change) {
   claim if not is_cut and old @previous is some(before) {
     moves_slowly(before, result.0, result.1, @frames_per_second)
   }
+
+  claim @recent.last() is some(latest)
+    and latest.brightest == survey.brightest
+    and latest.affordable_ceiling == affordable_curve(@panel, result.0.knee, survey).ceiling
+    and @recent.items() == (earlier + [latest]).last_items(@frames_per_second)
+    and follows(@panel, earlier + [latest], old @previous, result.0, result.1, @frames_per_second)
 
   knee = @next_knee(survey.brightest, is_cut)
   affordable = affordable_curve(@panel, knee, survey)
@@ -73,10 +81,22 @@ fn Pacer.next_knee(self, brightest: u32, is_cut: Bool) -> PanelLight {
     is_slow(before.knee, result, @frames_per_second)
   }
 
+  claim heads_for(
+    ideal_knee(@panel, max(brightest, if is_cut { 0 } else { brightest_of(@recent.items()) })),
+    if is_cut { none } else { @previous?.knee },
+    result,
+    @frames_per_second,
+  )
+
   if is_cut { return ideal_knee(@panel, brightest) }
 
   var recent_brightest = brightest
-  for demand in @recent { recent_brightest = max(recent_brightest, demand.brightest) }
+  for done, demand in @recent {
+    invariant recent_brightest == max(brightest, brightest_of(@recent.items()[..done]))
+
+    recent_brightest = max(recent_brightest, demand.brightest)
+  }
+
   step_toward(ideal_knee(@panel, recent_brightest), @previous?.knee, @frames_per_second)
 }
 
@@ -87,10 +107,27 @@ fn Pacer.next_ceiling(self, affordable: PanelLight, is_cut: Bool) -> (PanelLight
       and (result.1 is :eased or result.0 < before.ceiling)
   }
 
+  claim result.0 <= affordable
+  claim if result.1 is :eased {
+    heads_for(
+      min(affordable, lowest_ceiling_of(@recent.items())),
+      @previous?.ceiling,
+      result.0,
+      @frames_per_second,
+    )
+  } else {
+    result.0 == affordable
+  }
+
   if is_cut or @previous is none { return (affordable, :cut) }
 
   var target = affordable
-  for demand in @recent { target = min(target, demand.affordable_ceiling) }
+  for done, demand in @recent {
+    invariant target == min(affordable, lowest_ceiling_of(@recent.items()[..done]))
+
+    target = min(target, demand.affordable_ceiling)
+  }
+
   eased = step_toward(target, @previous?.ceiling, @frames_per_second)
   if eased > affordable { (affordable, :forced) } else { (eased, :eased) }
 }
@@ -102,6 +139,7 @@ fn step_toward(
   frames_per_second: FramesPerSecond,
 ) -> PanelLight {
   claim if previous is some(before) { is_slow(before, result, frames_per_second) }
+  claim heads_for(target, previous, result, frames_per_second)
 
   from = previous else return target
   step = max(from * percent_per_second / (100 * Int(frames_per_second)), 1)
@@ -124,4 +162,49 @@ pub spec fn moves_slowly(
 spec fn is_slow(before: Int, after: Int, frames_per_second: Int) -> Bool {
   distance = (after - before).abs()
   distance <= 1 or 4 * frames_per_second * distance <= before
+}
+
+// The curve goes as fast as it may toward the best one that suits all of these frames, the last of
+// which is being shown. A ceiling that jumps lands on the one that this frame can afford.
+pub spec fn follows(
+  panel: Panel,
+  demands: [Demand],
+  before: Curve?,
+  after: Curve,
+  change: Change,
+  frames_per_second: Int,
+) -> Bool {
+  latest = demands.last() else return false
+  knee = ideal_knee(panel, brightest_of(demands))
+  ceiling = lowest_ceiling_of(demands)
+  after.ceiling <= latest.affordable_ceiling
+    and heads_for(
+      knee,
+      if change is :cut { none } else { before?.knee },
+      after.knee,
+      frames_per_second,
+    )
+    and if change is :eased {
+      heads_for(ceiling, before?.ceiling, after.ceiling, frames_per_second)
+    } else {
+      after.ceiling == latest.affordable_ceiling
+    }
+}
+
+// It reaches the target, or else takes the longest slow step toward it.
+spec fn heads_for(target: Int, before: Int?, after: Int, frames_per_second: Int) -> Bool {
+  from = before else return after == target
+  after == target
+    or (from < after < target and not is_slow(from, after + 1, frames_per_second))
+    or (target < after < from and not is_slow(from, after - 1, frames_per_second))
+}
+
+spec fn brightest_of(demands: [Demand]) -> u32 {
+  last = demands.last() else return 0
+  max(brightest_of(demands[..demands.size - 1]), last.brightest)
+}
+
+spec fn lowest_ceiling_of(demands: [Demand]) -> Int {
+  last = demands.last() else return Int.max_value()
+  min(lowest_ceiling_of(demands[..demands.size - 1]), last.affordable_ceiling)
 }

@@ -51,3 +51,18 @@ test "a lamp that lights up moves the knee slowly, and gets there" {
   for _ in 0..50 { _ = pacer.next(lit, false) }
   expect pacer.next(lit, false).0.knee == 500 * nit
 }
+
+test "the knee waits a second after a lamp dims, and then rises all the way back" {
+  rate = FramesPerSecond(each(24, 120))
+  var pacer = Pacer.new(television, rate)
+  expect pacer.next(room(10, 4000), false).0.knee == 500 * nit
+
+  dimmed = room(10, 900)
+  for _ in 0..rate { expect pacer.next(dimmed, false).0.knee == 500 * nit }
+  for _ in 0..2 * rate {
+    expect 500 * nit < pacer.next(dimmed, false).0.knee < 900 * nit
+  }
+
+  for _ in 0..rate / 2 { _ = pacer.next(dimmed, false) }
+  expect pacer.next(dimmed, false).0.knee == 900 * nit
+}
