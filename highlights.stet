@@ -45,11 +45,12 @@ pub data Settings {
 }
 
 pub type Mapper { pacer: Pacer, detector: CutDetector }
+  claim @detector.frames_remembered == @pacer.frames_per_second
 
 // Round the frame rate to a whole number, such as 24 for 23.976.
 pub fn Mapper.new(panel: Panel, frames_per_second: FramesPerSecond) -> Mapper {
   claim result.panel() == panel and result.frames_per_second() == frames_per_second
-  claim result.last_curve() is none and result.last_second() == []
+  claim result.last_curve() is none and result.last_second() == [] and result.signatures() == []
 
   Mapper {
     pacer: Pacer.new(panel, frames_per_second),
@@ -66,6 +67,9 @@ pub spec fn Mapper.last_curve(self) -> Curve? { @pacer.previous }
 // What each of the scene's latest frames asked of the curve, oldest first.
 pub spec fn Mapper.last_second(self) -> [pacing.Demand] { @pacer.recent.items() }
 
+// How the light was spread in the latest frames, whatever their scenes, newest first.
+pub spec fn Mapper.signatures(self) -> [cuts.Signature] { @detector.recent.items() }
+
 // Replaces the frame's light with what the panel should show.
 pub fn Mapper.fit(edit self, edit frame: Frame, scene: Scene = :unknown) -> Settings {
   spec earlier = if result.change is :cut { [] } else { (old self).last_second() }
@@ -73,6 +77,14 @@ pub fn Mapper.fit(edit self, edit frame: Frame, scene: Scene = :unknown) -> Sett
   claim @last_curve() == result.curve
   claim result.curve.peak == @panel().peak_nits * 1000
   claim result.curve.dark_limit == @panel().full_screen_white() / 4
+
+  // Unless the caller says, a cut is a frame that's unlike every one in the last second.
+  claim (result.change is :cut)
+    == ((old self).last_curve() is none
+      or scene is :new
+      or (scene is :unknown and cuts.is_unlike_all(old frame, (old self).signatures())))
+  claim @signatures()
+    == ([cuts.signature_of(old frame)] + (old self).signatures()).first_items(@frames_per_second())
 
   // The picture doesn't pump.
   claim if result.change is not :cut {

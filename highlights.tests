@@ -164,3 +164,13 @@ test "a lamp doesn't pump with a strobe behind it" {
     expect mapper.show(room(if i % 6 == 0 { 900 } else { 5 }), :unknown).0[0] == lamp
   }
 }
+
+test "a flash is a cut only if there was none in the last second, at any frame rate" {
+  rate = FramesPerSecond(each(24, 60, 120))
+  var mapper = Mapper.new(television, rate)
+  _ = mapper.show(room(900), :unknown)
+  for (period, change) in [(rate, Change.eased), (rate + 1, Change.cut)] {
+    for _ in 1..period { _ = mapper.show(room(5), :same) }
+    expect mapper.show(room(900), :unknown).1.change == change
+  }
+}

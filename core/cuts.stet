@@ -10,22 +10,29 @@ import ./picture { Frame, nit }
 const sample_count = 1024
 
 // The bins of a sample of a frame's pixels, from darkest to brightest.
-type Signature = [u16; sample_count]
+pub type Signature = [u16; sample_count]
 
 pub type CutDetector {
-  frames_remembered: Size,
+  pub readonly frames_remembered: Size,
   // The newest is first, since it's the likeliest to match.
-  recent: Deque<Signature> = Deque(),
+  pub readonly recent: Deque<Signature> = Deque(),
   // Which pixels are sampled, in a frame of `pixel_count`.
   pixel_count: Size = 0,
   positions: List<Size> = [],
 }
+  claim @recent.size <= @frames_remembered
+  claim @pixel_count == 0 or @positions == sample_positions(@pixel_count)
 
 pub fn CutDetector.new(frames_remembered: Size) -> CutDetector { CutDetector { frames_remembered } }
 
 // Returns true if the frame is unlike all of the recent ones. Comparing it with only the last would
 // make a cut of both ends of every flash in a strobe.
 pub fn CutDetector.observe(edit self, frame: Frame) -> Bool {
+  claim result == is_unlike_all(frame, (old @recent).items())
+  claim @frames_remembered == old @frames_remembered
+  claim @recent.items()
+    == ([signature_of(frame)] + (old @recent).items()).first_items(@frames_remembered)
+
   if frame.pixel_count() != @pixel_count {
     @pixel_count = frame.pixel_count()
     @positions = sample_positions(@pixel_count)
@@ -36,6 +43,14 @@ pub fn CutDetector.observe(edit self, frame: Frame) -> Bool {
   @recent.push_front(current)
   if @recent.size > @frames_remembered { _ = @recent.pop_back() }
   is_cut
+}
+
+pub spec fn is_unlike_all(frame: Frame, signatures: [Signature]) -> Bool {
+  every earlier in signatures { are_unlike(earlier, signature_of(frame)) }
+}
+
+pub spec fn signature_of(frame: Frame) -> Signature {
+  signature(frame, sample_positions(frame.pixel_count()))
 }
 
 // Whether samples of the same rank are more than a stop apart, on average.
