@@ -1,10 +1,13 @@
 // Chooses the best curve for one frame, without regard to the frames around it.
 
+part proofs/choosing
+
 import ./bins
-import ./curve { Curve, PanelLight }
-import ./panel { Panel }
+import ./curve { Curve, PanelLight, curve_rises, shoulders_bend_down, tones_follow_the_ceiling }
+import ./panel { Costs, Panel }
 import ./picture { Pixel }
-import ./survey { Survey }
+import ./proofs/estimates { is_close }
+import ./survey { Survey, are_loads, blocks_where, sum_by_mark }
 
 // A quarter of full-screen white. The dim shoulder tends to twice this, so it never takes more than
 // half of the budget, and the other half keeps some contrast in a scene that's bright all over.
@@ -46,6 +49,7 @@ pub fn affordable_curve(panel: Panel, knee: PanelLight, survey: Survey) -> Curve
   claim result.dark_limit == dark_limit(panel)
     and result.knee == knee
     and result.peak == panel.peak()
+  claim result.ceiling == ceiling_for(result, survey, panel.allowed_load(survey.pixel_count))
 
   allowed = panel.allowed_load(survey.pixel_count)
   bright = bright_curve(panel, knee)
@@ -67,8 +71,12 @@ pub fn affordable_curve(panel: Panel, knee: PanelLight, survey: Survey) -> Curve
 // lowest level, or comes out above what its highest does. If the curve leaves the unmarked blocks
 // alone, the bound is less than 1% too high.
 fn load_at_most(curve: Curve, survey: Survey) -> i128 {
+  claim result == bound(curve, survey)
+
   var total = survey.unmarked_load
   for bin, load in survey.loads {
+    invariant total == survey.unmarked_load + bound_before(curve, survey.loads, bin)
+
     if load == 0 { continue }
 
     (lowest, highest) = bins.levels(bin)
@@ -77,6 +85,49 @@ fn load_at_most(curve: Curve, survey: Survey) -> i128 {
   }
 
   total
+}
+
+// The frame's load, if the plain curve maps it.
+pub spec fn load_under(curve: Curve, costs: Costs, pixels: [Pixel]) -> Int {
+  claim result >= 0
+
+  pixels.sum(pixel => costs.load(curve.map(pixel)))
+}
+
+// The frame can afford every ceiling up to this curve's, and has next to nothing to spare at any
+// above it.
+pub spec fn is_ceiling_of(curve: Curve, panel: Panel, pixels: [Pixel]) -> Bool {
+  every ceiling in curve.lowest_ceiling()..=curve.peak {
+    load = load_under(Curve { ..curve, ceiling }, panel.costs, pixels)
+    if ceiling <= curve.ceiling {
+      panel.affords(load, pixels.size)
+    } else {
+      panel.is_nearly_spent(load, pixels.size)
+    }
+  }
+}
+
+pub proof fn the_ceiling_is_safe_and_no_lower_than_needed(
+  panel: Panel,
+  knee: PanelLight,
+  survey: Survey,
+  pixels: [Pixel],
+) {
+  require panel.peak() / 2 <= knee <= panel.peak()
+  require survey.is_of(panel.costs, pixels), is_detailed_enough(panel, knee, survey)
+  claim is_ceiling_of(affordable_curve(panel, knee, survey), panel, pixels)
+
+  spec chosen = affordable_curve(panel, knee, survey)
+  prove every ceiling in chosen.lowest_ceiling()..=chosen.peak {
+    load = load_under(Curve { ..chosen, ceiling }, panel.costs, pixels)
+    if ceiling <= chosen.ceiling {
+      panel.affords(load, pixels.size)
+    } else {
+      panel.is_nearly_spent(load, pixels.size)
+    }
+  } by {
+    one_ceiling(panel, Curve { ..chosen, ceiling }, chosen.ceiling, survey, pixels)
+  }
 }
 
 // However suddenly the picture changes, there's always a curve to fall back on.

@@ -46,3 +46,22 @@ test "any frame can afford its curve, on any panel" (seed: Int, extra: u8, costs
     expect is_within_budget(panel, pixels.map(pixel => curve.map(pixel)))
   }
 }
+
+test "the bound is never below the load, for a lone pixel at either end of a bin" {
+  costs = Costs { red: 1, green: 1, blue: 1 }
+  curve = Curve {
+    dark_limit: 100,
+    knee: 500 * nit,
+    ceiling: each(200, 1000 * nit),
+    peak: 1000 * nit,
+  }
+
+  for bin in 0..bins.count by 13 {
+    (lowest, highest) = bins.levels(bin)
+    for red in [lowest, highest] {
+      pixel = Pixel { red, green: 0, blue: 0 }
+      survey = Survey.of(Frame.of_pixels([pixel]), costs, 0)
+      expect load_at_most(curve, survey) >= curve.map(pixel).red
+    }
+  }
+}

@@ -97,7 +97,7 @@ pub proof fn a_brighter_gray_is_never_darker(curve: Curve, darker: u32, brighter
   curve_rises(curve, darker, brighter)
 }
 
-proof fn curve_rises(curve: Curve, darker: u32, brighter: u32) {
+pub proof fn curve_rises(curve: Curve, darker: u32, brighter: u32) {
   require darker <= brighter
   claim curve.at(darker) <= curve.at(brighter)
 
@@ -149,4 +149,56 @@ pub proof fn colors_keep_their_proportions(curve: Curve, pixel: Pixel) {
   claim 0 <= pixel.red * shown.level() - shown.red * pixel.level() < pixel.level()
   claim 0 <= pixel.green * shown.level() - shown.green * pixel.level() < pixel.level()
   claim 0 <= pixel.blue * shown.level() - shown.blue * pixel.level() < pixel.level()
+}
+
+pub spec fn Curve.dimmest(self) -> Curve { Curve { ..self, ceiling: @lowest_ceiling() } }
+pub spec fn Curve.brightest(self) -> Curve { Curve { ..self, ceiling: @peak } }
+
+// What's `dim` at the lowest ceiling and `bright` at the highest, times the distance between those.
+pub spec fn Curve.between(self, dim: Int, bright: Int) -> Int {
+  dim * (@peak - @ceiling) + bright * (@ceiling - @lowest_ceiling())
+}
+
+pub proof fn tones_follow_the_ceiling(curve: Curve, level: u32) {
+  spec dim = curve.dimmest().at(level)
+  spec bright = curve.brightest().at(level)
+  spec whole = curve.peak - curve.lowest_ceiling()
+  claim dim <= bright
+  claim curve.at(level) * whole <= curve.between(dim, bright) < (curve.at(level) + 1) * whole
+
+  is_a_shoulder(curve, level)
+}
+
+proof fn is_a_shoulder(curve: Curve, level: u32) {
+  claim curve.dimmest().at(level) == shoulder(curve.dark_limit, curve.lowest_ceiling(), level)
+  claim curve.brightest().at(level) == shoulder(curve.knee, curve.peak, level)
+}
+
+// Apart from rounding, a shoulder takes at least as large a share off a brighter level.
+pub proof fn shoulders_bend_down(curve: Curve, darker: u32, brighter: u32) {
+  require curve == curve.dimmest() or curve == curve.brightest(), darker <= brighter
+  claim curve.at(brighter) * darker <= (curve.at(darker) + 1) * brighter
+
+  is_a_shoulder(curve, darker)
+  is_a_shoulder(curve, brighter)
+  shoulder_bends_down(curve.dark_limit, curve.lowest_ceiling(), darker, brighter)
+  shoulder_bends_down(curve.knee, curve.peak, darker, brighter)
+}
+
+proof fn shoulder_bends_down(knee: PanelLight, limit: PanelLight, darker: u32, brighter: u32) {
+  require knee <= limit, darker <= brighter
+  claim shoulder(knee, limit, brighter) * darker <= (shoulder(knee, limit, darker) + 1) * brighter
+
+  if darker > knee {
+    spec room = limit - knee
+    spec excess = darker - knee
+    spec next_excess = brighter - knee
+    spec rise = shoulder(knee, limit, darker) - knee + 1
+    spec next_rise = shoulder(knee, limit, brighter) - knee
+    prove rise <= excess and excess * room < rise * (excess + room)
+    prove next_rise * (excess + room) <= next_excess * room
+    prove next_rise * excess * (excess + room) <= rise * next_excess * (excess + room)
+    prove next_rise * excess <= rise * next_excess
+    prove next_rise - rise <= next_excess - excess
+  }
 }

@@ -22,6 +22,14 @@ pub fn Costs.load(self, pixel: Pixel) -> Int {
   Int(@red) * pixel.red + Int(@green) * pixel.green + Int(@blue) * pixel.blue
 }
 
+pub spec fn Costs.white(self) -> Int { @red + @green + @blue }
+
+pub spec fn Costs.total_load(self, pixels: [Pixel]) -> Int {
+  claim result >= 0
+
+  pixels.sum(pixel => @load(pixel))
+}
+
 // The budget is for making light, so it leaves out what the set draws on a black screen.
 pub data Panel { peak_nits: PeakNits, budget_milliwatts: u32, costs: Costs }
 
@@ -30,6 +38,15 @@ pub fn Panel.peak(self) -> Int { @peak_nits * nit }
 // The greatest load that a frame of this size may have.
 pub fn Panel.allowed_load(self, pixel_count: Size) -> i128 {
   i128(@budget_milliwatts) * 1000 * pixel_count
+}
+
+pub spec fn Panel.affords(self, load: Int, pixel_count: Int) -> Bool {
+  load <= @budget_milliwatts * 1000 * pixel_count
+}
+
+// At least 99% of the budget. Rounding can cost up to a white of four thousandths of a nit.
+pub spec fn Panel.is_nearly_spent(self, load: Int, pixel_count: Int) -> Bool {
+  load + 4 * @costs.white() * pixel_count >= @budget_milliwatts * 990 * pixel_count
 }
 
 // The brightest white that the panel can show on the whole screen.

@@ -54,3 +54,17 @@ pub fn Frame.pixel(self, index: Size) -> Pixel {
 
   Pixel { red: @red[index], green: @green[index], blue: @blue[index] }
 }
+
+pub spec fn Frame.pixels(self) -> [Pixel] { pixels_of(@red, @green, @blue) }
+
+pub spec fn pixels_of(red: [u32], green: [u32], blue: [u32]) -> [Pixel] {
+  opaque
+
+  require green.size == red.size, blue.size == red.size
+  claim result.size == red.size
+  claim every i in 0..red.size {
+    result[i] == Pixel { red: red[i], green: green[i], blue: blue[i] }
+  }
+
+  range_list(0, red.size).map(i => Pixel { red: red[i], green: green[i], blue: blue[i] })
+}

@@ -32,6 +32,64 @@ pub data Survey {
   loads: List<i128>,
 } where loads.size == bins.count and marks.size == pixel_count.ceil_div(stretch_size)
 
+// Whether this is a true survey of these pixels.
+pub spec fn Survey.is_of(self, costs: Costs, pixels: [Pixel]) -> Bool {
+  @pixel_count == pixels.size
+    and is_brightest(@brightest, pixels)
+    and are_marks(@marks, @floor, pixels)
+    and @unmarked_load == costs.total_load(blocks_where(pixels, @floor, false))
+    and are_loads(@loads, costs, blocks_where(pixels, @floor, true))
+}
+
+pub spec fn is_brightest(level: Int, pixels: [Pixel]) -> Bool {
+  (every pixel in pixels { pixel.level() <= level })
+    and (level == 0 or any pixel in pixels { pixel.level() == level })
+}
+
+pub spec fn are_marks(marks: [u64], floor: Int, pixels: [Pixel]) -> Bool {
+  every stretch, word in marks {
+    every bit in 0..64 {
+      has_bit(word, bit) == is_marked(pixels, floor, 64 * stretch + bit)
+    }
+  }
+}
+
+pub spec fn are_loads(loads: [i128], costs: Costs, pixels: [Pixel]) -> Bool {
+  every bin, load in loads { load == costs.total_load(bins.members(pixels, bin)) }
+}
+
+// Whether a block has a pixel above the floor. One that's past the end doesn't.
+pub spec fn is_marked(pixels: [Pixel], floor: Int, block: Int) -> Bool {
+  any i in max(block, 0) * block_size..min((block + 1) * block_size, pixels.size) {
+    pixels[i].level() > floor
+  }
+}
+
+// The pixels of the blocks that are marked, or of those that aren't.
+pub spec fn blocks_where(pixels: [Pixel], floor: Int, marked: Bool) -> [Pixel] {
+  decreases pixels.size
+  claim marked or every pixel in result { pixel.level() <= floor }
+
+  if pixels.is_empty() { return [] }
+  block = (pixels.size - 1) / block_size
+  start = block * block_size
+  blocks_where(pixels[..start], floor, marked)
+    + if is_marked(pixels, floor, block) == marked { pixels[start..] } else { [] }
+}
+
+pub proof fn sum_by_mark(pixels: [Pixel], floor: Int, f: fn(Pixel) -> Int) {
+  decreases pixels.size
+
+  spec marked = blocks_where(pixels, floor, true)
+  spec unmarked = blocks_where(pixels, floor, false)
+  claim pixels.sum(f) == marked.sum(f) + unmarked.sum(f)
+  claim pixels.size == marked.size + unmarked.size
+
+  if pixels.size > 0 {
+    sum_by_mark(pixels[..(pixels.size - 1) / block_size * block_size], floor, f)
+  }
+}
+
 // Its loads start at `first_bin`, and have no zeros at either end.
 data BandSurvey {
   brightest: u32 = 0,
