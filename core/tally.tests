@@ -16,5 +16,6 @@ test "a small block's slots are the same" {
     (lowest, highest) = bins.levels(bin)
     expect slot_of_exact(F32(lowest)) == slot_of(lowest)
     expect slot_of_exact(F32(highest)) == slot_of(lowest)
+    expect slot_of_small(highest) == slot_of(lowest)
   }
 }
