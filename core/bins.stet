@@ -28,6 +28,11 @@ pub proof fn a_level_is_within_its_bin(level: u32) {
   claim levels(of(level)).0 <= level <= levels(of(level)).1
 }
 
+pub proof fn bins_rise(darker: u32, brighter: u32) {
+  require darker <= brighter
+  claim of(darker) <= of(brighter)
+}
+
 pub spec fn members(pixels: [Pixel], bin: Int) -> [Pixel] {
   pixels.filter(pixel => of(pixel.level()) == bin)
 }

@@ -4,6 +4,7 @@
 import masks { Lane16 }
 
 import ./panel { Costs }
+import ./picture { pixels_of }
 
 pub const lanes = 16
 pub const rows = 4
@@ -50,12 +51,16 @@ pub fn is_within(red: [u32], green: [u32], blue: [u32], limit: u32) -> Bool {
     every k in 0..block_size { max(red[k], max(green[k], blue[k])) <= limit }
   }
 
+  claim result or any k in 0..block_size { max(red[k], max(green[k], blue[k])) > limit }
+
   masks.bitmask_x16(lane => lane_top(red, green, blue, lane) > limit) == 0
 }
 
 // Adds up each lane of one plane of a block.
 pub inline fn lane_sums(plane: [u32]) -> [u32; lanes] {
   require plane.size == block_size, plane.all(light => light < level_limit)
+  claim every k in 0..lanes { result[k] == lane_sum(plane, k) }
+  claim result.sum() == plane.sum() by { lanes_add_up(plane, result) }
 
   var sums = [u32(0); lanes]
   for k in 0..lanes {
@@ -63,6 +68,43 @@ pub inline fn lane_sums(plane: [u32]) -> [u32; lanes] {
   }
 
   sums
+}
+
+pub spec fn lane_sum(plane: [u32], k: Int) -> Int {
+  require plane.size == block_size, 0 <= k < lanes
+
+  plane[k] + plane[k + lanes] + plane[k + 2 * lanes] + plane[k + 3 * lanes]
+}
+
+pub proof fn lanes_add_up(plane: [u32], sums: [u32]) {
+  require plane.size == block_size, sums.size == lanes
+  require every k in 0..lanes { sums[k] == lane_sum(plane, k) }
+  claim sums.sum() == plane.sum()
+
+  prove every n in 0..=lanes {
+    sums[..n].sum()
+      == plane[..n].sum()
+        + plane[lanes..lanes + n].sum()
+        + plane[2 * lanes..2 * lanes + n].sum()
+        + plane[3 * lanes..3 * lanes + n].sum()
+  }
+}
+
+// The load of some light in each channel, wherever it's shown.
+pub spec fn load_of_planes(costs: Costs, red: [u32], green: [u32], blue: [u32]) -> Int {
+  costs.red * red.sum() + costs.green * green.sum() + costs.blue * blue.sum()
+}
+
+pub proof fn planes_add_up(costs: Costs, red: [u32], green: [u32], blue: [u32]) {
+  require green.size == red.size, blue.size == red.size
+  decreases red.size
+  claim costs.total_load(pixels_of(red, green, blue)) == load_of_planes(costs, red, green, blue)
+
+  if red.size > 0 {
+    spec last = red.size - 1
+    planes_add_up(costs, red[..last], green[..last], blue[..last])
+    prove pixels_of(red[..last], green[..last], blue[..last]) == pixels_of(red, green, blue)[..last]
+  }
 }
 
 // Each channel's light, added up in each lane. A load is linear, so the costs can wait until the
@@ -73,12 +115,29 @@ pub type LightSums {
   blue: [u32; lanes] = [0; lanes],
 }
 
-pub fn LightSums.new() -> LightSums { LightSums {} }
+pub spec fn LightSums.total_load(self, costs: Costs) -> Int {
+  load_of_planes(costs, @red, @green, @blue)
+}
+
+pub fn LightSums.new() -> LightSums {
+  claim every costs: Costs { result.total_load(costs) == 0 }
+
+  LightSums {}
+}
 
 pub inline fn LightSums.add_row(edit self, red: [u32], green: [u32], blue: [u32]) {
   require red.size >= lanes, green.size >= lanes, blue.size >= lanes
+  claim every costs: Costs {
+    @total_load(costs)
+      == (old self).total_load(costs)
+        + load_of_planes(costs, red[..lanes], green[..lanes], blue[..lanes])
+  }
 
   for k in 0..lanes {
+    invariant @red.sum() == (old @red).sum() + red[..k].sum()
+    invariant @green.sum() == (old @green).sum() + green[..k].sum()
+    invariant @blue.sum() == (old @blue).sum() + blue[..k].sum()
+
     @red[k] += red[k]
     @green[k] += green[k]
     @blue[k] += blue[k]
@@ -86,8 +145,12 @@ pub inline fn LightSums.add_row(edit self, red: [u32], green: [u32], blue: [u32]
 }
 
 pub inline fn LightSums.load(self, costs: Costs) -> Int {
+  claim result == @total_load(costs)
+
   var load = 0
   for k in 0..lanes {
+    invariant load == load_of_planes(costs, @red[..k], @green[..k], @blue[..k])
+
     load += Int(costs.red) * @red[k] + Int(costs.green) * @green[k] + Int(costs.blue) * @blue[k]
   }
 

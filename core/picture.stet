@@ -68,3 +68,19 @@ pub spec fn pixels_of(red: [u32], green: [u32], blue: [u32]) -> [Pixel] {
 
   range_list(0, red.size).map(i => Pixel { red: red[i], green: green[i], blue: blue[i] })
 }
+
+pub spec fn highest_level(pixels: [Pixel]) -> u32 {
+  opaque
+
+  claim every pixel in pixels { pixel.level() <= result }
+  claim result == 0 or any pixel in pixels { pixel.level() == result }
+
+  last = pixels.last() else return 0
+  max(highest_level(pixels[..pixels.size - 1]), last.level())
+}
+
+pub proof fn pixels_of_part(red: [u32], green: [u32], blue: [u32], start: Int, end: Int) {
+  require green.size == red.size, blue.size == red.size, 0 <= start <= end <= red.size
+  claim pixels_of(red[start..end], green[start..end], blue[start..end])
+    == pixels_of(red, green, blue)[start..end]
+}

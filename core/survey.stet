@@ -4,13 +4,15 @@
 // Sorting pixels into bins costs more than reading them, and in most frames the curve leaves most
 // of them alone. So a survey has a *floor*. A block with nothing above it is only added up.
 
+part proofs/survey
+
 import parallel
 
 import ./bins
 import ./blocks { LightSums, block_size, is_within, lane_sums, lanes }
 import ./curve { PanelLight }
 import ./panel { Costs }
-import ./picture { Frame, Pixel }
+import ./picture { Frame, Pixel, highest_level, pixels_of }
 import ./tally { Tally }
 
 // The pixels in one job for a core.
@@ -35,15 +37,10 @@ pub data Survey {
 // Whether this is a true survey of these pixels.
 pub spec fn Survey.is_of(self, costs: Costs, pixels: [Pixel]) -> Bool {
   @pixel_count == pixels.size
-    and is_brightest(@brightest, pixels)
+    and @brightest == highest_level(pixels)
     and are_marks(@marks, @floor, pixels)
     and @unmarked_load == costs.total_load(blocks_where(pixels, @floor, false))
     and are_loads(@loads, costs, blocks_where(pixels, @floor, true))
-}
-
-pub spec fn is_brightest(level: Int, pixels: [Pixel]) -> Bool {
-  (every pixel in pixels { pixel.level() <= level })
-    and (level == 0 or any pixel in pixels { pixel.level() == level })
 }
 
 pub spec fn are_marks(marks: [u64], floor: Int, pixels: [Pixel]) -> Bool {
@@ -77,19 +74,6 @@ pub spec fn blocks_where(pixels: [Pixel], floor: Int, marked: Bool) -> [Pixel] {
     + if is_marked(pixels, floor, block) == marked { pixels[start..] } else { [] }
 }
 
-pub proof fn sum_by_mark(pixels: [Pixel], floor: Int, f: fn(Pixel) -> Int) {
-  decreases pixels.size
-
-  spec marked = blocks_where(pixels, floor, true)
-  spec unmarked = blocks_where(pixels, floor, false)
-  claim pixels.sum(f) == marked.sum(f) + unmarked.sum(f)
-  claim pixels.size == marked.size + unmarked.size
-
-  if pixels.size > 0 {
-    sum_by_mark(pixels[..(pixels.size - 1) / block_size * block_size], floor, f)
-  }
-}
-
 // Its loads start at `first_bin`, and have no zeros at either end.
 data BandSurvey {
   brightest: u32 = 0,
@@ -98,7 +82,25 @@ data BandSurvey {
   loads: List<Int> = [],
 }
 
+spec fn BandSurvey.load(self, bin: Int) -> Int {
+  if 0 <= bin - @first_bin < @loads.size { @loads[bin - @first_bin] } else { 0 }
+}
+
+spec fn BandSurvey.is_of(self, costs: Costs, floor: Int, pixels: [Pixel]) -> Bool {
+  marked = blocks_where(pixels, floor, true)
+  @brightest == highest_level(pixels)
+    and @unmarked_load == costs.total_load(blocks_where(pixels, floor, false))
+    and @first_bin + @loads.size <= bins.count
+    and every bin in 0..bins.count { @load(bin) == costs.total_load(bins.members(marked, bin)) }
+}
+
 fn BandSurvey.new(brightest: u32, unmarked_load: Int, loads: [Int]) -> BandSurvey {
+  claim result.brightest == brightest and result.unmarked_load == unmarked_load
+  claim result.first_bin + result.loads.size <= loads.size
+  claim every bin in 0..bins.count {
+    result.load(bin) == if bin < loads.size { loads[bin] } else { 0 }
+  }
+
   end = (loads.find_last_where(load => load != 0) else -1) + 1
   first_bin = loads.find_where(load => load != 0) else 0
   BandSurvey { brightest, unmarked_load, first_bin, loads: copy loads[first_bin..end] }
@@ -173,20 +175,59 @@ simd fn survey_band(
 ) -> BandSurvey {
   require red.size <= band_size, green.size == red.size, blue.size == red.size
   require marks.size == red.size.ceil_div(stretch_size)
+  spec pixels = pixels_of(red, green, blue)
+  claim result.is_of(costs, floor, pixels) and are_marks(marks, floor, pixels)
   tested claim same as plain_survey_band
 
   small_limit = tally.small_limit(costs)
   var binned = Tally.new(), unmarked_load = 0, highest = [u32(0); lanes]
   for stretch in 0..marks.size {
+    spec before = min(stretch * stretch_size, red.size / block_size * block_size)
+
+    invariant is_split(pixels, floor, before, costs, binned.added, unmarked_load)
+      and binned.is_right(costs)
+    invariant are_highest(highest, pixels, before)
+    invariant every i in 0..stretch { is_word(marks[i], pixels, floor, i, red.size / block_size) }
+
     var sums = LightSums.new(), marked: u64 = 0
     for block in 0..min(red.size / block_size - 64 * stretch, 64) {
+      spec done = stretch * stretch_size + block * block_size
+
+      invariant is_split(
+        pixels,
+        floor,
+        done,
+        costs,
+        binned.added,
+        unmarked_load + sums.total_load(costs),
+      ) and binned.is_right(costs)
+      invariant are_highest(highest, pixels, done)
+      invariant is_word(marked, pixels, floor, stretch, 64 * stretch + block)
+
       start = stretch * stretch_size + block * block_size
       reds = red[start..start + block_size]
       greens = green[start..start + block_size]
       blues = blue[start..start + block_size]
       blocks.prefetch_block(red, green, blue, start)
+      spec earlier = highest
       for k in 0..lanes {
         highest[k] = max(highest[k], blocks.lane_top(reds, greens, blues, k))
+      }
+
+      proof {
+        picture.pixels_of_part(red, green, blue, start, start + block_size)
+        raise_highest(earlier, highest, pixels, start, reds, greens, blues)
+        split_block(
+          pixels,
+          floor,
+          start,
+          costs,
+          binned.added,
+          unmarked_load + sums.total_load(costs),
+        )
+        mark_block(marked, pixels, floor, stretch, block)
+        blocks.planes_add_up(costs, reds, greens, blues)
+        is_marked_by_planes(pixels, floor, start, reds, greens, blues)
       }
 
       if is_within(reds, greens, blues, u32(floor)) {
@@ -198,6 +239,7 @@ simd fn survey_band(
       if is_within(reds, greens, blues, small_limit) {
         binned.add_small_block(costs, reds, greens, blues)
       } else {
+        proof picture.pixels_of_part(red, green, blue, start, red.size)
         binned.add_first_block(costs, red[start..], green[start..], blue[start..])
       }
     }
@@ -210,9 +252,20 @@ simd fn survey_band(
   end = red.size.round_down(block_size)
   var brightest: u32 = 0, last_load = 0
   for i in end..red.size {
+    invariant brightest == highest_level(pixels[end..i])
+      and last_load == costs.total_load(pixels[end..i])
+
     pixel = Pixel { red: red[i], green: green[i], blue: blue[i] }
+    proof add_to_run(costs, pixels, end, i)
     brightest = max(brightest, pixel.level())
     last_load += costs.load(pixel)
+  }
+
+  spec last_brightest = brightest
+  proof {
+    picture.pixels_of_part(red, green, blue, end, red.size)
+    split_block(pixels, floor, end, costs, binned.added, unmarked_load)
+    mark_last_block(marks, pixels, floor)
   }
 
   if brightest > floor {
@@ -222,7 +275,20 @@ simd fn survey_band(
     unmarked_load += last_load
   }
 
-  for level in highest { brightest = max(brightest, level) }
+  prove are_marks(marks, floor, pixels)
+  prove is_split(pixels, floor, red.size, costs, binned.added, unmarked_load)
+  for k, level in highest {
+    invariant last_brightest <= brightest <= highest_level(pixels)
+      and every i in 0..k { highest[i] <= brightest }
+
+    brightest = max(brightest, level)
+  }
+
+  proof {
+    found_highest(highest, pixels, end, brightest)
+    finish_band(costs, pixels, floor, marks, binned.added, unmarked_load)
+  }
+
   if marks.all(marked => marked == 0) { return BandSurvey { brightest, unmarked_load } }
 
   BandSurvey.new(brightest, unmarked_load, binned.by_bin(brightest))

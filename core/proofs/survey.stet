@@ -1,0 +1,261 @@
+// Why a survey that's made a block and a band at a time is true of the whole frame.
+
+part of survey
+
+pub proof fn sum_by_mark(pixels: [Pixel], floor: Int, f: fn(Pixel) -> Int) {
+  decreases pixels.size
+
+  spec marked = blocks_where(pixels, floor, true)
+  spec unmarked = blocks_where(pixels, floor, false)
+  claim pixels.sum(f) == marked.sum(f) + unmarked.sum(f)
+  claim pixels.size == marked.size + unmarked.size
+
+  if pixels.size > 0 {
+    sum_by_mark(pixels[..(pixels.size - 1) / block_size * block_size], floor, f)
+  }
+}
+
+// The first `done` pixels have been split into the marked ones and the load of the rest.
+spec fn is_split(
+  pixels: [Pixel],
+  floor: Int,
+  done: Int,
+  costs: Costs,
+  marked: [Pixel],
+  unmarked_load: Int,
+) -> Bool {
+  opaque
+  0 <= done <= pixels.size
+    and marked == blocks_where(pixels[..done], floor, true)
+    and unmarked_load == costs.total_load(blocks_where(pixels[..done], floor, false))
+}
+
+proof fn split_block(
+  pixels: [Pixel],
+  floor: Int,
+  start: Int,
+  costs: Costs,
+  marked: [Pixel],
+  unmarked_load: Int,
+) {
+  require start % block_size == 0, is_split(pixels, floor, start, costs, marked, unmarked_load)
+
+  spec end = min(start + block_size, pixels.size)
+  claim 0 <= start <= pixels.size
+    and if is_marked(pixels, floor, start / block_size) {
+      is_split(pixels, floor, end, costs, marked + pixels[start..end], unmarked_load)
+    } else {
+      is_split(
+        pixels,
+        floor,
+        end,
+        costs,
+        marked,
+        unmarked_load + costs.total_load(pixels[start..end]),
+      )
+    }
+
+  unfold is_split(pixels, floor, start, costs, marked, unmarked_load)
+  if start < pixels.size {
+    next_block(pixels, floor, start, true)
+    next_block(pixels, floor, start, false)
+  }
+}
+
+pub proof fn next_block(pixels: [Pixel], floor: Int, start: Int, marked: Bool) {
+  require start % block_size == 0, 0 <= start < pixels.size
+
+  spec end = min(start + block_size, pixels.size)
+  claim blocks_where(pixels[..end], floor, marked)
+    == blocks_where(pixels[..start], floor, marked)
+      + if is_marked(pixels, floor, start / block_size) == marked { pixels[start..end] } else { [] }
+
+  prove (end - 1) / block_size == start / block_size
+  prove is_marked(pixels[..end], floor, start / block_size)
+    == is_marked(pixels, floor, start / block_size)
+  prove pixels[..end][..start] == pixels[..start] and pixels[..end][start..] == pixels[start..end]
+}
+
+proof fn is_marked_by_planes(
+  pixels: [Pixel],
+  floor: Int,
+  start: Int,
+  red: [u32],
+  green: [u32],
+  blue: [u32],
+) {
+  require start % block_size == 0, 0 <= start <= pixels.size - block_size
+  require red.size == block_size, green.size == block_size, blue.size == block_size
+  require pixels_of(red, green, blue) == pixels[start..start + block_size]
+  claim is_marked(pixels, floor, start / block_size)
+    == any k in 0..block_size { max(red[k], max(green[k], blue[k])) > floor }
+
+  prove every k in 0..block_size {
+    pixels[start + k].level() == max(red[k], max(green[k], blue[k]))
+  }
+
+  prove every i in start..start + block_size {
+    pixels[i].level() == max(red[i - start], max(green[i - start], blue[i - start]))
+  }
+}
+
+// A stretch's marks for the blocks before `end`.
+spec fn is_word(word: u64, pixels: [Pixel], floor: Int, stretch: Int, end: Int) -> Bool {
+  every bit in 0..64 {
+    has_bit(word, bit)
+      == (64 * stretch + bit < end and is_marked(pixels, floor, 64 * stretch + bit))
+  }
+}
+
+proof fn mark_block(word: u64, pixels: [Pixel], floor: Int, stretch: Int, bit: Int) {
+  spec block = 64 * stretch + bit
+
+  require 0 <= bit < 64, is_word(word, pixels, floor, stretch, block)
+
+  claim is_word(
+    if is_marked(pixels, floor, block) { word | (u64(1) << bit) } else { word },
+    pixels,
+    floor,
+    stretch,
+    block + 1,
+  )
+
+  prove every k in 0..64 {
+    has_bit(word | (u64(1) << bit), k) == (has_bit(word, k) or k == bit)
+  }
+}
+
+proof fn mark_last_block(marks: [u64], pixels: [Pixel], floor: Int) {
+  spec block = pixels.size / block_size
+
+  require floor >= 0, marks.size == pixels.size.ceil_div(stretch_size)
+  require every i in 0..marks.size { is_word(marks[i], pixels, floor, i, block) }
+
+  claim is_marked(pixels, floor, block) == (highest_level(pixels[block * block_size..]) > floor)
+  claim if is_marked(pixels, floor, block) {
+    block / 64 < marks.size
+      and are_marks(
+        marks.with_item_at(block / 64, marks[block / 64] | (u64(1) << (block % 64))),
+        floor,
+        pixels,
+      )
+  } else {
+    are_marks(marks, floor, pixels)
+  }
+
+  prove every i in block * block_size..pixels.size {
+    pixels[i] == pixels[block * block_size..][i - block * block_size]
+  }
+
+  if is_marked(pixels, floor, block) {
+    mark_block(marks[block / 64], pixels, floor, block / 64, block % 64)
+  }
+}
+
+// Each lane is at least the levels that it has seen, and no lane is above them all.
+spec fn are_highest(highest: [u32; lanes], pixels: [Pixel], done: Int) -> Bool {
+  0 <= done <= pixels.size
+    and (every i in 0..done { pixels[i].level() <= highest[i % lanes] })
+    and every k in 0..lanes { highest[k] <= highest_level(pixels) }
+}
+
+proof fn raise_highest(
+  before: [u32; lanes],
+  after: [u32; lanes],
+  pixels: [Pixel],
+  start: Int,
+  red: [u32],
+  green: [u32],
+  blue: [u32],
+) {
+  require start % block_size == 0, 0 <= start <= pixels.size - block_size
+  require red.size == block_size, green.size == block_size, blue.size == block_size
+  require pixels_of(red, green, blue) == pixels[start..start + block_size]
+  require are_highest(before, pixels, start)
+  require every k in 0..lanes {
+    after[k] == max(before[k], blocks.lane_top(red, green, blue, k))
+  }
+
+  claim are_highest(after, pixels, start + block_size)
+
+  prove every k in 0..block_size {
+    pixels[start + k].level() == blocks.level_at(red, green, blue, k)
+  }
+
+  prove every k in 0..block_size {
+    blocks.level_at(red, green, blue, k) <= highest_level(pixels)
+  }
+
+  prove every k in 0..block_size { blocks.level_at(red, green, blue, k) <= after[k % lanes] } by {
+    cases k / lanes
+  }
+
+  prove every i in start..start + block_size { pixels[i].level() <= after[i % lanes] } by {
+    prove blocks.level_at(red, green, blue, i - start) <= after[(i - start) % lanes]
+  }
+}
+
+proof fn add_to_run(costs: Costs, pixels: [Pixel], start: Int, i: Int) {
+  require 0 <= start <= i < pixels.size
+  claim highest_level(pixels[start..i + 1])
+    == max(highest_level(pixels[start..i]), pixels[i].level())
+  claim costs.total_load(pixels[start..i + 1])
+    == costs.total_load(pixels[start..i]) + costs.load(pixels[i])
+
+  prove pixels[start..i + 1][..i - start] == pixels[start..i]
+}
+
+proof fn found_highest(highest: [u32; lanes], pixels: [Pixel], end: Int, level: Int) {
+  require are_highest(highest, pixels, end), every k in 0..lanes { highest[k] <= level }
+  require highest_level(pixels[end..]) <= level <= highest_level(pixels)
+  claim level == highest_level(pixels)
+
+  prove every i in 0..pixels.size { pixels[i].level() <= level } by {
+    if i >= end { prove pixels[i] == pixels[end..][i - end] }
+  }
+}
+
+proof fn finish_band(
+  costs: Costs,
+  pixels: [Pixel],
+  floor: Int,
+  marks: [u64],
+  marked: [Pixel],
+  unmarked_load: Int,
+) {
+  require marks.size == pixels.size.ceil_div(stretch_size), are_marks(marks, floor, pixels)
+  require is_split(pixels, floor, pixels.size, costs, marked, unmarked_load)
+  claim marked == blocks_where(pixels, floor, true)
+  claim unmarked_load == costs.total_load(blocks_where(pixels, floor, false))
+  claim every bin in bins.of(highest_level(pixels)) + 1..bins.count {
+    bins.members(marked, bin) == []
+  }
+
+  claim if every word in marks { word == 0 } { marked == [] }
+
+  unfold is_split(pixels, floor, pixels.size, costs, marked, unmarked_load)
+  blocks_are_of_the_frame(pixels, floor, highest_level(pixels))
+  prove every pixel in marked { bins.of(pixel.level()) <= bins.of(highest_level(pixels)) } by {
+    bins.bins_rise(pixel.level(), highest_level(pixels))
+  }
+
+  if every word in marks { word == 0 } {
+    prove every i, pixel in pixels { pixel.level() <= floor } by {
+      prove not has_bit(marks[i / stretch_size], i / block_size % 64)
+      prove not is_marked(pixels, floor, i / block_size)
+    }
+
+    blocks_are_of_the_frame(pixels, floor, floor)
+  }
+}
+
+proof fn blocks_are_of_the_frame(pixels: [Pixel], floor: Int, limit: Int) {
+  require every pixel in pixels { pixel.level() <= limit }
+  decreases pixels.size
+  claim every pixel in blocks_where(pixels, floor, true) { pixel.level() <= limit }
+  claim if limit <= floor { blocks_where(pixels, floor, true) == [] }
+
+  if pixels.size > 0 {
+    blocks_are_of_the_frame(pixels[..(pixels.size - 1) / block_size * block_size], floor, limit)
+  }
+}
