@@ -107,9 +107,16 @@ fn BandSurvey.new(brightest: u32, unmarked_load: Int, loads: [Int]) -> BandSurve
 }
 
 pub fn Survey.of(frame: Frame, costs: Costs, floor: PanelLight) -> Survey {
+  spec pixels = frame.pixels()
+  claim result.is_of(costs, pixels) and result.floor == floor
+
   var marks = List<u64>.filled(frame.pixel_count().ceil_div(stretch_size), 0)
   var bands = List.filled(frame.pixel_count().ceil_div(band_size), BandSurvey {})
   parallel.each_index(bands.size, band => {
+    invariant every i in 0..band { bands[i].is_of(costs, floor, band_of(pixels, i)) }
+    invariant are_marks(marks[..min(band * stretches_per_band, marks.size)], floor, pixels)
+
+    spec earlier = marks
     bands[band] = survey_band(
       costs,
       floor,
@@ -118,13 +125,38 @@ pub fn Survey.of(frame: Frame, costs: Costs, floor: PanelLight) -> Survey {
       frame.blue.chunk_up_to(band, band_size),
       edit marks.chunk_up_to(band, stretches_per_band),
     )
+    proof {
+      picture.pixels_of_part(
+        frame.red,
+        frame.green,
+        frame.blue,
+        band * band_size,
+        min((band + 1) * band_size, pixels.size),
+      )
+      join_marks(earlier, marks, floor, pixels, band)
+    }
   })
 
   var brightest: u32 = 0, unmarked_load: i128 = 0, loads = List<i128>.filled(bins.count, 0)
-  for band in bands {
+  for number, band in bands {
+    spec done = pixels[..min(number * band_size, pixels.size)]
+
+    invariant brightest == highest_level(done)
+    invariant unmarked_load == costs.total_load(blocks_where(done, floor, false))
+    invariant loads.size == bins.count and are_loads(loads, costs, blocks_where(done, floor, true))
+
+    spec earlier = loads
+    proof join_band(costs, floor, pixels, number)
     brightest = max(brightest, band.brightest)
     unmarked_load += band.unmarked_load
-    for i, load in band.loads { loads[band.first_bin + i] += load }
+    for i, load in band.loads {
+      invariant loads.size == bins.count
+      invariant every bin in 0..bins.count {
+        loads[bin] == earlier[bin] + if bin < band.first_bin + i { band.load(bin) } else { 0 }
+      }
+
+      loads[band.first_bin + i] += load
+    }
   }
 
   Survey { pixel_count: frame.pixel_count(), brightest, floor, marks, unmarked_load, loads }

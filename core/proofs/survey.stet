@@ -259,3 +259,88 @@ proof fn blocks_are_of_the_frame(pixels: [Pixel], floor: Int, limit: Int) {
     blocks_are_of_the_frame(pixels[..(pixels.size - 1) / block_size * block_size], floor, limit)
   }
 }
+
+spec fn band_of(pixels: [Pixel], band: Int) -> [Pixel] {
+  require band >= 0
+
+  pixels[min(band * band_size, pixels.size)..min((band + 1) * band_size, pixels.size)]
+}
+
+// A run of blocks is marked in the same way by itself as it is in the frame.
+pub proof fn marks_of_part(pixels: [Pixel], floor: Int, start: Int, end: Int, block: Int) {
+  require start % block_size == 0, 0 <= start <= end <= pixels.size, block >= 0
+  require end == pixels.size or start + (block + 1) * block_size <= end
+  claim is_marked(pixels[start..end], floor, block)
+    == is_marked(pixels, floor, start / block_size + block)
+
+  prove every i in start..end { pixels[i] == pixels[start..end][i - start] }
+  prove every i in 0..end - start { pixels[start + i] == pixels[start..end][i] }
+}
+
+proof fn join_marks(before: [u64], after: [u64], floor: Int, pixels: [Pixel], band: Int) {
+  spec start = band * stretches_per_band
+  spec end = min(start + stretches_per_band, after.size)
+
+  require 0 <= band * band_size < pixels.size
+  require after.size == pixels.size.ceil_div(stretch_size), before.size == after.size
+  require are_marks(before[..start], floor, pixels), after[..start] == before[..start]
+  require are_marks(after[start..end], floor, band_of(pixels, band))
+
+  claim are_marks(after[..end], floor, pixels)
+
+  prove every stretch in start..end {
+    every bit in 0..64 {
+      has_bit(after[stretch], bit) == is_marked(pixels, floor, 64 * stretch + bit)
+    }
+  } by {
+    prove after[stretch] == after[start..end][stretch - start]
+    marks_of_part(
+      pixels,
+      floor,
+      band * band_size,
+      min((band + 1) * band_size, pixels.size),
+      64 * (stretch - start) + bit,
+    )
+  }
+}
+
+pub proof fn join_blocks(pixels: [Pixel], floor: Int, start: Int, end: Int, marked: Bool) {
+  require start % block_size == 0, 0 <= start <= end <= pixels.size
+  decreases end
+  claim blocks_where(pixels[..end], floor, marked)
+    == blocks_where(pixels[..start], floor, marked)
+      + blocks_where(pixels[start..end], floor, marked)
+
+  if end > start {
+    spec last = (end - 1) / block_size * block_size
+    join_blocks(pixels, floor, start, last, marked)
+    next_block(pixels[..end], floor, last, marked)
+    next_block(pixels[start..end], floor, last - start, marked)
+    marks_of_part(pixels[..end], floor, start, end, (last - start) / block_size)
+    prove pixels[..end][..last] == pixels[..last]
+      and pixels[..end][start..end] == pixels[start..end]
+    prove pixels[start..end][..last - start] == pixels[start..last]
+    prove pixels[start..end][last - start..] == pixels[..end][last..]
+  }
+}
+
+proof fn join_band(costs: Costs, floor: Int, pixels: [Pixel], number: Int) {
+  require 0 <= number * band_size < pixels.size
+
+  spec before = pixels[..number * band_size]
+  spec band = band_of(pixels, number)
+  spec after = pixels[..min((number + 1) * band_size, pixels.size)]
+  claim highest_level(after) == max(highest_level(before), highest_level(band))
+  claim costs.total_load(blocks_where(after, floor, false))
+    == costs.total_load(blocks_where(before, floor, false))
+      + costs.total_load(blocks_where(band, floor, false))
+  claim every bin in 0..bins.count {
+    costs.total_load(bins.members(blocks_where(after, floor, true), bin))
+      == costs.total_load(bins.members(blocks_where(before, floor, true), bin))
+        + costs.total_load(bins.members(blocks_where(band, floor, true), bin))
+  }
+
+  prove after == before + band
+  join_blocks(pixels, floor, before.size, after.size, false)
+  join_blocks(pixels, floor, before.size, after.size, true)
+}
