@@ -5,6 +5,7 @@
 
 pub module
 
+import ./core/choosing
 import ./core/curve
 import ./core/cuts { CutDetector }
 import ./core/mapping
@@ -72,11 +73,21 @@ pub spec fn Mapper.signatures(self) -> [cuts.Signature] { @detector.recent.items
 
 // Replaces the frame's light with what the panel should show.
 pub fn Mapper.fit(edit self, edit frame: Frame, scene: Scene = :unknown) -> Settings {
+  spec input = (old frame).pixels()
   spec earlier = if result.change is :cut { [] } else { (old self).last_second() }
   claim @panel() == (old self).panel() and @frames_per_second() == (old self).frames_per_second()
   claim @last_curve() == result.curve
   claim result.curve.peak == @panel().peak_nits * 1000
   claim result.curve.dark_limit == @panel().full_screen_white() / 4
+  claim result.brightest_input == picture.highest_level(input)
+
+  // The curve keeps the frame within the budget.
+  claim @panel().affords(choosing.load_under(result.curve, @panel().costs, input), input.size)
+
+  // A ceiling jumps only as far as it has to, since any higher one would spend the whole budget.
+  claim if result.change is not :eased {
+    choosing.is_affordable_ceiling(result.curve.ceiling, result.curve, @panel(), input)
+  }
 
   // Unless the caller says, a cut is a frame that's unlike every one in the last second.
   claim (result.change is :cut)
@@ -95,6 +106,7 @@ pub fn Mapper.fit(edit self, edit frame: Frame, scene: Scene = :unknown) -> Sett
   // The curve keeps up with the scene's last second, and so recovers from anything before that.
   claim @last_second().last() is some(latest)
     and latest.brightest == result.brightest_input
+    and choosing.is_affordable_ceiling(latest.affordable_ceiling, result.curve, @panel(), input)
     and @last_second() == (earlier + [latest]).last_items(@frames_per_second())
     and pacing.follows(
       @panel(),
@@ -111,6 +123,7 @@ pub fn Mapper.fit(edit self, edit frame: Frame, scene: Scene = :unknown) -> Sett
 
   survey = @pacer.survey(frame, is_cut)
   (chosen, change) = @pacer.next(survey, is_cut)
+  proof choosing.the_ceiling_is_safe_and_no_lower_than_needed(@panel(), chosen.knee, survey, input)
   load = mapping.map_frame(chosen, @panel().costs, survey, edit frame)
 
   // The curve was chosen by an upper bound on the load, so only a bug could get here.

@@ -18,6 +18,14 @@ fn expect_rules_within_a_frame(panel: Panel, pixels: [Pixel], shown: [Pixel], se
   expect is_within_budget(panel, shown)
   expect settings.milliwatts == total_microwatts(panel, shown).ceil_div(1000 * shown.size)
 
+  // The ceiling jumps no further than the budget needs, apart from rounding.
+  if settings.change is not :eased and settings.curve.ceiling < panel.peak() {
+    higher = Curve { ..settings.curve, ceiling: settings.curve.ceiling + 1 }
+    load = total_microwatts(panel, pixels.map(pixel => higher.map(pixel)))
+    rounding = total_microwatts(panel, [Pixel.gray(4)])
+    expect load / pixels.size + rounding >= Int(panel.budget_milliwatts) * 990
+  }
+
   var grays = List<(u32, u32)>()
   for i, pixel in pixels {
     Pixel { red, green, blue } = shown[i]

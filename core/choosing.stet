@@ -94,12 +94,12 @@ pub spec fn load_under(curve: Curve, costs: Costs, pixels: [Pixel]) -> Int {
   pixels.sum(pixel => costs.load(curve.map(pixel)))
 }
 
-// The frame can afford every ceiling up to this curve's, and has next to nothing to spare at any
-// above it.
-pub spec fn is_ceiling_of(curve: Curve, panel: Panel, pixels: [Pixel]) -> Bool {
+// With this curve's knee, the frame can afford every ceiling up to `limit`, and has next to nothing
+// to spare at any above it.
+pub spec fn is_affordable_ceiling(limit: Int, curve: Curve, panel: Panel, pixels: [Pixel]) -> Bool {
   every ceiling in curve.lowest_ceiling()..=curve.peak {
     load = load_under(Curve { ..curve, ceiling }, panel.costs, pixels)
-    if ceiling <= curve.ceiling {
+    if ceiling <= limit {
       panel.affords(load, pixels.size)
     } else {
       panel.is_nearly_spent(load, pixels.size)
@@ -115,9 +115,10 @@ pub proof fn the_ceiling_is_safe_and_no_lower_than_needed(
 ) {
   require panel.peak() / 2 <= knee <= panel.peak()
   require survey.is_of(panel.costs, pixels), is_detailed_enough(panel, knee, survey)
-  claim is_ceiling_of(affordable_curve(panel, knee, survey), panel, pixels)
 
   spec chosen = affordable_curve(panel, knee, survey)
+  claim is_affordable_ceiling(chosen.ceiling, chosen, panel, pixels)
+
   prove every ceiling in chosen.lowest_ceiling()..=chosen.peak {
     load = load_under(Curve { ..chosen, ceiling }, panel.costs, pixels)
     if ceiling <= chosen.ceiling {

@@ -31,6 +31,12 @@ pub type Pacer {
   pub readonly recent: Deque<Demand> = Deque(),
 }
   claim @recent.size <= @frames_per_second and @recent.is_empty() == (@previous is none)
+  claim if @previous is some(curve) {
+    curve.peak == @panel.peak()
+      and curve.dark_limit == dark_limit(@panel)
+      and curve.knee >= lowest_knee(@panel)
+  }
+  claim every demand in @recent { demand.affordable_ceiling >= 2 * dark_limit(@panel) }
 
 pub fn Pacer.new(panel: Panel, frames_per_second: FramesPerSecond) -> Pacer {
   Pacer { panel, frames_per_second }
@@ -39,6 +45,9 @@ pub fn Pacer.new(panel: Panel, frames_per_second: FramesPerSecond) -> Pacer {
 // Surveys a frame in just enough detail for `next`. A frame that's within the budget needs only its
 // highlights sorted into bins, and most frames are like the one before.
 pub fn Pacer.survey(self, frame: Frame, is_cut: Bool) -> Survey {
+  claim result.is_of(@panel.costs, frame.pixels())
+  claim is_detailed_enough(@panel, @next_knee(result.brightest, is_cut), result)
+
   was_over_budget = @recent.last() is some(demand) and demand.affordable_ceiling < @panel.peak()
   if not was_over_budget {
     quick = Survey.of(frame, @panel.costs, lowest_knee(@panel))
@@ -51,7 +60,7 @@ pub fn Pacer.survey(self, frame: Frame, is_cut: Bool) -> Survey {
 pub fn Pacer.next(edit self, survey: Survey, is_cut: Bool) -> (Curve, Change) {
   spec earlier = if is_cut { [] } else { (old @recent).items() }
   claim @panel == old @panel and @frames_per_second == old @frames_per_second
-  claim @previous == result.0
+  claim @previous == result.0 and result.0.knee == (old self).next_knee(survey.brightest, is_cut)
   claim result.0.peak == @panel.peak() and result.0.dark_limit == dark_limit(@panel)
   claim (result.1 is :cut) == (is_cut or old @previous is none)
   claim if not is_cut and old @previous is some(before) {
@@ -77,6 +86,7 @@ pub fn Pacer.next(edit self, survey: Survey, is_cut: Bool) -> (Curve, Change) {
 }
 
 fn Pacer.next_knee(self, brightest: u32, is_cut: Bool) -> PanelLight {
+  claim lowest_knee(@panel) <= result <= @panel.peak()
   claim if not is_cut and @previous is some(before) {
     is_slow(before.knee, result, @frames_per_second)
   }
