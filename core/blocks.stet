@@ -119,7 +119,14 @@ pub spec fn LightSums.total_load(self, costs: Costs) -> Int {
   load_of_planes(costs, @red, @green, @blue)
 }
 
+pub spec fn LightSums.is_at_most(self, limit: Int) -> Bool {
+  every k in 0..lanes {
+    @red[k] <= limit and @green[k] <= limit and @blue[k] <= limit
+  }
+}
+
 pub fn LightSums.new() -> LightSums {
+  claim result.is_at_most(0)
   claim every costs: Costs { result.total_load(costs) == 0 }
 
   LightSums {}
@@ -127,6 +134,12 @@ pub fn LightSums.new() -> LightSums {
 
 pub inline fn LightSums.add_row(edit self, red: [u32], green: [u32], blue: [u32]) {
   require red.size >= lanes, green.size >= lanes, blue.size >= lanes
+  claim every k in 0..lanes {
+    @red[k] == old @red[k] + red[k]
+      and @green[k] == old @green[k] + green[k]
+      and @blue[k] == old @blue[k] + blue[k]
+  }
+
   claim every costs: Costs {
     @total_load(costs)
       == (old self).total_load(costs)

@@ -16,6 +16,8 @@ pub type PeakNits = Int where 1 <= it <= max_peak_nits
 // for vectors to multiply.
 pub type MilliwattsPerNit = u32 where 1 <= it <= 5000
 
+pub const max_pixel_load = 3 * 5000 * ((1 << 32) - 1)
+
 pub data Costs { red: MilliwattsPerNit, green: MilliwattsPerNit, blue: MilliwattsPerNit }
 
 pub fn Costs.load(self, pixel: Pixel) -> Int {
@@ -25,7 +27,7 @@ pub fn Costs.load(self, pixel: Pixel) -> Int {
 pub spec fn Costs.white(self) -> Int { @red + @green + @blue }
 
 pub spec fn Costs.total_load(self, pixels: [Pixel]) -> Int {
-  claim result >= 0
+  claim 0 <= result <= max_pixel_load * pixels.size
 
   pixels.sum(pixel => @load(pixel))
 }

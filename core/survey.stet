@@ -65,6 +65,7 @@ pub spec fn is_marked(pixels: [Pixel], floor: Int, block: Int) -> Bool {
 // The pixels of the blocks that are marked, or of those that aren't.
 pub spec fn blocks_where(pixels: [Pixel], floor: Int, marked: Bool) -> [Pixel] {
   decreases pixels.size
+  claim result.size <= pixels.size
   claim marked or every pixel in result { pixel.level() <= floor }
 
   if pixels.is_empty() { return [] }
@@ -86,16 +87,22 @@ spec fn BandSurvey.load(self, bin: Int) -> Int {
   if 0 <= bin - @first_bin < @loads.size { @loads[bin - @first_bin] } else { 0 }
 }
 
+spec fn BandSurvey.is_trimmed(self) -> Bool {
+  if @loads.is_empty() { @first_bin == 0 } else { @loads[0] != 0 and @loads[@loads.size - 1] != 0 }
+}
+
 spec fn BandSurvey.is_of(self, costs: Costs, floor: Int, pixels: [Pixel]) -> Bool {
   marked = blocks_where(pixels, floor, true)
   @brightest == highest_level(pixels)
     and @unmarked_load == costs.total_load(blocks_where(pixels, floor, false))
+    and @is_trimmed()
     and @first_bin + @loads.size <= bins.count
     and every bin in 0..bins.count { @load(bin) == costs.total_load(bins.members(marked, bin)) }
 }
 
 fn BandSurvey.new(brightest: u32, unmarked_load: Int, loads: [Int]) -> BandSurvey {
   claim result.brightest == brightest and result.unmarked_load == unmarked_load
+  claim result.is_trimmed()
   claim result.first_bin + result.loads.size <= loads.size
   claim every bin in 0..bins.count {
     result.load(bin) == if bin < loads.size { loads[bin] } else { 0 }
@@ -173,18 +180,50 @@ fn plain_survey_band(
 ) -> BandSurvey {
   require red.size <= band_size, green.size == red.size, blue.size == red.size
   require marks.size == red.size.ceil_div(stretch_size)
+  spec all = pixels_of(red, green, blue)
+  claim result.is_of(costs, floor, all) and are_marks(marks, floor, all)
 
   var brightest: u32 = 0, unmarked_load = 0, loads = List.filled(bins.count, 0)
   marks.fill(0)
   for block in 0..red.size.ceil_div(block_size) {
+    spec start = min(block * block_size, red.size)
+    spec marked = blocks_where(all[..start], floor, true)
+    spec unmarked = blocks_where(all[..start], floor, false)
+
+    invariant is_plain_total(brightest, unmarked_load, loads, costs, all[..start], marked, unmarked)
+    invariant every i in 0..marks.size { is_word(marks[i], all, floor, i, block) }
+
     pixels = List.filled_by(min(block_size, red.size - block * block_size), k => {
       i = block * block_size + k
       Pixel { red: red[i], green: green[i], blue: blue[i] }
     })
 
     is_marked = pixels.any(pixel => pixel.level() > floor)
+    proof {
+      prove pixels == all[start..start + pixels.size]
+      is_marked_by_pixels(all, floor, block)
+      mark_block(marks[block / 64], all, floor, block / 64, block % 64)
+      next_block(all, floor, start, true)
+      next_block(all, floor, start, false)
+    }
+
     if is_marked { marks[block / 64] |= u64(1) << (block % 64) }
-    for pixel in pixels {
+    for k, pixel in pixels {
+      invariant is_plain_total(
+        brightest,
+        unmarked_load,
+        loads,
+        costs,
+        all[..start + k],
+        if is_marked { marked + pixels[..k] } else { marked },
+        if is_marked { unmarked } else { unmarked + pixels[..k] },
+      )
+
+      proof {
+        add_to_run(costs, all, 0, start + k)
+        add_to_bins(costs, marked, pixels, k)
+      }
+
       brightest = max(brightest, pixel.level())
       if is_marked {
         loads[bins.of(pixel.level())] += costs.load(pixel)
@@ -207,9 +246,11 @@ simd fn survey_band(
 ) -> BandSurvey {
   require red.size <= band_size, green.size == red.size, blue.size == red.size
   require marks.size == red.size.ceil_div(stretch_size)
+  proved require red.size <= band_size, green.size == red.size, blue.size == red.size
+  proved require marks.size == red.size.ceil_div(stretch_size)
   spec pixels = pixels_of(red, green, blue)
   claim result.is_of(costs, floor, pixels) and are_marks(marks, floor, pixels)
-  tested claim same as plain_survey_band
+  claim same as plain_survey_band
 
   small_limit = tally.small_limit(costs)
   var binned = Tally.new(), unmarked_load = 0, highest = [u32(0); lanes]
@@ -234,6 +275,7 @@ simd fn survey_band(
         unmarked_load + sums.total_load(costs),
       ) and binned.is_right(costs)
       invariant are_highest(highest, pixels, done)
+      invariant sums.is_at_most(block * blocks.rows * (blocks.level_limit - 1))
       invariant is_word(marked, pixels, floor, stretch, 64 * stretch + block)
 
       start = stretch * stretch_size + block * block_size
@@ -321,7 +363,24 @@ simd fn survey_band(
     finish_band(costs, pixels, floor, marks, binned.added, unmarked_load)
   }
 
-  if marks.all(marked => marked == 0) { return BandSurvey { brightest, unmarked_load } }
+  found = if marks.all(marked => marked == 0) {
+    BandSurvey { brightest, unmarked_load }
+  } else {
+    BandSurvey.new(brightest, unmarked_load, binned.by_bin(brightest))
+  }
 
-  BandSurvey.new(brightest, unmarked_load, binned.by_bin(brightest))
+  prove found.is_of(costs, floor, pixels)
+  prove every other: BandSurvey {
+    if other.is_of(costs, floor, pixels) { other == found }
+  } by {
+    only_one_survey(other, found, costs, floor, pixels)
+  }
+
+  prove every other: List<u64> {
+    if other.size == marks.size and are_marks(other, floor, pixels) { other == marks }
+  } by {
+    only_one_marking(other, marks, floor, pixels)
+  }
+
+  found
 }

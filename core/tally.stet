@@ -5,7 +5,7 @@ part proofs/tally
 
 import ./bins
 import ./blocks { block_size, level_limit }
-import ./panel { Costs }
+import ./panel { Costs, max_pixel_load }
 import ./picture { Pixel, pixels_of }
 
 // The most pixels for one tally. Any more, and their load could overflow.
@@ -81,7 +81,7 @@ pub inline fn Tally.add_first_block(
   require green.size == red.size, blue.size == red.size
 
   spec block = pixels_of(red, green, blue)[..min(red.size, block_size)]
-  proved require @is_right(costs)
+  proved require @is_right(costs), @added.size + block.size <= max_pixels
   claim @is_right(costs) and @added == old @added + block
 
   size = min(red.size, block_size)
@@ -125,7 +125,7 @@ pub inline fn Tally.add_small_block(
   require red.size == block_size, green.size == block_size, blue.size == block_size
   require every k in 0..block_size { max(red[k], max(green[k], blue[k])) <= small_limit(costs) }
   spec block = pixels_of(red, green, blue)
-  proved require @is_right(costs)
+  proved require @is_right(costs), @added.size + block.size <= max_pixels
   claim @is_right(costs) and @added == old @added + block
 
   for k in 0..block_size {

@@ -2,6 +2,8 @@
 
 part of survey
 
+import lemmas
+
 pub proof fn sum_by_mark(pixels: [Pixel], floor: Int, f: fn(Pixel) -> Int) {
   decreases pixels.size
 
@@ -343,4 +345,79 @@ proof fn join_band(costs: Costs, floor: Int, pixels: [Pixel], number: Int) {
   prove after == before + band
   join_blocks(pixels, floor, before.size, after.size, false)
   join_blocks(pixels, floor, before.size, after.size, true)
+}
+
+spec fn is_plain_total(
+  brightest: Int,
+  unmarked_load: Int,
+  loads: [Int],
+  costs: Costs,
+  seen: [Pixel],
+  marked: [Pixel],
+  unmarked: [Pixel],
+) -> Bool {
+  brightest == highest_level(seen)
+    and unmarked_load == costs.total_load(unmarked)
+    and loads.size == bins.count
+    and every bin, load in loads { load == costs.total_load(bins.members(marked, bin)) }
+}
+
+proof fn is_marked_by_pixels(pixels: [Pixel], floor: Int, block: Int) {
+  spec start = block * block_size
+  spec end = min(start + block_size, pixels.size)
+
+  require 0 <= start <= pixels.size
+
+  claim is_marked(pixels, floor, block) == any pixel in pixels[start..end] { pixel.level() > floor }
+
+  prove every i in start..end { pixels[i] == pixels[start..end][i - start] }
+}
+
+proof fn add_to_bins(costs: Costs, earlier: [Pixel], block: [Pixel], k: Int) {
+  require 0 <= k < block.size
+  claim every bin in 0..bins.count {
+    costs.total_load(bins.members(earlier + block[..k + 1], bin))
+      == costs.total_load(bins.members(earlier + block[..k], bin))
+        + if bins.of(block[k].level()) == bin { costs.load(block[k]) } else { 0 }
+  }
+
+  prove earlier + block[..k + 1] == (earlier + block[..k]) + [block[k]]
+}
+
+proof fn only_one_survey(
+  first: BandSurvey,
+  second: BandSurvey,
+  costs: Costs,
+  floor: Int,
+  pixels: [Pixel],
+) {
+  require first.is_of(costs, floor, pixels), second.is_of(costs, floor, pixels)
+  claim first == second
+
+  prove every bin in 0..bins.count { first.load(bin) == second.load(bin) }
+
+  if first.loads.size > 0 {
+    prove second.load(first.first_bin) != 0
+      and second.load(first.first_bin + first.loads.size - 1) != 0
+  }
+
+  if second.loads.size > 0 {
+    prove first.load(second.first_bin) != 0
+      and first.load(second.first_bin + second.loads.size - 1) != 0
+  }
+
+  prove every i, load in first.loads { load == second.loads[i] } by {
+    prove first.load(first.first_bin + i) == second.load(first.first_bin + i)
+  }
+}
+
+proof fn only_one_marking(first: [u64], second: [u64], floor: Int, pixels: [Pixel]) {
+  require first.size == second.size,
+    are_marks(first, floor, pixels),
+    are_marks(second, floor, pixels)
+  claim first == second
+
+  prove every i in 0..first.size { first[i] == second[i] } by {
+    lemmas.same_bits_are_equal(first[i], second[i])
+  }
 }

@@ -51,6 +51,8 @@ proof fn slots_match_bins(level: u32) {
 }
 
 spec fn slot_load(costs: Costs, pixels: [Pixel], slot: Int) -> Int {
+  claim 0 <= result <= max_pixel_load * pixels.size
+
   pixels.sum(pixel => if slot_of(pixel.level()) == slot { costs.load(pixel) } else { 0 })
 }
 
