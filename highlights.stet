@@ -107,6 +107,7 @@ pub fn Mapper.fit(edit self, edit frame: Frame, scene: Scene = :unknown) -> Sett
   claim @last_second().last() is some(latest)
     and latest.brightest == result.brightest_input
     and choosing.is_affordable_ceiling(latest.affordable_ceiling, result.curve, @panel(), input)
+    and latest.affordable_ceiling == choosing.plain_ceiling(result.curve, @panel(), input)
     and @last_second() == (earlier + [latest]).last_items(@frames_per_second())
     and pacing.follows(
       @panel(),
@@ -123,7 +124,11 @@ pub fn Mapper.fit(edit self, edit frame: Frame, scene: Scene = :unknown) -> Sett
 
   survey = @pacer.survey(frame, is_cut)
   (chosen, change) = @pacer.next(survey, is_cut)
-  proof choosing.the_ceiling_is_safe_and_no_lower_than_needed(@panel(), chosen.knee, survey, input)
+  proof {
+    choosing.the_ceiling_is_safe_and_no_lower_than_needed(@panel(), chosen.knee, survey, input)
+    choosing.skipping_blocks_changes_no_ceiling(@panel(), chosen.knee, survey, input)
+  }
+
   load = mapping.map_frame(chosen, @panel().costs, survey, edit frame)
 
   // The curve was chosen by an upper bound on the load, so only a bug could get here.

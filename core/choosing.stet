@@ -131,6 +131,32 @@ pub proof fn the_ceiling_is_safe_and_no_lower_than_needed(
   }
 }
 
+// The ceiling for this curve's knee, if every pixel is sorted into its bin and none is skipped.
+pub spec fn plain_ceiling(curve: Curve, panel: Panel, pixels: [Pixel]) -> Int {
+  dim = plain_bound(curve.dimmest(), panel.costs, pixels, bins.count)
+  bright = plain_bound(curve.brightest(), panel.costs, pixels, bins.count)
+  allowed = panel.budget_milliwatts * 1000 * pixels.size
+  curve.lowest_ceiling() + estimates.rise(dim, bright, allowed, curve.peak - curve.lowest_ceiling())
+}
+
+pub proof fn skipping_blocks_changes_no_ceiling(
+  panel: Panel,
+  knee: PanelLight,
+  survey: Survey,
+  pixels: [Pixel],
+) {
+  require panel.peak() / 2 <= knee <= panel.peak()
+  require survey.is_of(panel.costs, pixels), is_detailed_enough(panel, knee, survey)
+
+  spec chosen = affordable_curve(panel, knee, survey)
+  claim chosen.ceiling == plain_ceiling(chosen, panel, pixels)
+
+  bound_is_plain(chosen.brightest(), panel.costs, survey, pixels)
+  if survey.floor <= chosen.dark_limit {
+    bound_is_plain(chosen.dimmest(), panel.costs, survey, pixels)
+  }
+}
+
 // However suddenly the picture changes, there's always a curve to fall back on.
 pub proof fn any_frame_affords_the_lowest_ceiling(panel: Panel, curve: Curve, pixel: Pixel) {
   require curve.dark_limit == dark_limit(panel), curve.ceiling == curve.lowest_ceiling()

@@ -308,3 +308,70 @@ proof fn one_ceiling(panel: Panel, curve: Curve, chosen: Int, survey: Survey, pi
   )
   if curve.ceiling == curve.lowest_ceiling() { dimmest_is_affordable(panel, curve, pixels) }
 }
+
+spec fn plain_bound(curve: Curve, costs: Costs, pixels: [Pixel], end: Int) -> Int {
+  require 0 <= end <= bins.count
+  decreases end
+
+  if end == 0 { return 0 }
+  plain_bound(curve, costs, pixels, end - 1)
+    + bin_bound(curve, end - 1, costs.total_load(bins.members(pixels, end - 1)))
+}
+
+proof fn bound_is_plain(curve: Curve, costs: Costs, survey: Survey, pixels: [Pixel]) {
+  require survey.is_of(costs, pixels), survey.floor <= curve.unchanged_up_to()
+  claim bound(curve, survey) == plain_bound(curve, costs, pixels, bins.count)
+
+  bins_are_plain(curve, costs, survey.loads, survey.floor, pixels, bins.count)
+  bins.every_pixel_has_a_bin(blocks_where(pixels, survey.floor, false))
+}
+
+proof fn bins_are_plain(
+  curve: Curve,
+  costs: Costs,
+  loads: [i128],
+  floor: Int,
+  pixels: [Pixel],
+  end: Int,
+) {
+  require loads.size == bins.count, are_loads(loads, costs, blocks_where(pixels, floor, true))
+  require floor <= curve.unchanged_up_to(), 0 <= end <= bins.count
+  decreases end
+
+  spec unmarked = blocks_where(pixels, floor, false)
+  claim plain_bound(curve, costs, pixels, end)
+    == bound_before(curve, loads, end) + costs.total_load(bins.members_before(unmarked, end))
+
+  if end == 0 {
+    bins.every_pixel_has_a_bin(unmarked)
+  } else {
+    bins_are_plain(curve, costs, loads, floor, pixels, end - 1)
+    bins.sum_by_bin(unmarked, end - 1, pixel => costs.load(pixel))
+    bin_is_plain(curve, costs, floor, pixels, end - 1)
+  }
+}
+
+// A bin that has an unmarked pixel is counted whole, so it doesn't matter where that pixel's load
+// is.
+proof fn bin_is_plain(curve: Curve, costs: Costs, floor: Int, pixels: [Pixel], bin: bins.Bin) {
+  require floor <= curve.unchanged_up_to()
+
+  spec marked = bins.members(blocks_where(pixels, floor, true), bin)
+  spec unmarked = bins.members(blocks_where(pixels, floor, false), bin)
+  claim bin_bound(curve, bin, costs.total_load(bins.members(pixels, bin)))
+    == bin_bound(curve, bin, costs.total_load(marked)) + costs.total_load(unmarked)
+
+  sum_by_mark(pixels, floor, pixel => if bins.of(pixel.level()) == bin {
+    costs.load(pixel)
+  } else {
+    0
+  })
+
+  prove costs.total_load(bins.members(pixels, bin))
+    == costs.total_load(marked) + costs.total_load(unmarked)
+  if unmarked.first() is some(pixel) {
+    prove pixel.level() <= floor and bins.of(pixel.level()) == bin
+    bins.a_level_is_within_its_bin(pixel.level())
+    curve_rises(curve, pixel.level(), bins.levels(bin).1)
+  }
+}
