@@ -95,6 +95,24 @@ pub spec fn load_of_planes(costs: Costs, red: [u32], green: [u32], blue: [u32]) 
   costs.red * red.sum() + costs.green * green.sum() + costs.blue * blue.sum()
 }
 
+pub proof fn extend_planes(
+  costs: Costs,
+  red: [u32],
+  green: [u32],
+  blue: [u32],
+  start: Int,
+  end: Int,
+) {
+  require 0 <= start <= end <= red.size, green.size == red.size, blue.size == red.size
+  claim load_of_planes(costs, red[..end], green[..end], blue[..end])
+    == load_of_planes(costs, red[..start], green[..start], blue[..start])
+      + load_of_planes(costs, red[start..end], green[start..end], blue[start..end])
+
+  prove red[..end].sum() == red[..start].sum() + red[start..end].sum()
+  prove green[..end].sum() == green[..start].sum() + green[start..end].sum()
+  prove blue[..end].sum() == blue[..start].sum() + blue[start..end].sum()
+}
+
 pub proof fn planes_add_up(costs: Costs, red: [u32], green: [u32], blue: [u32]) {
   require green.size == red.size, blue.size == red.size
   decreases red.size

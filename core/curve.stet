@@ -86,6 +86,11 @@ pub proof fn dark_tones_are_unchanged(curve: Curve, pixel: Pixel) {
   claim curve.map(pixel) == pixel
 }
 
+pub proof fn low_tones_are_unchanged(curve: Curve, pixel: Pixel) {
+  require pixel.level() <= curve.unchanged_up_to()
+  claim curve.map(pixel) == pixel
+}
+
 pub proof fn a_gray_stays_gray(curve: Curve, light: u32) {
   claim curve.map(Pixel.gray(light)) == Pixel.gray(curve.at(light))
 }

@@ -2,9 +2,12 @@
 // answers. Every level here is a whole number that an F32 holds exactly. Only quotients are
 // estimated, and each is then corrected by its exact remainder.
 
-import ./blocks { LightSums, block_size, is_within, lane_sums, lanes, level_at, level_limit, rows }
-import ./curve { Curve }
+import ./blocks {
+  LightSums, block_size, is_within, lane_sums, lanes, level_at, level_limit, load_of_planes, rows,
+}
+import ./curve { Curve, low_tones_are_unchanged }
 import ./panel { Costs }
+import ./picture { Pixel, pixel_at }
 
 // No quotient is larger than the peak. Below this, which is 4,194 nits, an estimate that has been
 // rounded twice, by at most 2^-24 of its size each time, is off by less than a half.
@@ -17,6 +20,7 @@ pub const max_pixels = lanes * ((1 << 32) / peak_limit)
 // one, and leaves that in the low bits of the sum.
 const rounder: F32 = 12_582_912.0
 
+type Row = [u32; lanes]
 type Block = [[F32; lanes]; rows]
 type Scaled = u32 where it < peak_limit
 
@@ -34,16 +38,44 @@ pub simd fn map_blocks(
   edit blue: [u32],
 ) -> (Size, Int) {
   require suits(curve), red.size <= max_pixels, green.size == red.size, blue.size == red.size
+  claim result.0 <= red.size
+  claim result.1 == load_of_planes(costs, red[..result.0], green[..result.0], blue[..result.0])
+  claim every i in 0..red.size {
+    was = pixel_at(old red, old green, old blue, i)
+    if i < result.0 {
+      is_mapped(curve, was, pixel_at(red, green, blue, i))
+    } else {
+      pixel_at(red, green, blue, i) == was
+    }
+  }
 
-  // A darker pixel is treated as if it had this level, whose gain is 1. That also keeps 0 from
-  // being a divisor.
-  lowest_level = F32(max(curve.dark_limit, 1))
   var sums = LightSums.new(), start: Size = 0
   while start + block_size <= red.size {
+    invariant start <= red.size and start % block_size == 0
+    invariant sums.is_at_most(start / lanes * (peak_limit - 1))
+    invariant sums.total_load(costs)
+      == load_of_planes(costs, red[..start], green[..start], blue[..start])
+    invariant every i in 0..red.size {
+      was = pixel_at(old red, old green, old blue, i)
+      if i < start {
+        is_mapped(curve, was, pixel_at(red, green, blue, i))
+      } else {
+        pixel_at(red, green, blue, i) == was
+      }
+    }
+
     reds = red[start..start + block_size]
     greens = green[start..start + block_size]
     blues = blue[start..start + block_size]
     if is_within(reds, greens, blues, u32(curve.unchanged_up_to())) {
+      proof blocks.extend_planes(costs, red, green, blue, start, start + block_size)
+      prove every i in start..start + block_size {
+        is_mapped(curve, pixel_at(red, green, blue, i), pixel_at(red, green, blue, i))
+      } by {
+        prove pixel_at(reds, greens, blues, i - start).level() <= curve.unchanged_up_to()
+        low_tones_are_unchanged(curve, pixel_at(red, green, blue, i))
+      }
+
       blocks.prefetch_block(red, green, blue, start)
       sums.add_row(lane_sums(reds), lane_sums(greens), lane_sums(blues))
       start += block_size
@@ -53,39 +85,183 @@ pub simd fn map_blocks(
     passes_knee = not is_within(reds, greens, blues, u32(curve.knee))
     if passes_knee and not is_within(reds, greens, blues, level_limit - 1) { break }
 
-    var levels: Block = [[0.0; lanes]; rows], inverses: Block = [[0.0; lanes]; rows]
-    for row in 0..rows {
-      for k in 0..lanes {
-        levels[row][k] =
-          larger(to_float(level_at(reds, greens, blues, row * lanes + k)), lowest_level)
-        inverses[row][k] = 1.0 / levels[row][k]
-      }
-    }
-
-    var shown = copy levels
-    if passes_knee {
-      for row in 0..rows {
-        for k in 0..lanes { shown[row][k] = bright_shoulder(curve, levels[row][k]) }
-      }
-    }
-
-    if curve.ceiling < curve.peak {
-      for row in 0..rows {
-        for k in 0..lanes {
-          dim = dim_shoulder(curve, levels[row][k], inverses[row][k])
-          shown[row][k] = mix(curve, dim, shown[row][k])
-        }
-      }
-    }
-
-    red_sums = scale_block(edit red, start, shown, levels, inverses)
-    green_sums = scale_block(edit green, start, shown, levels, inverses)
-    blue_sums = scale_block(edit blue, start, shown, levels, inverses)
+    (red_sums, green_sums, blue_sums) =
+      map_block(curve, passes_knee, edit red, edit green, edit blue, start)
+    proof blocks.extend_planes(costs, red, green, blue, start, start + block_size)
     sums.add_row(red_sums, green_sums, blue_sums)
     start += block_size
   }
 
   (start, sums.load(costs))
+}
+
+// Returns the sum in each lane of each plane.
+inline fn map_block(
+  curve: Curve,
+  passes_knee: Bool,
+  edit red: [u32],
+  edit green: [u32],
+  edit blue: [u32],
+  start: Size,
+) -> (Row, Row, Row) {
+  require start + block_size <= red.size, green.size == red.size, blue.size == red.size
+  spec end = start + block_size
+  proved require every k in 0..block_size {
+    level_at(red[start..end], green[start..end], blue[start..end], k)
+      <= if passes_knee { level_limit - 1 } else { curve.knee }
+  }
+
+  claim is_summed(result.0, old red, red, start)
+  claim is_summed(result.1, old green, green, start)
+  claim is_summed(result.2, old blue, blue, start)
+  claim every i in start..end {
+    is_mapped(curve, pixel_at(old red, old green, old blue, i), pixel_at(red, green, blue, i))
+  }
+
+  reds = red[start..start + block_size]
+  greens = green[start..start + block_size]
+  blues = blue[start..start + block_size]
+  spec input = picture.pixels_of(reds, greens, blues)
+  var levels: Block = [[0.0; lanes]; rows], inverses: Block = [[0.0; lanes]; rows]
+  for row in 0..rows {
+    invariant every i in 0..row * lanes {
+      holds_level(curve, input[i], levels[i / lanes][i % lanes], inverses[i / lanes][i % lanes])
+    }
+
+    for k in 0..lanes {
+      invariant every i in 0..row * lanes + k {
+        holds_level(curve, input[i], levels[i / lanes][i % lanes], inverses[i / lanes][i % lanes])
+      }
+
+      levels[row][k] = float_level(curve, level_at(reds, greens, blues, row * lanes + k))
+      inverses[row][k] = 1.0 / levels[row][k]
+    }
+  }
+
+  var shown = copy levels
+  if passes_knee {
+    for row in 0..rows {
+      for k in 0..lanes { shown[row][k] = bright_shoulder(curve, levels[row][k]) }
+    }
+  }
+
+  spec bright = shown
+  prove every row in 0..rows {
+    every k in 0..lanes {
+      identical(
+        bright[row][k],
+        if passes_knee { bright_shoulder(curve, levels[row][k]) } else { levels[row][k] },
+      )
+    }
+  }
+
+  if curve.ceiling < curve.peak {
+    for row in 0..rows {
+      invariant is_mixed(curve, shown, bright, levels, inverses, row * lanes)
+
+      for k in 0..lanes {
+        invariant is_mixed(curve, shown, bright, levels, inverses, row * lanes + k)
+
+        dim = dim_shoulder(curve, levels[row][k], inverses[row][k])
+        shown[row][k] = mix(curve, dim, shown[row][k])
+      }
+    }
+  }
+
+  prove every row in 0..rows {
+    every k in 0..lanes {
+      identical(shown[row][k], shown_level(curve, passes_knee, levels[row][k], inverses[row][k]))
+    }
+  }
+
+  red_sums = scale_block(edit red, start, shown, levels, inverses)
+  green_sums = scale_block(edit green, start, shown, levels, inverses)
+  blue_sums = scale_block(edit blue, start, shown, levels, inverses)
+  prove every i in start..end {
+    is_mapped(curve, pixel_at(old red, old green, old blue, i), pixel_at(red, green, blue, i))
+  } by {
+    spec k = i - start
+    prove input[k] == pixel_at(old red, old green, old blue, i)
+    prove holds_level(curve, input[k], levels[k / lanes][k % lanes], inverses[k / lanes][k % lanes])
+    prove pixel_at(red, green, blue, i) == map_lane(curve, passes_knee, input[k])
+  }
+
+  (red_sums, green_sums, blue_sums)
+}
+
+// What `map_block` does in one lane.
+fn map_lane(curve: Curve, passes_knee: Bool, pixel: Pixel) -> Pixel {
+  level = float_level(curve, pixel.level())
+  inverse = 1.0 / level
+  shown = shown_level(curve, passes_knee, level, inverse)
+  Pixel {
+    red: scale(pixel.red, shown, level, inverse),
+    green: scale(pixel.green, shown, level, inverse),
+    blue: scale(pixel.blue, shown, level, inverse),
+  }
+}
+
+fn shown_level(curve: Curve, passes_knee: Bool, level: F32, inverse: F32) -> F32 {
+  bright = if passes_knee { bright_shoulder(curve, level) } else { level }
+  if curve.ceiling == curve.peak { return bright }
+  mix(curve, dim_shoulder(curve, level, inverse), bright)
+}
+
+// Whether a lane's floats give the plain answer for this pixel, whatever else is in its block. They
+// always should, but the prover can't follow a rounding that's exact, so that's left to tests.
+pub fn is_exact(curve: Curve, pixel: Pixel) -> Bool {
+  if pixel.level() >= level_limit { return true }
+
+  plain = curve.map(pixel)
+  map_lane(curve, true, pixel) == plain
+    and (pixel.level() > curve.knee or map_lane(curve, false, pixel) == plain)
+}
+
+pub spec fn is_mapped(curve: Curve, before: Pixel, after: Pixel) -> Bool {
+  opaque
+  not is_exact(curve, before) or after == curve.map(before)
+}
+
+spec fn holds_level(curve: Curve, pixel: Pixel, level: F32, inverse: F32) -> Bool {
+  identical(level, float_level(curve, pixel.level())) and identical(inverse, 1.0 / level)
+}
+
+// The dim shoulder has been mixed into the first `done` pixels of a block.
+spec fn is_mixed(
+  curve: Curve,
+  shown: Block,
+  bright: Block,
+  levels: Block,
+  inverses: Block,
+  done: Int,
+) -> Bool {
+  every row in 0..rows {
+    every k in 0..lanes {
+      dim = dim_shoulder(curve, levels[row][k], inverses[row][k])
+      identical(
+        shown[row][k],
+        if row * lanes + k < done { mix(curve, dim, bright[row][k]) } else { bright[row][k] },
+      )
+    }
+  }
+}
+
+// Only the block at `start` has changed, and these are its sums.
+spec fn is_summed(sums: Row, before: [u32], after: [u32], start: Int) -> Bool {
+  end = start + block_size
+  0 <= start
+    and end <= after.size
+    and before.size == after.size
+    and after[..start] == before[..start]
+    and after[end..] == before[end..]
+    and sums.sum() == after[start..end].sum()
+    and every k in 0..lanes { sums[k] <= rows * (peak_limit - 1) }
+}
+
+// A darker pixel is treated as if it were at the dark limit, whose gain is 1. That also keeps 0
+// from being a divisor.
+inline fn float_level(curve: Curve, level: u32) -> F32 {
+  larger(to_float(level), F32(max(curve.dark_limit, 1)))
 }
 
 // Past its knee, a shoulder is `limit - room² / (excess + room)`, rounded down. That's the formula
@@ -122,24 +298,62 @@ inline fn scale_block(
   shown: Block,
   levels: Block,
   inverses: Block,
-) -> [u32; lanes] {
+) -> Row {
   require start + block_size <= plane.size
+  spec answer = range_list(0, block_size).map(
+    i => scale(
+      (old plane)[start + i],
+      shown[i / lanes][i % lanes],
+      levels[i / lanes][i % lanes],
+      inverses[i / lanes][i % lanes],
+    )
+  )
+  claim is_summed(result, old plane, plane, start)
+  claim every i in 0..block_size {
+    plane[start + i] == scale(
+      (old plane)[start + i],
+      shown[i / lanes][i % lanes],
+      levels[i / lanes][i % lanes],
+      inverses[i / lanes][i % lanes],
+    )
+  }
 
   var scaled = [[Scaled(0); lanes]; rows], sums = [u32(0); lanes]
   for row in 0..rows {
+    invariant every i in 0..plane.size {
+      plane[i] == if start <= i < start + row * lanes { answer[i - start] } else { (old plane)[i] }
+    }
+
+    invariant every i in 0..row * lanes { scaled[i / lanes][i % lanes] == answer[i] }
+
     at = start + row * lanes
     blocks.prefetch(plane, at)
     for k in 0..lanes {
+      invariant every i in 0..row * lanes + k { scaled[i / lanes][i % lanes] == answer[i] }
+
       scaled[row][k] = scale(plane[at + k], shown[row][k], levels[row][k], inverses[row][k])
     }
 
-    for k in 0..lanes { plane[at + k] = scaled[row][k] }
+    for k in 0..lanes {
+      invariant every i in 0..plane.size {
+        plane[i] == if start <= i < at + k { answer[i - start] } else { (old plane)[i] }
+      }
+
+      plane[at + k] = scaled[row][k]
+    }
   }
 
   for k in 0..lanes {
     sums[k] = scaled[0][k] + scaled[1][k] + scaled[2][k] + scaled[3][k]
   }
 
+  prove every row in 0..rows {
+    every k in 0..lanes { scaled[row][k] == plane[start + row * lanes + k] }
+  } by {
+    prove scaled[(row * lanes + k) / lanes][(row * lanes + k) % lanes] == answer[row * lanes + k]
+  }
+
+  proof blocks.lanes_add_up(plane[start..start + block_size], sums)
   sums
 }
 

@@ -57,6 +57,12 @@ pub fn Frame.pixel(self, index: Size) -> Pixel {
 
 pub spec fn Frame.pixels(self) -> [Pixel] { pixels_of(@red, @green, @blue) }
 
+pub spec fn pixel_at(red: [u32], green: [u32], blue: [u32], i: Int) -> Pixel {
+  require 0 <= i < red.size, i < green.size, i < blue.size
+
+  Pixel { red: red[i], green: green[i], blue: blue[i] }
+}
+
 pub spec fn pixels_of(red: [u32], green: [u32], blue: [u32]) -> [Pixel] {
   opaque
 
