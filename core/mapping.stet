@@ -1,5 +1,7 @@
 // Applies a curve to a frame and measures the load of the result, with vectors, on all cores.
 
+part proofs/mapping
+
 import masks
 import parallel
 
@@ -7,13 +9,24 @@ import ./blocks { block_size }
 import ./curve { Curve }
 import ./narrow
 import ./panel { Costs }
-import ./picture { Frame, Pixel }
+import ./picture { Frame, Pixel, pixel_at, pixels_of, pixels_of_part }
 import ./survey { Survey, stretch_size }
 import ./wide
 
 // The pixels in one job for a core.
 const stretches_per_job = 8
 const job_size = stretches_per_job * stretch_size
+
+// Whether the vector code's floats give the plain answer for this pixel. They always should, but
+// that's only tested, so a claim about what comes out has this as its condition.
+pub fn is_exact(curve: Curve, pixel: Pixel) -> Bool {
+  if narrow.suits(curve) { narrow.is_exact(curve, pixel) } else { wide.is_exact(curve, pixel) }
+}
+
+pub spec fn are_mapped(curve: Curve, before: [Pixel], after: [Pixel]) -> Bool {
+  after.size == before.size
+    and every i, pixel in before { not is_exact(curve, pixel) or after[i] == curve.map(pixel) }
+}
 
 // Returns the load of the mapped frame. The survey has to be of this frame, with these costs.
 pub fn map_frame(curve: Curve, costs: Costs, survey: Survey, edit frame: Frame) -> i128 {
@@ -80,17 +93,31 @@ fn plain_map_band(
   edit blue: [u32],
 ) -> i128 {
   require green.size == red.size, blue.size == red.size
+  claim result == costs.total_load(pixels_of(red, green, blue))
+  claim every i in 0..red.size {
+    pixel_at(red, green, blue, i) == curve.map(pixel_at(old red, old green, old blue, i))
+  }
 
   var load: i128 = 0
   for i in 0..red.size {
+    invariant load == blocks.load_of_planes(costs, red[..i], green[..i], blue[..i])
+    invariant 0 <= load <= i * panel.max_pixel_load
+    invariant every k in 0..red.size {
+      was = pixel_at(old red, old green, old blue, k)
+      pixel_at(red, green, blue, k) == if k < i { curve.map(was) } else { was }
+    }
+
     shown = curve.map(Pixel { red: red[i], green: green[i], blue: blue[i] })
     (red[i], green[i], blue[i]) = (shown.red, shown.green, shown.blue)
+    proof blocks.extend_planes(costs, red, green, blue, i, i + 1)
     load += costs.load(shown)
   }
 
+  proof blocks.planes_add_up(costs, red, green, blue)
   load
 }
 
+// Tests would run the proved claims too if they were here, and so compare far fewer calls.
 fn map_band(
   curve: Curve,
   costs: Costs,
@@ -101,8 +128,27 @@ fn map_band(
   require green.size == red.size, blue.size == red.size
   tested claim same as plain_map_band
 
+  vector_map_band(curve, costs, edit red, edit green, edit blue)
+}
+
+fn vector_map_band(
+  curve: Curve,
+  costs: Costs,
+  edit red: [u32],
+  edit green: [u32],
+  edit blue: [u32],
+) -> i128 {
+  require green.size == red.size, blue.size == red.size
+  spec input = pixels_of(old red, old green, old blue)
+  claim are_mapped(curve, input, pixels_of(red, green, blue))
+  claim result == costs.total_load(pixels_of(red, green, blue))
+
   var load: i128 = 0, start: Size = 0
   while start < red.size {
+    invariant is_mapped_up_to(start, curve, costs, input, pixels_of(red, green, blue), load)
+    decreases red.size - start
+
+    spec before = (red, green, blue)
     end = min(start + narrow.max_pixels, red.size)
     edit reds = red[start..end]
     edit greens = green[start..end]
@@ -113,15 +159,41 @@ fn map_band(
       wide.map_blocks(curve, costs, edit reds, edit greens, edit blues)
     }
 
+    spec between = (red, green, blue)
+    proof {
+      blocks.planes_add_up(costs, reds[..done], greens[..done], blues[..done])
+      prove are_mapped(
+        curve,
+        pixels_of(
+          before.0[start..start + done],
+          before.1[start..start + done],
+          before.2[start..start + done],
+        ),
+        pixels_of(reds[..done], greens[..done], blues[..done]),
+      )
+      map_run(curve, costs, input, before, between, start, start + done, load)
+    }
+
     // Vectors stop at a block that's too short or too bright for them.
     next = min(done + block_size, reds.size)
     load += vector_load
+    spec load_between = load
     load += plain_map_band(
       curve,
       costs,
       edit reds[done..next],
       edit greens[done..next],
       edit blues[done..next],
+    )
+    proof map_run(
+      curve,
+      costs,
+      input,
+      between,
+      (red, green, blue),
+      start + done,
+      start + next,
+      load_between,
     )
     start += next
   }

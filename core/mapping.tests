@@ -14,8 +14,7 @@ fn expect_plain_answer(curve: Curve, costs: Costs, pixels: [Pixel], floor: Int =
   for i, pixel in pixels {
     expected = curve.map(pixel)
     expect frame.pixel(i) == expected
-    if narrow.suits(curve) { expect narrow.is_exact(curve, pixel) }
-    expect wide.is_exact(curve, pixel)
+    expect is_exact(curve, pixel) and wide.is_exact(curve, pixel)
     expected_load += costs.load(expected)
   }
 
