@@ -6,11 +6,13 @@ import masks
 import parallel
 
 import ./blocks { block_size }
-import ./curve { Curve }
+import ./curve { Curve, PanelLight, low_tones_are_unchanged }
 import ./narrow
 import ./panel { Costs }
 import ./picture { Frame, Pixel, pixel_at, pixels_of, pixels_of_part }
-import ./survey { Survey, stretch_size }
+import ./survey {
+  Survey, are_marks, blocks_where, is_marked, join_blocks, marks_of_part, next_block, stretch_size,
+}
 import ./wide
 
 // The pixels in one job for a core.
@@ -28,48 +30,133 @@ pub spec fn are_mapped(curve: Curve, before: [Pixel], after: [Pixel]) -> Bool {
     and every i, pixel in before { not is_exact(curve, pixel) or after[i] == curve.map(pixel) }
 }
 
-// Returns the load of the mapped frame. The survey has to be of this frame, with these costs.
+// Returns the load of the mapped frame.
 pub fn map_frame(curve: Curve, costs: Costs, survey: Survey, edit frame: Frame) -> i128 {
   require survey.pixel_count == frame.pixel_count()
+  spec input = (old frame).pixels()
+  proved require survey.is_of(costs, input)
+  claim are_mapped(curve, input, frame.pixels()) and result == costs.total_load(frame.pixels())
 
   // If the curve leaves the unmarked blocks alone, they needn't even be read.
   skips_unmarked = survey.floor <= curve.unchanged_up_to()
+  spec floor = if skips_unmarked { survey.floor } else { -1 }
   var loads = List<i128>.filled(frame.pixel_count().ceil_div(job_size), 0)
   edit red = frame.red[..]
   edit green = frame.green[..]
   edit blue = frame.blue[..]
+  proof no_block_is_skipped(input)
   parallel.each_index(loads.size, job => {
+    invariant is_done(
+      job * blocks_per_job,
+      curve,
+      costs,
+      floor,
+      input,
+      pixels_of(red, green, blue),
+      loads[..job].sum(),
+    )
+    invariant every i in 0..job { 0 <= loads[i] <= job_size * panel.max_pixel_load }
+
+    proof marks_of_job(survey.marks, survey.floor, input, job)
+    spec before = (red, green, blue)
+    spec loads_before = loads
     edit reds = red.chunk_up_to(job, job_size)
     edit greens = green.chunk_up_to(job, job_size)
     edit blues = blue.chunk_up_to(job, job_size)
+    spec part = pixels_of(reds, greens, blues)
+    proof {
+      pixels_of_part(
+        (old frame).red,
+        (old frame).green,
+        (old frame).blue,
+        job * job_size,
+        job * job_size + part.size,
+      )
+      prove part == input[job * job_size..job * job_size + part.size]
+      no_block_is_skipped(part)
+    }
+
     loads[job] = if skips_unmarked {
       marks = survey.marks.chunk_up_to(job, stretches_per_job)
-      map_marked(curve, costs, marks, edit reds, edit greens, edit blues)
+      map_marked(curve, costs, survey.floor, marks, edit reds, edit greens, edit blues)
     } else {
       map_band(curve, costs, edit reds, edit greens, edit blues)
+    }
+
+    proof {
+      spec shown = run_of((red, green, blue), job * job_size, job * job_size + part.size)
+      prove run_of(before, job * job_size, job * job_size + part.size) == part
+      prove are_mapped(curve, part, shown)
+      prove 0 <= loads[job] == costs.total_load(shown) - skipped_load(costs, floor, part)
+      finish_job(
+        curve,
+        costs,
+        floor,
+        input,
+        before,
+        (red, green, blue),
+        job,
+        loads_before[..job].sum(),
+        loads[job],
+      )
+      prove loads[..job + 1].sum() == loads_before[..job].sum() + loads[job]
     }
   })
 
   loads.sum() + if skips_unmarked { survey.unmarked_load } else { 0 }
 }
 
-// Maps each run of marked blocks, and returns their load.
+// Maps each run of marked blocks, and returns their load. That the marks are true can't be
+// required, since a parallel job can't count on what the others have left alone.
 fn map_marked(
   curve: Curve,
   costs: Costs,
+  floor: PanelLight,
   marks: [u64],
   edit red: [u32],
   edit green: [u32],
   edit blue: [u32],
 ) -> i128 {
-  require green.size == red.size, blue.size == red.size
+  require floor <= curve.unchanged_up_to(), green.size == red.size, blue.size == red.size
+  spec input = pixels_of(old red, old green, old blue)
+  spec are_true = are_marks(marks, floor, input)
+  proved require marks.size == red.size.ceil_div(stretch_size), are_within(marks, red.size)
+  claim 0 <= result <= input.size * panel.max_pixel_load
+  claim if are_true {
+    are_mapped(curve, input, pixels_of(red, green, blue))
+      and result
+        == costs.total_load(pixels_of(red, green, blue)) - skipped_load(costs, floor, input)
+  }
 
   var load: i128 = 0
   for stretch, marked in marks {
+    spec base = 64 * stretch
+
+    invariant 0 <= load <= min(base * block_size, red.size) * panel.max_pixel_load
+    invariant if are_true {
+      is_done(base, curve, costs, floor, input, pixels_of(red, green, blue), load)
+    }
+
     var firsts = marked & ~(marked <<% 1), lasts = marked & ~(marked >> 1)
-    for _ in 0..firsts.count_ones() {
+    spec var from = 64 * stretch
+    proof all_runs(marked)
+    while firsts != 0 {
+      invariant are_runs(marked, from - 64 * stretch, firsts, lasts)
+      invariant 0 <= load <= min(from * block_size, red.size) * panel.max_pixel_load
+      invariant if are_true {
+        is_done(from, curve, costs, floor, input, pixels_of(red, green, blue), load)
+      }
+
+      decreases firsts
+
+      spec first = 64 * stretch + masks.first_set_bit(firsts)
+      spec after = 64 * stretch + masks.first_set_bit(lasts) + 1
+      spec before = (red, green, blue)
+      spec load_before = load
+      proof next_run(marked, from - 64 * stretch, firsts, lasts)
       start = stretch * stretch_size + masks.first_set_bit(firsts) * block_size
       end = min(stretch * stretch_size + (masks.first_set_bit(lasts) + 1) * block_size, red.size)
+      prove start < end
       load += map_band(
         curve,
         costs,
@@ -77,7 +164,48 @@ fn map_marked(
         edit green[start..end],
         edit blue[start..end],
       )
+      proof if are_true {
+        marks_of_stretch(marks, floor, input, stretch)
+        skip_blocks(
+          from,
+          first,
+          curve,
+          costs,
+          floor,
+          input,
+          pixels_of(before.0, before.1, before.2),
+          load_before,
+        )
+        map_run(
+          curve,
+          costs,
+          input,
+          before,
+          (red, green, blue),
+          start,
+          end,
+          load_before + skipped_load(costs, floor, input[..start]),
+        )
+        same_marks(input, floor, first, after, true)
+      }
+
       (firsts, lasts) = (masks.clear_first_set_bit(firsts), masks.clear_first_set_bit(lasts))
+      spec from = after
+    }
+
+    proof if are_true {
+      next_run(marked, from - 64 * stretch, firsts, lasts)
+      marks_of_stretch(marks, floor, input, stretch)
+      skip_blocks(
+        from,
+        64 * stretch + 64,
+        curve,
+        costs,
+        floor,
+        input,
+        pixels_of(red, green, blue),
+        load,
+      )
     }
   }
 
