@@ -12,6 +12,7 @@ import ./core/mapping
 import ./core/pacing { Pacer }
 import ./core/panel
 import ./core/picture
+import ./core/rules
 
 pub type Demand = pacing.Demand
 
@@ -81,8 +82,19 @@ pub fn Mapper.fit(edit self, edit frame: Frame, scene: Scene = :unknown) -> Sett
   claim result.curve.dark_limit == @panel().full_screen_white() / 4
   claim result.brightest_input == picture.highest_level(input)
 
-  // The curve keeps the frame within the budget.
+  // The curve keeps the frame within the budget, and what comes out is measured too.
   claim @panel().affords(choosing.load_under(result.curve, @panel().costs, input), input.size)
+  claim rules.keeps_the_budget(@panel(), frame.pixels())
+  claim panel.is_power_of(result.milliwatts, @panel().costs.total_load(frame.pixels()), input.size)
+
+  // That the floats are exact for every curve and pixel is the one thing that's left to tests.
+  claim if floats_are_exact(result.curve, input) {
+    rules.is_plain_answer(result.curve, input, frame.pixels())
+      and rules.keeps_the_peak(@panel(), frame.pixels())
+      and rules.keeps_grays_in_order(input, frame.pixels())
+      and rules.keeps_dark_tones(@panel(), input, frame.pixels())
+      and rules.keeps_colors(input, frame.pixels())
+  }
 
   // A ceiling jumps only as far as it has to, since any higher one would spend the whole budget.
   claim if result.change is not :eased {
@@ -124,16 +136,31 @@ pub fn Mapper.fit(edit self, edit frame: Frame, scene: Scene = :unknown) -> Sett
 
   survey = @pacer.survey(frame, is_cut)
   (chosen, change) = @pacer.next(survey, is_cut)
-  proof {
-    choosing.the_ceiling_is_safe_and_no_lower_than_needed(@panel(), chosen.knee, survey, input)
-    choosing.skipping_blocks_changes_no_ceiling(@panel(), chosen.knee, survey, input)
-  }
-
+  proof choosing.a_survey_gives_the_right_ceiling(@panel(), chosen, survey, input)
   load = mapping.map_frame(chosen, @panel().costs, survey, edit frame)
 
-  // The curve was chosen by an upper bound on the load, so only a bug could get here.
+  proof if floats_are_exact(chosen, input) {
+    rules.the_plain_answer_keeps_the_rules(@panel(), chosen, input, frame.pixels())
+    prove @panel().affords(load, input.size)
+  }
+
   milliwatts = panel.milliwatts(load, frame.pixel_count())
-  if milliwatts > @panel().budget_milliwatts { panic("a mapped frame is over the power budget") }
+  proof panel.rounding_keeps_the_budget(@panel(), milliwatts, load, input.size)
+  if milliwatts > @panel().budget_milliwatts {
+    over_budget(proof_only(floats_are_exact(chosen, input)))
+  }
 
   Settings { curve: chosen, change, brightest_input: survey.brightest, milliwatts }
+}
+
+// Whether the vector code's arithmetic gives the plain answer for each of these pixels.
+pub spec fn floats_are_exact(curve: Curve, pixels: [Pixel]) -> Bool {
+  every pixel in pixels { mapping.is_exact(curve, pixel) }
+}
+
+// Its caller has to prove that only an inexact float could lead here.
+fn over_budget(floats_were_exact: ProofOnly<Bool>) -> never {
+  proved require not floats_were_exact
+
+  panic("a mapped frame is over the power budget")
 }

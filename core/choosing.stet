@@ -37,6 +37,7 @@ fn bright_curve(panel: Panel, knee: PanelLight) -> Curve {
 // curve that has to be tried leaves its unmarked blocks alone.
 pub fn is_detailed_enough(panel: Panel, knee: PanelLight, survey: Survey) -> Bool {
   require panel.peak() / 2 <= knee <= panel.peak()
+  claim result == has_enough_detail(panel, knee, survey)
 
   if survey.floor <= dark_limit(panel) { return true }
   survey.floor <= knee
@@ -49,7 +50,7 @@ pub fn affordable_curve(panel: Panel, knee: PanelLight, survey: Survey) -> Curve
   claim result.dark_limit == dark_limit(panel)
     and result.knee == knee
     and result.peak == panel.peak()
-  claim result.ceiling == ceiling_for(result, survey, panel.allowed_load(survey.pixel_count))
+  claim result.ceiling == surveyed_ceiling(panel, knee, survey)
 
   allowed = panel.allowed_load(survey.pixel_count)
   bright = bright_curve(panel, knee)
@@ -97,6 +98,7 @@ pub spec fn load_under(curve: Curve, costs: Costs, pixels: [Pixel]) -> Int {
 // With this curve's knee, the frame can afford every ceiling up to `limit`, and has next to nothing
 // to spare at any above it.
 pub spec fn is_affordable_ceiling(limit: Int, curve: Curve, panel: Panel, pixels: [Pixel]) -> Bool {
+  opaque
   every ceiling in curve.lowest_ceiling()..=curve.peak {
     load = load_under(Curve { ..curve, ceiling }, panel.costs, pixels)
     if ceiling <= limit {
@@ -107,53 +109,52 @@ pub spec fn is_affordable_ceiling(limit: Int, curve: Curve, panel: Panel, pixels
   }
 }
 
-pub proof fn the_ceiling_is_safe_and_no_lower_than_needed(
-  panel: Panel,
-  knee: PanelLight,
-  survey: Survey,
-  pixels: [Pixel],
-) {
-  require panel.peak() / 2 <= knee <= panel.peak()
-  require survey.is_of(panel.costs, pixels), is_detailed_enough(panel, knee, survey)
-
-  spec chosen = affordable_curve(panel, knee, survey)
-  claim is_affordable_ceiling(chosen.ceiling, chosen, panel, pixels)
-
-  prove every ceiling in chosen.lowest_ceiling()..=chosen.peak {
-    load = load_under(Curve { ..chosen, ceiling }, panel.costs, pixels)
-    if ceiling <= chosen.ceiling {
-      panel.affords(load, pixels.size)
-    } else {
-      panel.is_nearly_spent(load, pixels.size)
-    }
-  } by {
-    one_ceiling(panel, Curve { ..chosen, ceiling }, chosen.ceiling, survey, pixels)
-  }
-}
-
 // The ceiling for this curve's knee, if every pixel is sorted into its bin and none is skipped.
 pub spec fn plain_ceiling(curve: Curve, panel: Panel, pixels: [Pixel]) -> Int {
+  opaque
   dim = plain_bound(curve.dimmest(), panel.costs, pixels, bins.count)
   bright = plain_bound(curve.brightest(), panel.costs, pixels, bins.count)
   allowed = panel.budget_milliwatts * 1000 * pixels.size
   curve.lowest_ceiling() + estimates.rise(dim, bright, allowed, curve.peak - curve.lowest_ceiling())
 }
 
-pub proof fn skipping_blocks_changes_no_ceiling(
+// What's true of any curve that's at or below the ceiling that a survey gives.
+pub proof fn a_survey_gives_the_right_ceiling(
   panel: Panel,
-  knee: PanelLight,
+  curve: Curve,
   survey: Survey,
   pixels: [Pixel],
 ) {
-  require panel.peak() / 2 <= knee <= panel.peak()
-  require survey.is_of(panel.costs, pixels), is_detailed_enough(panel, knee, survey)
+  require curve.peak == panel.peak(),
+    curve.dark_limit == dark_limit(panel),
+    curve.knee >= lowest_knee(panel)
+  require survey.is_of(panel.costs, pixels), has_enough_detail(panel, curve.knee, survey)
 
-  spec chosen = affordable_curve(panel, knee, survey)
-  claim chosen.ceiling == plain_ceiling(chosen, panel, pixels)
+  spec limit = surveyed_ceiling(panel, curve.knee, survey)
+  claim is_affordable_ceiling(limit, curve, panel, pixels)
+  claim if curve.ceiling <= limit {
+    panel.affords(load_under(curve, panel.costs, pixels), pixels.size)
+  }
 
-  bound_is_plain(chosen.brightest(), panel.costs, survey, pixels)
-  if survey.floor <= chosen.dark_limit {
-    bound_is_plain(chosen.dimmest(), panel.costs, survey, pixels)
+  // Skipping blocks changes nothing.
+  claim limit == plain_ceiling(curve, panel, pixels)
+
+  prove bright_curve(panel, curve.knee) == curve.brightest()
+  prove every ceiling in curve.lowest_ceiling()..=curve.peak {
+    load = load_under(Curve { ..curve, ceiling }, panel.costs, pixels)
+    if ceiling <= limit {
+      panel.affords(load, pixels.size)
+    } else {
+      panel.is_nearly_spent(load, pixels.size)
+    }
+  } by {
+    one_ceiling(panel, Curve { ..curve, ceiling }, limit, survey, pixels)
+  }
+
+  one_ceiling(panel, curve, limit, survey, pixels)
+  bound_is_plain(curve.brightest(), panel.costs, survey, pixels)
+  if survey.floor <= curve.dark_limit {
+    bound_is_plain(curve.dimmest(), panel.costs, survey, pixels)
   }
 }
 

@@ -46,7 +46,7 @@ pub fn Pacer.new(panel: Panel, frames_per_second: FramesPerSecond) -> Pacer {
 // highlights sorted into bins, and most frames are like the one before.
 pub fn Pacer.survey(self, frame: Frame, is_cut: Bool) -> Survey {
   claim result.is_of(@panel.costs, frame.pixels())
-  claim is_detailed_enough(@panel, @next_knee(result.brightest, is_cut), result)
+  claim choosing.has_enough_detail(@panel, @next_knee(result.brightest, is_cut), result)
 
   was_over_budget = @recent.last() is some(demand) and demand.affordable_ceiling < @panel.peak()
   if not was_over_budget {
@@ -69,7 +69,7 @@ pub fn Pacer.next(edit self, survey: Survey, is_cut: Bool) -> (Curve, Change) {
 
   claim @recent.last() is some(latest)
     and latest.brightest == survey.brightest
-    and latest.affordable_ceiling == affordable_curve(@panel, result.0.knee, survey).ceiling
+    and latest.affordable_ceiling == choosing.surveyed_ceiling(@panel, result.0.knee, survey)
     and @recent.items() == (earlier + [latest]).last_items(@frames_per_second)
     and follows(@panel, earlier + [latest], old @previous, result.0, result.1, @frames_per_second)
 

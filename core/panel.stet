@@ -63,7 +63,17 @@ pub fn Panel.full_screen_white(self) -> Int {
 // A frame's power, rounded up.
 pub fn milliwatts(load: i128, pixel_count: Size) -> Int {
   require load >= 0, pixel_count > 0
+  claim is_power_of(result, load, pixel_count)
 
   load_per_milliwatt = i128(pixel_count) * 1000
   Int((load + load_per_milliwatt - 1) / load_per_milliwatt)
+}
+
+pub spec fn is_power_of(power: Int, load: Int, pixel_count: Int) -> Bool {
+  (power - 1) * 1000 * pixel_count < load <= power * 1000 * pixel_count
+}
+
+pub proof fn rounding_keeps_the_budget(panel: Panel, power: Int, load: Int, pixel_count: Int) {
+  require pixel_count > 0, is_power_of(power, load, pixel_count)
+  claim (power <= panel.budget_milliwatts) == panel.affords(load, pixel_count)
 }

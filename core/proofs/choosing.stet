@@ -31,6 +31,21 @@ spec fn gain(curve: Curve, bin: bins.Bin) -> Int {
   min(curve.at(highest), lowest)
 }
 
+// `is_detailed_enough` and `affordable_curve`, likewise.
+pub spec fn has_enough_detail(panel: Panel, knee: PanelLight, survey: Survey) -> Bool {
+  require lowest_knee(panel) <= knee <= panel.peak()
+
+  survey.floor <= dark_limit(panel)
+    or (survey.floor <= knee
+      and bound(bright_curve(panel, knee), survey) <= panel.allowed_load(survey.pixel_count))
+}
+
+pub spec fn surveyed_ceiling(panel: Panel, knee: PanelLight, survey: Survey) -> Int {
+  require lowest_knee(panel) <= knee <= panel.peak()
+
+  ceiling_for(bright_curve(panel, knee), survey, panel.allowed_load(survey.pixel_count))
+}
+
 spec fn ceiling_for(curve: Curve, survey: Survey, allowed: Int) -> Int {
   dim = bound(curve.dimmest(), survey)
   bright = bound(curve.brightest(), survey)

@@ -1,0 +1,101 @@
+// The rules in NOTES.md that are about one frame, in terms of the pixels that go in and come out.
+
+import ./choosing { load_under }
+import ./curve {
+  Curve, a_brighter_gray_is_never_darker, a_gray_stays_gray, colors_keep_their_proportions,
+  dark_tones_are_unchanged, no_pixel_is_above_the_peak,
+}
+import ./panel { Panel }
+import ./picture { Pixel }
+
+pub spec fn keeps_the_budget(panel: Panel, output: [Pixel]) -> Bool {
+  microwatts = output.sum(
+    pixel => panel.costs.red * pixel.red
+      + panel.costs.green * pixel.green
+      + panel.costs.blue * pixel.blue
+  )
+  microwatts <= panel.budget_milliwatts * 1000 * output.size
+}
+
+pub spec fn keeps_the_peak(panel: Panel, output: [Pixel]) -> Bool {
+  every pixel in output {
+    max(pixel.red, max(pixel.green, pixel.blue)) <= panel.peak_nits * 1000
+  }
+}
+
+pub spec fn keeps_grays_in_order(input: [Pixel], output: [Pixel]) -> Bool {
+  output.size == input.size and every i, darker in input {
+    every j, brighter in input {
+      if is_gray(darker) and is_gray(brighter) and darker.red <= brighter.red {
+        is_gray(output[i]) and output[i].red <= output[j].red
+      }
+    }
+  }
+}
+
+spec fn is_gray(pixel: Pixel) -> Bool { pixel.red == pixel.green and pixel.green == pixel.blue }
+
+pub spec fn keeps_dark_tones(panel: Panel, input: [Pixel], output: [Pixel]) -> Bool {
+  output.size == input.size and every i, pixel in input {
+    if 4 * pixel.level() <= panel.full_screen_white() { output[i] == pixel }
+  }
+}
+
+// No pixel gets brighter, and each channel keeps its ratio to the strongest one, to within a
+// thousandth of a nit.
+pub spec fn keeps_colors(input: [Pixel], output: [Pixel]) -> Bool {
+  output.size == input.size and every i, pixel in input { is_same_color(pixel, output[i]) }
+}
+
+spec fn is_same_color(before: Pixel, after: Pixel) -> Bool {
+  level = before.level()
+  after.level() <= level
+    and (level == 0
+      or (0 <= before.red * after.level() - after.red * level < level
+        and 0 <= before.green * after.level() - after.green * level < level
+        and 0 <= before.blue * after.level() - after.blue * level < level))
+}
+
+pub spec fn is_plain_answer(curve: Curve, input: [Pixel], output: [Pixel]) -> Bool {
+  output.size == input.size and every i, pixel in input { output[i] == curve.map(pixel) }
+}
+
+pub proof fn the_plain_answer_keeps_the_rules(
+  panel: Panel,
+  curve: Curve,
+  input: [Pixel],
+  output: [Pixel],
+) {
+  require curve.peak == panel.peak(), curve.dark_limit == panel.full_screen_white() / 4
+  require is_plain_answer(curve, input, output)
+  claim panel.costs.total_load(output) == load_under(curve, panel.costs, input)
+  claim keeps_the_peak(panel, output) and keeps_grays_in_order(input, output)
+  claim keeps_dark_tones(panel, input, output) and keeps_colors(input, output)
+
+  prove output == input.map(pixel => curve.map(pixel))
+  prove every pixel in input { curve.map(pixel).level() <= curve.peak } by {
+    no_pixel_is_above_the_peak(curve, pixel)
+  }
+
+  prove every pixel in input { is_same_color(pixel, curve.map(pixel)) } by {
+    if pixel.level() > 0 { colors_keep_their_proportions(curve, pixel) }
+  }
+
+  prove every pixel in input {
+    if pixel.level() <= curve.dark_limit { curve.map(pixel) == pixel }
+  } by {
+    dark_tones_are_unchanged(curve, pixel)
+  }
+
+  prove every i, darker in input {
+    every j, brighter in input {
+      if is_gray(darker) and is_gray(brighter) and darker.red <= brighter.red {
+        is_gray(output[i]) and output[i].red <= output[j].red
+      }
+    }
+  } by {
+    a_gray_stays_gray(curve, darker.red)
+    a_gray_stays_gray(curve, brighter.red)
+    a_brighter_gray_is_never_darker(curve, darker.red, brighter.red)
+  }
+}
