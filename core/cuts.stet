@@ -21,7 +21,8 @@ pub type CutDetector {
   positions: List<Size> = [],
 }
   claim @recent.size <= @frames_remembered
-  claim @pixel_count == 0 or @positions == sample_positions(@pixel_count)
+  claim @pixel_count == 0
+    or (@pixel_count <= 1 << 48 and @positions == sample_positions(@pixel_count))
 
 pub fn CutDetector.new(frames_remembered: Size) -> CutDetector { CutDetector { frames_remembered } }
 
@@ -29,6 +30,7 @@ pub fn CutDetector.new(frames_remembered: Size) -> CutDetector { CutDetector { f
 // make a cut of both ends of every flash in a strobe.
 pub fn CutDetector.observe(edit self, frame: Frame) -> Bool {
   claim result == is_unlike_all(frame, (old @recent).items())
+  claim never panics
   claim @frames_remembered == old @frames_remembered
   claim @recent.items()
     == ([signature_of(frame)] + (old @recent).items()).first_items(@frames_remembered)
@@ -63,8 +65,14 @@ fn are_unlike(first: Signature, second: Signature) -> Bool {
 // Evenly spaced samples could all fall in a few columns. The fixed seed scatters them in the same
 // way in every frame.
 fn sample_positions(pixel_count: Size) -> List<Size> {
+  require 0 < pixel_count <= 1 << 48  // No list is longer.
+  claim result.size == sample_count and every position in result { position < pixel_count }
+  claim never panics
+
   var rng = random.new(0), positions = List<Size>()
   for i in 0..sample_count {
+    invariant positions.size == i and every position in positions { position < pixel_count }
+
     positions.push((i * pixel_count + rng.below(pixel_count)) / sample_count)
   }
 
@@ -72,6 +80,10 @@ fn sample_positions(pixel_count: Size) -> List<Size> {
 }
 
 fn signature(frame: Frame, positions: [Size]) -> Signature {
+  proved require positions.size == sample_count
+  proved require every position in positions { position < frame.pixel_count() }
+  claim never panics
+
   // Each read misses the cache. They overlap if the loop does little else, and more on several
   // cores.
   var samples = [u32(0); sample_count]
@@ -86,15 +98,44 @@ fn signature(frame: Frame, positions: [Size]) -> Signature {
 }
 
 fn counting_sort(samples: [u32; sample_count]) -> Signature {
+  proved require every bin in samples { bin < bins.count }
+  claim never panics
+
   var ranks = [u16(0); bins.count], total: u16 = 0
-  for bin in samples { ranks[bin] += 1 }
-  for edit rank in ranks { (rank, total) = (total, total + rank) }
+  for done, bin in samples {
+    invariant every b in 0..bins.count { ranks[b] == samples[..done].count(sample => sample == b) }
+
+    ranks[bin] += 1
+  }
+
+  for bin, edit rank in ranks {
+    invariant total == below(samples, bin)
+    invariant every b in 0..bins.count {
+      ranks[b] == if b < bin { below(samples, b) } else { samples.count(sample => sample == b) }
+    }
+
+    proof count_bin(samples, bin)
+    (rank, total) = (total, total + rank)
+  }
 
   var sorted = [u16(0); sample_count]
-  for bin in samples {
+  for done, bin in samples {
+    invariant every b in 0..bins.count {
+      ranks[b] == below(samples, b) + samples[..done].count(sample => sample == b)
+    }
+
+    proof count_bin(samples, bin)
+    prove samples[..done + 1].count(sample => sample == bin)
+      <= samples.count(sample => sample == bin)
     sorted[ranks[bin]] = u16(bin)
     ranks[bin] += 1
   }
 
   sorted
+}
+
+spec fn below(samples: [u32], bin: Int) -> Int { samples.count(sample => sample < bin) }
+
+proof fn count_bin(samples: [u32], bin: Int) {
+  claim below(samples, bin + 1) == below(samples, bin) + samples.count(sample => sample == bin)
 }
