@@ -78,6 +78,8 @@ pub fn Mapper.fit(edit self, edit frame: Frame, scene: Scene = :unknown) -> Sett
   spec earlier = if result.change is :cut { [] } else { (old self).last_second() }
   claim @panel() == (old self).panel() and @frames_per_second() == (old self).frames_per_second()
   claim @last_curve() == result.curve
+  claim never panics except [over_budget]
+  claim terminates
   claim result.curve.peak == @panel().peak_nits * 1000
   claim result.curve.dark_limit == @panel().full_screen_white() / 4
   claim result.brightest_input == picture.highest_level(input)

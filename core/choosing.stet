@@ -37,6 +37,7 @@ fn bright_curve(panel: Panel, knee: PanelLight) -> Curve {
 // curve that has to be tried leaves its unmarked blocks alone.
 pub fn is_detailed_enough(panel: Panel, knee: PanelLight, survey: Survey) -> Bool {
   require panel.peak() / 2 <= knee <= panel.peak()
+  proved require survey.is_in_range()
   claim result == has_enough_detail(panel, knee, survey)
 
   if survey.floor <= dark_limit(panel) { return true }
@@ -47,6 +48,8 @@ pub fn is_detailed_enough(panel: Panel, knee: PanelLight, survey: Survey) -> Boo
 // The curve with this knee and the highest ceiling that the frame is sure to afford.
 pub fn affordable_curve(panel: Panel, knee: PanelLight, survey: Survey) -> Curve {
   require panel.peak() / 2 <= knee <= panel.peak()
+  proved require survey.is_in_range()
+  claim never panics
   claim result.dark_limit == dark_limit(panel)
     and result.knee == knee
     and result.peak == panel.peak()
@@ -72,16 +75,23 @@ pub fn affordable_curve(panel: Panel, knee: PanelLight, survey: Survey) -> Curve
 // lowest level, or comes out above what its highest does. If the curve leaves the unmarked blocks
 // alone, the bound is less than 1% too high.
 fn load_at_most(curve: Curve, survey: Survey) -> i128 {
+  proved require survey.is_in_range()
   claim result == bound(curve, survey)
+    and 0 <= result <= (bins.count + 1) * panel.max_pixel_load * survey.pixel_count
+  claim never panics
 
   var total = survey.unmarked_load
   for bin, load in survey.loads {
     invariant total == survey.unmarked_load + bound_before(curve, survey.loads, bin)
+    invariant 0 <= total <= (bin + 1) * panel.max_pixel_load * survey.pixel_count
 
     if load == 0 { continue }
 
     (lowest, highest) = bins.levels(bin)
     shown = curve.at(highest)
+    proof bin_bound_is_in_range(curve, bin, load)
+    prove 0 <= load <= 1 << 102 and shown <= 1 << 24
+    prove load * shown <= 1 << 126
     total += if shown >= lowest { load } else { (load * shown + lowest - 1) / lowest }
   }
 

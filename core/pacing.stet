@@ -45,7 +45,7 @@ pub fn Pacer.new(panel: Panel, frames_per_second: FramesPerSecond) -> Pacer {
 // Surveys a frame in just enough detail for `next`. A frame that's within the budget needs only its
 // highlights sorted into bins, and most frames are like the one before.
 pub fn Pacer.survey(self, frame: Frame, is_cut: Bool) -> Survey {
-  claim result.is_of(@panel.costs, frame.pixels())
+  claim result.is_of(@panel.costs, frame.pixels()) and result.is_in_range()
   claim choosing.has_enough_detail(@panel, @next_knee(result.brightest, is_cut), result)
 
   was_over_budget = @recent.last() is some(demand) and demand.affordable_ceiling < @panel.peak()
@@ -59,6 +59,7 @@ pub fn Pacer.survey(self, frame: Frame, is_cut: Bool) -> Survey {
 
 pub fn Pacer.next(edit self, survey: Survey, is_cut: Bool) -> (Curve, Change) {
   spec earlier = if is_cut { [] } else { (old @recent).items() }
+  proved require survey.is_in_range()
   claim @panel == old @panel and @frames_per_second == old @frames_per_second
   claim @previous == result.0 and result.0.knee == (old self).next_knee(survey.brightest, is_cut)
   claim result.0.peak == @panel.peak() and result.0.dark_limit == dark_limit(@panel)

@@ -63,6 +63,8 @@ pub fn Panel.full_screen_white(self) -> Int {
 // A frame's power, rounded up.
 pub fn milliwatts(load: i128, pixel_count: Size) -> Int {
   require load >= 0, pixel_count > 0
+  proved require load <= max_pixel_load * pixel_count
+  claim never panics
   claim is_power_of(result, load, pixel_count)
 
   load_per_milliwatt = i128(pixel_count) * 1000

@@ -43,6 +43,12 @@ pub spec fn Survey.is_of(self, costs: Costs, pixels: [Pixel]) -> Bool {
     and are_loads(@loads, costs, blocks_where(pixels, @floor, true))
 }
 
+// Enough to show that arithmetic on its loads doesn't overflow.
+pub spec fn Survey.is_in_range(self) -> Bool {
+  limit = panel.max_pixel_load * @pixel_count
+  0 <= @unmarked_load <= limit and every load in @loads { 0 <= load <= limit }
+}
+
 pub spec fn are_marks(marks: [u64], floor: Int, pixels: [Pixel]) -> Bool {
   every stretch, word in marks {
     every bit in 0..64 {
@@ -115,7 +121,7 @@ fn BandSurvey.new(brightest: u32, unmarked_load: Int, loads: [Int]) -> BandSurve
 
 pub fn Survey.of(frame: Frame, costs: Costs, floor: PanelLight) -> Survey {
   spec pixels = frame.pixels()
-  claim result.is_of(costs, pixels) and result.floor == floor
+  claim result.is_of(costs, pixels) and result.is_in_range() and result.floor == floor
 
   var marks = List<u64>.filled(frame.pixel_count().ceil_div(stretch_size), 0)
   var bands = List.filled(frame.pixel_count().ceil_div(band_size), BandSurvey {})

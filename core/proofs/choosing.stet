@@ -182,6 +182,11 @@ proof fn bin_bound_rounds_up(curve: Curve, bin: bins.Bin, load: Int) {
   claim 0 <= bin_bound(curve, bin, load) * lowest - gain(curve, bin) * load < lowest
 }
 
+proof fn bin_bound_is_in_range(curve: Curve, bin: bins.Bin, load: Int) {
+  require load >= 0
+  claim 0 <= bin_bound(curve, bin, load) <= load
+}
+
 proof fn bin_estimate(curve: Curve, costs: Costs, bin: bins.Bin, pixels: [Pixel]) {
   require every pixel in pixels { bins.of(pixel.level()) == bin }
 
