@@ -75,6 +75,8 @@ pub spec fn Mapper.signatures(self) -> [cuts.Signature] { @detector.recent.items
 // Replaces the frame's light with what the panel should show.
 pub fn Mapper.fit(edit self, edit frame: Frame, scene: Scene = :unknown) -> Settings {
   spec input = (old frame).pixels()
+  spec fits = rules.keeps_the_peak((old self).panel(), input)
+    and rules.keeps_the_budget((old self).panel(), input)
   spec earlier = if result.change is :cut { [] } else { (old self).last_second() }
   claim @panel() == (old self).panel() and @frames_per_second() == (old self).frames_per_second()
   claim @last_curve() == result.curve
@@ -96,6 +98,11 @@ pub fn Mapper.fit(edit self, edit frame: Frame, scene: Scene = :unknown) -> Sett
       and rules.keeps_grays_in_order(input, frame.pixels())
       and rules.keeps_dark_tones(@panel(), input, frame.pixels())
       and rules.keeps_colors(input, frame.pixels())
+  }
+
+  // At a cut, a picture that the panel can show as it is gets a curve that leaves it alone.
+  claim if result.change is :cut and fits {
+    result.brightest_input <= result.curve.unchanged_up_to()
   }
 
   // A ceiling jumps only as far as it has to, since any higher one would spend the whole budget.
@@ -139,6 +146,11 @@ pub fn Mapper.fit(edit self, edit frame: Frame, scene: Scene = :unknown) -> Sett
   survey = @pacer.survey(frame, is_cut)
   (chosen, change) = @pacer.next(survey, is_cut)
   proof choosing.a_survey_gives_the_right_ceiling(@panel(), chosen, survey, input)
+  proof if change is :cut and fits {
+    prove survey.brightest <= chosen.knee
+    choosing.a_frame_that_fits_affords_the_peak(@panel(), chosen, input)
+  }
+
   load = mapping.map_frame(chosen, @panel().costs, survey, edit frame)
 
   proof if floats_are_exact(chosen, input) {

@@ -168,6 +168,16 @@ pub proof fn a_survey_gives_the_right_ceiling(
   }
 }
 
+pub proof fn a_frame_that_fits_affords_the_peak(panel: Panel, curve: Curve, pixels: [Pixel]) {
+  require picture.highest_level(pixels) <= curve.knee
+  require panel.affords(panel.costs.total_load(pixels), pixels.size)
+  claim plain_ceiling(curve, panel, pixels) == curve.peak
+
+  bound_is_exact(curve.brightest(), panel.costs, pixels, bins.count)
+  bins.every_pixel_has_a_bin(pixels)
+  unfold plain_ceiling(curve, panel, pixels)
+}
+
 // However suddenly the picture changes, there's always a curve to fall back on.
 pub proof fn any_frame_affords_the_lowest_ceiling(panel: Panel, curve: Curve, pixel: Pixel) {
   require curve.dark_limit == dark_limit(panel), curve.ceiling == curve.lowest_ceiling()

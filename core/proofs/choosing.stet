@@ -395,3 +395,21 @@ proof fn bin_is_plain(curve: Curve, costs: Costs, floor: Int, pixels: [Pixel], b
     curve_rises(curve, pixel.level(), bins.levels(bin).1)
   }
 }
+
+proof fn bound_is_exact(curve: Curve, costs: Costs, pixels: [Pixel], end: Int) {
+  require 0 <= end <= bins.count, every pixel in pixels { pixel.level() <= curve.unchanged_up_to() }
+  decreases end
+  claim plain_bound(curve, costs, pixels, end) == costs.total_load(bins.members_before(pixels, end))
+
+  if end == 0 {
+    bins.every_pixel_has_a_bin(pixels)
+  } else {
+    bound_is_exact(curve, costs, pixels, end - 1)
+    bins.sum_by_bin(pixels, end - 1, pixel => costs.load(pixel))
+    if bins.members(pixels, end - 1).first() is some(pixel) {
+      prove pixel.level() <= curve.unchanged_up_to() and bins.of(pixel.level()) == end - 1
+      bins.a_level_is_within_its_bin(pixel.level())
+      curve_rises(curve, pixel.level(), bins.levels(end - 1).1)
+    }
+  }
+}
