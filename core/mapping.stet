@@ -22,6 +22,8 @@ const job_size = stretches_per_job * stretch_size
 // Whether the vector code's floats give the plain answer for this pixel. They always should, but
 // that's only tested, so a claim about what comes out has this as its condition.
 pub fn is_exact(curve: Curve, pixel: Pixel) -> Bool {
+  tested claim result
+
   if narrow.suits(curve) { narrow.is_exact(curve, pixel) } else { wide.is_exact(curve, pixel) }
 }
 

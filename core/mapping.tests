@@ -132,3 +132,18 @@ test "marks are followed through a frame of several bands" {
   pixels = patches(edit rng, survey.band_size + job_size + 77, curve.knee)
   expect_plain_answer(curve, television.costs, pixels, curve.knee)
 }
+
+// A shoulder divides the square of its room by `excess + room`.
+test "floats are exact where a shoulder's quotient is whole, or all but whole" (seed: Int) {
+  var rng = random.new(seed)
+  curve = any_curve(edit rng)
+  for (knee, limit) in [(curve.dark_limit, curve.lowest_ceiling()), (curve.knee, curve.peak)] {
+    room = limit - knee
+    for _ in 0..16 {
+      divisor = room * room / any_between(edit rng, room * room / level_limit + 1, room + 1)
+      for level in knee - room + divisor..=knee - room + divisor + 1 {
+        expect is_exact(curve, Pixel.gray(u32(max(level, 0))))
+      }
+    }
+  }
+}

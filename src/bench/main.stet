@@ -2,11 +2,12 @@
 // time, so this also checks the real instructions: every pixel of a still has to match the plain
 // version, and the film prints a digest of all its pixels and settings.
 
-import highlights { Costs, Curve, Frame, Mapper, Panel, Pixel, nit }
+import highlights { Costs, Frame, Mapper, Panel, Pixel, nit }
 import parallel
 import random
 
 import ./film { Scene }
+import ./sweep { check_against_plain }
 
 const rounds = 9
 
@@ -28,20 +29,13 @@ table Screen | title: Str | pixel_count: Size {
 
 type Picture = shadows | white | noise | gray_ramp | blinding
 
-type Mismatch { input: Pixel, output: Pixel, curve: Curve }
-
-Mismatch is Shown {
-  fn text(self) -> Text {
-    "{@input} came out as {@output}, and not {@curve.map(@input)}, under {@curve}"
-  }
-}
-
 fn main() -> u8 {
   match Env.args() {
     ["film"] => play_film()
     ["stills"] => show_stills()
+    ["sweep"] => sweep.run()
     else => {
-      Log.line("usage: bench film | bench stills")
+      Log.line("usage: bench film | bench stills | bench sweep")
       return 2
     }
   }
@@ -139,12 +133,4 @@ fn measure(panel: Panel, input: Frame) -> (Duration, Duration) {
   }
 
   (times.sorted()[rounds / 2], plain_time)
-}
-
-fn check_against_plain(curve: Curve, input: Frame, output: Frame) {
-  for i in 0..input.pixel_count() {
-    if output.pixel(i) != curve.map(input.pixel(i)) {
-      fail Mismatch { input: input.pixel(i), output: output.pixel(i), curve }
-    }
-  }
 }
