@@ -120,19 +120,24 @@ test "a scene that the panel can show as it is comes out unchanged" {
   expect settings.milliwatts == 228_000 and settings.brightest_input == 1000 * nit
 }
 
+type FilmRate = FramesPerSecond where 24 <= it <= 240
+
 // This looks at what a viewer would see, and not at the curve's settings.
-test "steady patches move under 1% a frame, unless they dim to keep the budget" (seed: Int) {
+test "steady patches move under 60% a second, unless they dim to keep the budget" (
+  seed: Int,
+  rate: FilmRate,
+) {
   grays = [100, 250, 600, 900].map(nits => Pixel.gray(u32(nits * nit)))
-  var rng = random.new(seed), mapper = Mapper.new(television, 60), before = List<Pixel>()
+  var rng = random.new(seed), mapper = Mapper.new(television, rate), before = List<Pixel>()
   for _ in 0..4 {
     pixels = grays + List.filled(20, Pixel.gray(u32(rng.below((200 * nit) << rng.below(6)))))
     for _ in 0..1 + rng.below(90) {
       (shown, settings) = mapper.show(pixels, :same)
       for i, was in before {
         rise = Int(shown[i].green) - was.green
-        expect rise <= was.green / 100
-        expect -rise <= was.green / 100
-          or (settings.change == :forced and settings.milliwatts >= 297_000)
+        limit = Int(was.green) * 60 / (100 * Int(rate))
+        expect rise <= limit
+        expect -rise <= limit or (settings.change == :forced and settings.milliwatts >= 297_000)
       }
 
       before = copy shown[..grays.size]
