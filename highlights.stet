@@ -147,7 +147,6 @@ pub fn Mapper.fit(edit self, edit frame: Frame, scene: Scene = :unknown) -> Sett
   (chosen, change) = @pacer.next(survey, is_cut)
   proof choosing.a_survey_gives_the_right_ceiling(@panel(), chosen, survey, input)
   proof if change is :cut and fits {
-    prove survey.brightest <= chosen.knee
     choosing.a_frame_that_fits_affords_the_peak(@panel(), chosen, input)
   }
 
@@ -155,7 +154,6 @@ pub fn Mapper.fit(edit self, edit frame: Frame, scene: Scene = :unknown) -> Sett
 
   proof if floats_are_exact(chosen, input) {
     rules.the_plain_answer_keeps_the_rules(@panel(), chosen, input, frame.pixels())
-    prove @panel().affords(load, input.size)
   }
 
   milliwatts = panel.milliwatts(load, frame.pixel_count())

@@ -107,10 +107,6 @@ pub proof fn extend_planes(
   claim load_of_planes(costs, red[..end], green[..end], blue[..end])
     == load_of_planes(costs, red[..start], green[..start], blue[..start])
       + load_of_planes(costs, red[start..end], green[start..end], blue[start..end])
-
-  prove red[..end].sum() == red[..start].sum() + red[start..end].sum()
-  prove green[..end].sum() == green[..start].sum() + green[start..end].sum()
-  prove blue[..end].sum() == blue[..start].sum() + blue[start..end].sum()
 }
 
 pub proof fn planes_add_up(costs: Costs, red: [u32], green: [u32], blue: [u32]) {
@@ -121,7 +117,6 @@ pub proof fn planes_add_up(costs: Costs, red: [u32], green: [u32], blue: [u32]) 
   if red.size > 0 {
     spec last = red.size - 1
     planes_add_up(costs, red[..last], green[..last], blue[..last])
-    prove pixels_of(red[..last], green[..last], blue[..last]) == pixels_of(red, green, blue)[..last]
   }
 }
 

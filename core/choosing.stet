@@ -89,9 +89,7 @@ fn load_at_most(curve: Curve, survey: Survey) -> i128 {
 
     (lowest, highest) = bins.levels(bin)
     shown = curve.at(highest)
-    proof bin_bound_is_in_range(curve, bin, load)
     prove 0 <= load <= 1 << 102 and shown <= 1 << 24
-    prove load * shown <= 1 << 126
     total += if shown >= lowest { load } else { (load * shown + lowest - 1) / lowest }
   }
 
@@ -149,7 +147,6 @@ pub proof fn a_survey_gives_the_right_ceiling(
   // Skipping blocks changes nothing.
   claim limit == plain_ceiling(curve, panel, pixels)
 
-  prove bright_curve(panel, curve.knee) == curve.brightest()
   prove every ceiling in curve.lowest_ceiling()..=curve.peak {
     load = load_under(Curve { ..curve, ceiling }, panel.costs, pixels)
     if ceiling <= limit {
@@ -161,11 +158,12 @@ pub proof fn a_survey_gives_the_right_ceiling(
     one_ceiling(panel, Curve { ..curve, ceiling }, limit, survey, pixels)
   }
 
-  one_ceiling(panel, curve, limit, survey, pixels)
-  bound_is_plain(curve.brightest(), panel.costs, survey, pixels)
+  // The dim curve's bound only matters if the survey goes down to the dark tones.
   if survey.floor <= curve.dark_limit {
     bound_is_plain(curve.dimmest(), panel.costs, survey, pixels)
   }
+
+  bound_is_plain(curve.brightest(), panel.costs, survey, pixels)
 }
 
 pub proof fn a_frame_that_fits_affords_the_peak(panel: Panel, curve: Curve, pixels: [Pixel]) {
@@ -174,8 +172,6 @@ pub proof fn a_frame_that_fits_affords_the_peak(panel: Panel, curve: Curve, pixe
   claim plain_ceiling(curve, panel, pixels) == curve.peak
 
   bound_is_exact(curve.brightest(), panel.costs, pixels, bins.count)
-  bins.every_pixel_has_a_bin(pixels)
-  unfold plain_ceiling(curve, panel, pixels)
 }
 
 // However suddenly the picture changes, there's always a curve to fall back on.

@@ -184,6 +184,7 @@ pub proof fn shoulders_bend_down(curve: Curve, darker: u32, brighter: u32) {
   require curve == curve.dimmest() or curve == curve.brightest(), darker <= brighter
   claim curve.at(brighter) * darker <= (curve.at(darker) + 1) * brighter
 
+  // At either end, the curve is one shoulder alone.
   is_a_shoulder(curve, darker)
   is_a_shoulder(curve, brighter)
   shoulder_bends_down(curve.dark_limit, curve.lowest_ceiling(), darker, brighter)

@@ -71,8 +71,6 @@ fn sample_positions(pixel_count: Size) -> List<Size> {
 
   var rng = random.new(0), positions = List<Size>()
   for i in 0..sample_count {
-    invariant positions.size == i and every position in positions { position < pixel_count }
-
     positions.push((i * pixel_count + rng.below(pixel_count)) / sample_count)
   }
 
@@ -124,9 +122,6 @@ fn counting_sort(samples: [u32; sample_count]) -> Signature {
       ranks[b] == below(samples, b) + samples[..done].count(sample => sample == b)
     }
 
-    proof count_bin(samples, bin)
-    prove samples[..done + 1].count(sample => sample == bin)
-      <= samples.count(sample => sample == bin)
     sorted[ranks[bin]] = u16(bin)
     ranks[bin] += 1
   }

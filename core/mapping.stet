@@ -86,10 +86,6 @@ pub fn map_frame(curve: Curve, costs: Costs, survey: Survey, edit frame: Frame) 
     }
 
     proof {
-      spec shown = run_of((red, green, blue), job * job_size, job * job_size + part.size)
-      prove run_of(before, job * job_size, job * job_size + part.size) == part
-      prove are_mapped(curve, part, shown)
-      prove 0 <= loads[job] == costs.total_load(shown) - skipped_load(costs, floor, part)
       finish_job(
         curve,
         costs,
@@ -101,7 +97,6 @@ pub fn map_frame(curve: Curve, costs: Costs, survey: Survey, edit frame: Frame) 
         loads_before[..job].sum(),
         loads[job],
       )
-      prove loads[..job + 1].sum() == loads_before[..job].sum() + loads[job]
     }
   })
 
@@ -134,14 +129,12 @@ fn map_marked(
   for stretch, marked in marks {
     spec base = 64 * stretch
 
-    invariant 0 <= load <= min(base * block_size, red.size) * panel.max_pixel_load
     invariant if are_true {
       is_done(base, curve, costs, floor, input, pixels_of(red, green, blue), load)
     }
 
     var firsts = marked & ~(marked <<% 1), lasts = marked & ~(marked >> 1)
     spec var from = 64 * stretch
-    proof all_runs(marked)
     while firsts != 0 {
       invariant are_runs(marked, from - 64 * stretch, firsts, lasts)
       invariant 0 <= load <= min(from * block_size, red.size) * panel.max_pixel_load
@@ -158,7 +151,6 @@ fn map_marked(
       proof next_run(marked, from - 64 * stretch, firsts, lasts)
       start = stretch * stretch_size + masks.first_set_bit(firsts) * block_size
       end = min(stretch * stretch_size + (masks.first_set_bit(lasts) + 1) * block_size, red.size)
-      prove start < end
       load += map_band(
         curve,
         costs,
@@ -231,7 +223,6 @@ fn plain_map_band(
   var load: i128 = 0
   for i in 0..red.size {
     invariant load == blocks.load_of_planes(costs, red[..i], green[..i], blue[..i])
-    invariant 0 <= load <= i * panel.max_pixel_load
     invariant every k in 0..red.size {
       was = pixel_at(old red, old green, old blue, k)
       pixel_at(red, green, blue, k) == if k < i { curve.map(was) } else { was }
@@ -243,7 +234,6 @@ fn plain_map_band(
     load += costs.load(shown)
   }
 
-  proof blocks.planes_add_up(costs, red, green, blue)
   load
 }
 
@@ -275,6 +265,7 @@ fn vector_map_band(
 
   var load: i128 = 0, start: Size = 0
   while start < red.size {
+    // Each pass maps one more run.
     invariant is_mapped_up_to(start, curve, costs, input, pixels_of(red, green, blue), load)
     decreases red.size - start
 

@@ -124,10 +124,6 @@ inline fn map_block(
   spec input = picture.pixels_of(reds, greens, blues)
   var levels: Block = [[0.0; lanes]; rows], inverses: Block = [[0.0; lanes]; rows]
   for row in 0..rows {
-    invariant every i in 0..row * lanes {
-      holds_level(curve, input[i], levels[i / lanes][i % lanes], inverses[i / lanes][i % lanes])
-    }
-
     for k in 0..lanes {
       invariant every i in 0..row * lanes + k {
         holds_level(curve, input[i], levels[i / lanes][i % lanes], inverses[i / lanes][i % lanes])
@@ -168,24 +164,9 @@ inline fn map_block(
     }
   }
 
-  prove every row in 0..rows {
-    every k in 0..lanes {
-      identical(shown[row][k], shown_level(curve, passes_knee, levels[row][k], inverses[row][k]))
-    }
-  }
-
   red_sums = scale_block(edit red, start, shown, levels, inverses)
   green_sums = scale_block(edit green, start, shown, levels, inverses)
   blue_sums = scale_block(edit blue, start, shown, levels, inverses)
-  prove every i in start..end {
-    is_mapped(curve, pixel_at(old red, old green, old blue, i), pixel_at(red, green, blue, i))
-  } by {
-    spec k = i - start
-    prove input[k] == pixel_at(old red, old green, old blue, i)
-    prove holds_level(curve, input[k], levels[k / lanes][k % lanes], inverses[k / lanes][k % lanes])
-    prove pixel_at(red, green, blue, i) == map_lane(curve, passes_knee, input[k])
-  }
-
   (red_sums, green_sums, blue_sums)
 }
 
@@ -324,8 +305,6 @@ inline fn scale_block(
       plane[i] == if start <= i < start + row * lanes { answer[i - start] } else { (old plane)[i] }
     }
 
-    invariant every i in 0..row * lanes { scaled[i / lanes][i % lanes] == answer[i] }
-
     at = start + row * lanes
     blocks.prefetch(plane, at)
     for k in 0..lanes {
@@ -334,23 +313,11 @@ inline fn scale_block(
       scaled[row][k] = scale(plane[at + k], shown[row][k], levels[row][k], inverses[row][k])
     }
 
-    for k in 0..lanes {
-      invariant every i in 0..plane.size {
-        plane[i] == if start <= i < at + k { answer[i - start] } else { (old plane)[i] }
-      }
-
-      plane[at + k] = scaled[row][k]
-    }
+    for k in 0..lanes { plane[at + k] = scaled[row][k] }
   }
 
   for k in 0..lanes {
     sums[k] = scaled[0][k] + scaled[1][k] + scaled[2][k] + scaled[3][k]
-  }
-
-  prove every row in 0..rows {
-    every k in 0..lanes { scaled[row][k] == plane[start + row * lanes + k] }
-  } by {
-    prove scaled[(row * lanes + k) / lanes][(row * lanes + k) % lanes] == answer[row * lanes + k]
   }
 
   proof blocks.lanes_add_up(plane[start..start + block_size], sums)

@@ -72,19 +72,10 @@ pub proof fn the_plain_answer_keeps_the_rules(
   claim keeps_the_peak(panel, output) and keeps_grays_in_order(input, output)
   claim keeps_dark_tones(panel, input, output) and keeps_colors(input, output)
 
-  prove output == input.map(pixel => curve.map(pixel))
-  prove every pixel in input { curve.map(pixel).level() <= curve.peak } by {
-    no_pixel_is_above_the_peak(curve, pixel)
-  }
-
-  prove every pixel in input { is_same_color(pixel, curve.map(pixel)) } by {
-    if pixel.level() > 0 { colors_keep_their_proportions(curve, pixel) }
-  }
+  prove every pixel in input { is_same_color(pixel, curve.map(pixel)) }
 
   prove every pixel in input {
     if pixel.level() <= curve.dark_limit { curve.map(pixel) == pixel }
-  } by {
-    dark_tones_are_unchanged(curve, pixel)
   }
 
   prove every i, darker in input {
@@ -94,8 +85,6 @@ pub proof fn the_plain_answer_keeps_the_rules(
       }
     }
   } by {
-    a_gray_stays_gray(curve, darker.red)
-    a_gray_stays_gray(curve, brighter.red)
     a_brighter_gray_is_never_darker(curve, darker.red, brighter.red)
   }
 }

@@ -163,7 +163,6 @@ pub fn Survey.of(frame: Frame, costs: Costs, floor: PanelLight) -> Survey {
     brightest = max(brightest, band.brightest)
     unmarked_load += band.unmarked_load
     for i, load in band.loads {
-      invariant loads.size == bins.count
       invariant every bin in 0..bins.count {
         loads[bin] == earlier[bin] + if bin < band.first_bin + i { band.load(bin) } else { 0 }
       }
@@ -207,8 +206,6 @@ fn plain_survey_band(
     is_marked = pixels.any(pixel => pixel.level() > floor)
     proof {
       prove pixels == all[start..start + pixels.size]
-      is_marked_by_pixels(all, floor, block)
-      mark_block(marks[block / 64], all, floor, block / 64, block % 64)
       next_block(all, floor, start, true)
       next_block(all, floor, start, false)
     }
@@ -225,11 +222,7 @@ fn plain_survey_band(
         if is_marked { unmarked } else { unmarked + pixels[..k] },
       )
 
-      proof {
-        add_to_run(costs, all, 0, start + k)
-        add_to_bins(costs, marked, pixels, k)
-      }
-
+      proof add_to_bins(costs, marked, pixels, k)
       brightest = max(brightest, pixel.level())
       if is_marked {
         loads[bins.of(pixel.level())] += costs.load(pixel)

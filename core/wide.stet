@@ -54,11 +54,7 @@ pub simd fn map_blocks(
       }
     }
 
-    prove every k in 0..block_size { is_mapped(curve, input[k], pixel_at(reds, greens, blues, k)) }
     load += block_load(costs, reds, greens, blues)
-    prove every i in start..start + block_size {
-      is_mapped(curve, input[i - start], pixel_at(red, green, blue, i))
-    }
 
     proof blocks.extend_planes(costs, red, green, blue, start, start + block_size)
     start += block_size
@@ -87,7 +83,6 @@ inline fn block_load(costs: Costs, red: [u32], green: [u32], blue: [u32]) -> Int
   var load = 0
   for k in 0..block_size {
     invariant load == load_of_planes(costs, red[..k], green[..k], blue[..k])
-    invariant 0 <= load <= k * panel.max_pixel_load
 
     load += costs.load(Pixel { red: red[k], green: green[k], blue: blue[k] })
   }
@@ -113,11 +108,6 @@ inline fn map_block(curve: Curve, edit red: [u32], edit green: [u32], edit blue:
   }
 
   for k in 0..block_size {
-    invariant every i in 0..block_size {
-      was = pixel_at(old red, old green, old blue, i)
-      pixel_at(red, green, blue, i) == if i < k { map_lane(curve, was) } else { was }
-    }
-
     shown = map_lane(curve, Pixel { red: red[k], green: green[k], blue: blue[k] })
     (red[k], green[k], blue[k]) = (shown.red, shown.green, shown.blue)
   }

@@ -149,8 +149,6 @@ proof fn members_estimate(curve: Curve, costs: Costs, bin: bins.Bin, pixels: [Pi
     members_estimate(curve, costs, bin, rest)
     pixel_estimate(curve, costs, last)
     prove costs.total_load(pixels) == costs.total_load(rest) + costs.load(last)
-    prove load_under(curve, costs, pixels)
-      == load_under(curve, costs, rest) + costs.load(curve.map(last))
     estimates.add(
       mixed_gain(curve, bin) * costs.total_load(rest),
       mixed_gain(curve, bin) * costs.load(last),
@@ -166,12 +164,6 @@ proof fn members_estimate(curve: Curve, costs: Costs, bin: bins.Bin, pixels: [Pi
 proof fn black_has_no_load(costs: Costs, bin: bins.Bin, pixels: [Pixel]) {
   require every pixel in pixels { bins.of(pixel.level()) == bin }
   claim if bins.levels(bin).0 == 0 { costs.total_load(pixels) == 0 }
-
-  if bins.levels(bin).0 == 0 {
-    prove every pixel in pixels { costs.load(pixel) == 0 } by {
-      bins.a_level_is_within_its_bin(pixel.level())
-    }
-  }
 }
 
 proof fn bin_bound_rounds_up(curve: Curve, bin: bins.Bin, load: Int) {
@@ -180,11 +172,6 @@ proof fn bin_bound_rounds_up(curve: Curve, bin: bins.Bin, load: Int) {
   require lowest > 0, load > 0
 
   claim 0 <= bin_bound(curve, bin, load) * lowest - gain(curve, bin) * load < lowest
-}
-
-proof fn bin_bound_is_in_range(curve: Curve, bin: bins.Bin, load: Int) {
-  require load >= 0
-  claim 0 <= bin_bound(curve, bin, load) <= load
 }
 
 proof fn bin_estimate(curve: Curve, costs: Costs, bin: bins.Bin, pixels: [Pixel]) {
@@ -207,7 +194,8 @@ proof fn bin_estimate(curve: Curve, costs: Costs, bin: bins.Bin, pixels: [Pixel]
   } else {
     black_has_no_load(costs, bin, pixels)
     members_estimate(curve, costs, bin, pixels)
-    tones_follow_the_ceiling(curve, bins.levels(bin).1)
+
+    // The bound is rounded up under each shoulder.
     bin_bound_rounds_up(curve.dimmest(), bin, load)
     bin_bound_rounds_up(curve.brightest(), bin, load)
     estimates.round_up(
@@ -343,7 +331,6 @@ proof fn bound_is_plain(curve: Curve, costs: Costs, survey: Survey, pixels: [Pix
   claim bound(curve, survey) == plain_bound(curve, costs, pixels, bins.count)
 
   bins_are_plain(curve, costs, survey.loads, survey.floor, pixels, bins.count)
-  bins.every_pixel_has_a_bin(blocks_where(pixels, survey.floor, false))
 }
 
 proof fn bins_are_plain(
@@ -362,9 +349,7 @@ proof fn bins_are_plain(
   claim plain_bound(curve, costs, pixels, end)
     == bound_before(curve, loads, end) + costs.total_load(bins.members_before(unmarked, end))
 
-  if end == 0 {
-    bins.every_pixel_has_a_bin(unmarked)
-  } else {
+  if end > 0 {
     bins_are_plain(curve, costs, loads, floor, pixels, end - 1)
     bins.sum_by_bin(unmarked, end - 1, pixel => costs.load(pixel))
     bin_is_plain(curve, costs, floor, pixels, end - 1)
@@ -390,7 +375,6 @@ proof fn bin_is_plain(curve: Curve, costs: Costs, floor: Int, pixels: [Pixel], b
   prove costs.total_load(bins.members(pixels, bin))
     == costs.total_load(marked) + costs.total_load(unmarked)
   if unmarked.first() is some(pixel) {
-    prove pixel.level() <= floor and bins.of(pixel.level()) == bin
     bins.a_level_is_within_its_bin(pixel.level())
     curve_rises(curve, pixel.level(), bins.levels(bin).1)
   }
@@ -401,9 +385,7 @@ proof fn bound_is_exact(curve: Curve, costs: Costs, pixels: [Pixel], end: Int) {
   decreases end
   claim plain_bound(curve, costs, pixels, end) == costs.total_load(bins.members_before(pixels, end))
 
-  if end == 0 {
-    bins.every_pixel_has_a_bin(pixels)
-  } else {
+  if end > 0 {
     bound_is_exact(curve, costs, pixels, end - 1)
     bins.sum_by_bin(pixels, end - 1, pixel => costs.load(pixel))
     if bins.members(pixels, end - 1).first() is some(pixel) {

@@ -38,13 +38,6 @@ pub proof fn mix(
   require mixed * whole <= dim * dim_part + bright * bright_part < (mixed + 1) * whole
 
   claim is_close((dim_gain * dim_part + bright_gain * bright_part) * level, scale * whole, mixed, 2)
-
-  mul_monotonic(dim * scale, dim_gain * level, dim_part)
-  mul_monotonic(bright * scale, bright_gain * level, bright_part)
-  mul_monotonic(mixed * whole, dim * dim_part + bright * bright_part, scale)
-  mul_monotonic(128 * dim_gain * level, 129 * (dim + 1) * scale, dim_part)
-  mul_monotonic(128 * bright_gain * level, 129 * (bright + 1) * scale, bright_part)
-  mul_monotonic(dim * dim_part + bright * bright_part, (mixed + 1) * whole, scale)
 }
 
 // A pixel's load shrinks as its level does.
@@ -61,13 +54,6 @@ pub proof fn level_to_load(
   require shown_load * level <= load * shown <= (shown_load + white) * level
   require is_close(gain * level, scale, shown, 2)
   claim is_close(gain * load, scale, shown_load, 3 * white)
-
-  mul_monotonic(shown_load * level, load * shown, scale)
-  mul_monotonic(shown * scale, gain * level, load)
-  cancel(shown_load * scale, gain * load, level)
-  mul_monotonic(128 * gain * level, 129 * (shown + 2) * scale, load)
-  mul_monotonic(load * (shown + 2), (shown_load + 3 * white) * level, scale)
-  cancel(128 * gain * load, 129 * (shown_load + 3 * white) * scale, level)
 }
 
 // Rounding each shoulder's bound up keeps it a bound, and takes one more unit of slack.
@@ -99,14 +85,7 @@ pub proof fn round_up(
 
   claim dim <= bright and is_close(mixed, whole, value, more_slack)
 
-  mul_monotonic(dim_gain, bright_gain, load)
-  mul_monotonic(dim_gain * load, dim * divisor, dim_part)
-  mul_monotonic(bright_gain * load, bright * divisor, bright_part)
   cancel(value * whole, mixed, divisor)
-  mul_monotonic(dim * divisor, dim_gain * load + divisor, dim_part)
-  mul_monotonic(bright * divisor, bright_gain * load + divisor, bright_part)
-  cancel(128 * mixed, (129 * (value + slack) + 128) * whole, divisor)
-  mul_monotonic(129 * (value + slack) + 128, 129 * (value + more_slack), whole)
 }
 
 // The unmarked blocks are counted as they went in, which is exact if the curve leaves them alone.
@@ -129,11 +108,6 @@ pub proof fn add_unmarked(
 
   claim (value + shown) * whole <= mixed
   claim if shown == unmarked { is_close(mixed, whole, value + shown, more_slack) }
-
-  mul_monotonic(shown, unmarked, whole)
-  mul_monotonic(slack, more_slack + unmarked, whole)
-  mul_monotonic(slack, more_slack, whole)
-  mul_nonnegative(unmarked, whole)
 }
 
 // The most parts of the bright shoulder, out of `whole`, that the bounds allow.
@@ -162,18 +136,6 @@ pub proof fn solve(
   claim if 0 < bright_part <= chosen { load <= allowed }
   claim if bright_part > chosen and is_close(mixed, whole, load, slack) {
     128 * allowed <= 129 * (load + slack)
-  }
-
-  if 0 < bright_part <= chosen {
-    mul_monotonic(bright_part, chosen, bright - dim)
-    prove mixed <= allowed * whole
-    cancel(load, allowed, whole)
-  }
-
-  if bright_part > chosen and is_close(mixed, whole, load, slack) {
-    mul_monotonic(chosen + 1, bright_part, bright - dim)
-    prove mixed >= allowed * whole
-    cancel(128 * allowed, 129 * (load + slack), whole)
   }
 }
 

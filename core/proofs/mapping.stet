@@ -70,7 +70,6 @@ proof fn map_run(
   pixels_of_part(before.0, before.1, before.2, start, end)
   pixels_of_part(after.0, after.1, after.2, start, end)
   prove now[..start] == was[..start] and now[end..] == was[end..]
-  prove was[start..end] == input[start..end] and was[end..] == input[end..]
   join_mapped(curve, input, now, start, end)
 }
 
@@ -79,10 +78,6 @@ proof fn join_mapped(curve: Curve, input: [Pixel], pixels: [Pixel], start: Int, 
   require are_mapped(curve, input[..start], pixels[..start]),
     are_mapped(curve, input[start..end], pixels[start..end])
   claim are_mapped(curve, input[..end], pixels[..end])
-
-  prove every i in start..end {
-    input[i] == input[start..end][i - start] and pixels[i] == pixels[start..end][i - start]
-  }
 }
 
 spec fn skipped_load(costs: Costs, floor: Int, pixels: [Pixel]) -> Int {
@@ -96,7 +91,6 @@ proof fn no_block_is_skipped(pixels: [Pixel]) {
 
   if pixels.size > 0 {
     no_block_is_skipped(pixels[..(pixels.size - 1) / block_size * block_size])
-    prove pixels[pixels.size - 1].level() > -1
   }
 }
 
@@ -119,15 +113,6 @@ proof fn marks_of_job(marks: [u64], floor: Int, pixels: [Pixel], job: Int) {
   require marks.size == pixels.size.ceil_div(stretch_size), are_marks(marks, floor, pixels)
 
   claim are_marks(words, floor, pixels[start..end]) and are_within(words, end - start)
-
-  prove every stretch, word in words {
-    every bit in 0..64 {
-      has_bit(word, bit) == is_marked(pixels[start..end], floor, 64 * stretch + bit)
-    }
-  } by {
-    prove word == marks[first + stretch]
-    marks_of_part(pixels, floor, start, end, 64 * stretch + bit)
-  }
 }
 
 proof fn marks_of_stretch(marks: [u64], floor: Int, pixels: [Pixel], stretch: Int) {
@@ -169,13 +154,7 @@ proof fn same_marks(pixels: [Pixel], floor: Int, first: Int, after: Int, marked:
   claim blocks_where(pixels[..end], floor, false)
     == blocks_where(pixels[..start], floor, false) + if marked { [] } else { pixels[start..end] }
 
-  if after > first {
-    same_marks(pixels, floor, first, after - 1, marked)
-    if (after - 1) * block_size < pixels.size {
-      next_block(pixels, floor, (after - 1) * block_size, false)
-      prove is_marked(pixels, floor, after - 1) == marked
-    }
-  }
+  if after > first { same_marks(pixels, floor, first, after - 1, marked) }
 }
 
 // The curve would have left an unmarked block as it is.
@@ -197,12 +176,7 @@ proof fn skip_blocks(
   spec end = min(after * block_size, input.size)
   same_marks(input, floor, first, after, false)
   prove pixels[start..end] == input[start..end] and pixels[end..] == input[end..]
-  prove every i in start..end { curve.map(input[i]) == input[i] } by {
-    prove not is_marked(input, floor, i / block_size)
-    low_tones_are_unchanged(curve, input[i])
-  }
-
-  join_mapped(curve, input, pixels, start, end)
+  prove every i in start..end { curve.map(input[i]) == input[i] }
 }
 
 // `firsts` and `lasts` have the two ends of each run of set bits, from the bit `from` on.
@@ -215,10 +189,6 @@ spec fn are_runs(marked: u64, from: Int, firsts: u64, lasts: u64) -> Bool {
     and every k in 0..64 {
       has_bit(lasts, k) == (k >= from and has_bit(marked, k) and not has_bit(marked, k + 1))
     }
-}
-
-proof fn all_runs(marked: u64) {
-  claim are_runs(marked, 0, marked & ~(marked <<% 1), marked & ~(marked >> 1))
 }
 
 proof fn next_run(marked: u64, from: Int, firsts: u64, lasts: u64) {
@@ -242,7 +212,6 @@ proof fn next_run(marked: u64, from: Int, firsts: u64, lasts: u64) {
   if firsts != 0 {
     prove first <= last
     prove every k in first..last + 1 { has_bit(marked, k) }
-    prove has_bit(marked, last)
   }
 }
 

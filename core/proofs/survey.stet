@@ -2,8 +2,6 @@
 
 part of survey
 
-import lemmas
-
 pub proof fn sum_by_mark(pixels: [Pixel], floor: Int, f: fn(Pixel) -> Int) {
   decreases pixels.size
 
@@ -58,10 +56,6 @@ proof fn split_block(
     }
 
   unfold is_split(pixels, floor, start, costs, marked, unmarked_load)
-  if start < pixels.size {
-    next_block(pixels, floor, start, true)
-    next_block(pixels, floor, start, false)
-  }
 }
 
 pub proof fn next_block(pixels: [Pixel], floor: Int, start: Int, marked: Bool) {
@@ -71,11 +65,6 @@ pub proof fn next_block(pixels: [Pixel], floor: Int, start: Int, marked: Bool) {
   claim blocks_where(pixels[..end], floor, marked)
     == blocks_where(pixels[..start], floor, marked)
       + if is_marked(pixels, floor, start / block_size) == marked { pixels[start..end] } else { [] }
-
-  prove (end - 1) / block_size == start / block_size
-  prove is_marked(pixels[..end], floor, start / block_size)
-    == is_marked(pixels, floor, start / block_size)
-  prove pixels[..end][..start] == pixels[..start] and pixels[..end][start..] == pixels[start..end]
 }
 
 proof fn is_marked_by_planes(
@@ -91,14 +80,6 @@ proof fn is_marked_by_planes(
   require pixels_of(red, green, blue) == pixels[start..start + block_size]
   claim is_marked(pixels, floor, start / block_size)
     == any k in 0..block_size { max(red[k], max(green[k], blue[k])) > floor }
-
-  prove every k in 0..block_size {
-    pixels[start + k].level() == max(red[k], max(green[k], blue[k]))
-  }
-
-  prove every i in start..start + block_size {
-    pixels[i].level() == max(red[i - start], max(green[i - start], blue[i - start]))
-  }
 }
 
 // A stretch's marks for the blocks before `end`.
@@ -121,10 +102,6 @@ proof fn mark_block(word: u64, pixels: [Pixel], floor: Int, stretch: Int, bit: I
     stretch,
     block + 1,
   )
-
-  prove every k in 0..64 {
-    has_bit(word | (u64(1) << bit), k) == (has_bit(word, k) or k == bit)
-  }
 }
 
 proof fn mark_last_block(marks: [u64], pixels: [Pixel], floor: Int) {
@@ -143,14 +120,6 @@ proof fn mark_last_block(marks: [u64], pixels: [Pixel], floor: Int) {
       )
   } else {
     are_marks(marks, floor, pixels)
-  }
-
-  prove every i in block * block_size..pixels.size {
-    pixels[i] == pixels[block * block_size..][i - block * block_size]
-  }
-
-  if is_marked(pixels, floor, block) {
-    mark_block(marks[block / 64], pixels, floor, block / 64, block % 64)
   }
 }
 
@@ -179,22 +148,6 @@ proof fn raise_highest(
   }
 
   claim are_highest(after, pixels, start + block_size)
-
-  prove every k in 0..block_size {
-    pixels[start + k].level() == blocks.level_at(red, green, blue, k)
-  }
-
-  prove every k in 0..block_size {
-    blocks.level_at(red, green, blue, k) <= highest_level(pixels)
-  }
-
-  prove every k in 0..block_size { blocks.level_at(red, green, blue, k) <= after[k % lanes] } by {
-    cases k / lanes
-  }
-
-  prove every i in start..start + block_size { pixels[i].level() <= after[i % lanes] } by {
-    prove blocks.level_at(red, green, blue, i - start) <= after[(i - start) % lanes]
-  }
 }
 
 proof fn add_to_run(costs: Costs, pixels: [Pixel], start: Int, i: Int) {
@@ -203,18 +156,12 @@ proof fn add_to_run(costs: Costs, pixels: [Pixel], start: Int, i: Int) {
     == max(highest_level(pixels[start..i]), pixels[i].level())
   claim costs.total_load(pixels[start..i + 1])
     == costs.total_load(pixels[start..i]) + costs.load(pixels[i])
-
-  prove pixels[start..i + 1][..i - start] == pixels[start..i]
 }
 
 proof fn found_highest(highest: [u32; lanes], pixels: [Pixel], end: Int, level: Int) {
   require are_highest(highest, pixels, end), every k in 0..lanes { highest[k] <= level }
   require highest_level(pixels[end..]) <= level <= highest_level(pixels)
   claim level == highest_level(pixels)
-
-  prove every i in 0..pixels.size { pixels[i].level() <= level } by {
-    if i >= end { prove pixels[i] == pixels[end..][i - end] }
-  }
 }
 
 proof fn finish_band(
@@ -235,7 +182,6 @@ proof fn finish_band(
 
   claim if every word in marks { word == 0 } { marked == [] }
 
-  unfold is_split(pixels, floor, pixels.size, costs, marked, unmarked_load)
   blocks_are_of_the_frame(pixels, floor, highest_level(pixels))
   prove every pixel in marked { bins.of(pixel.level()) <= bins.of(highest_level(pixels)) } by {
     bins.bins_rise(pixel.level(), highest_level(pixels))
@@ -244,10 +190,7 @@ proof fn finish_band(
   if every word in marks { word == 0 } {
     prove every i, pixel in pixels { pixel.level() <= floor } by {
       prove not has_bit(marks[i / stretch_size], i / block_size % 64)
-      prove not is_marked(pixels, floor, i / block_size)
     }
-
-    blocks_are_of_the_frame(pixels, floor, floor)
   }
 }
 
@@ -274,9 +217,6 @@ pub proof fn marks_of_part(pixels: [Pixel], floor: Int, start: Int, end: Int, bl
   require end == pixels.size or start + (block + 1) * block_size <= end
   claim is_marked(pixels[start..end], floor, block)
     == is_marked(pixels, floor, start / block_size + block)
-
-  prove every i in start..end { pixels[i] == pixels[start..end][i - start] }
-  prove every i in 0..end - start { pixels[start + i] == pixels[start..end][i] }
 }
 
 proof fn join_marks(before: [u64], after: [u64], floor: Int, pixels: [Pixel], band: Int) {
@@ -289,21 +229,6 @@ proof fn join_marks(before: [u64], after: [u64], floor: Int, pixels: [Pixel], ba
   require are_marks(after[start..end], floor, band_of(pixels, band))
 
   claim are_marks(after[..end], floor, pixels)
-
-  prove every stretch in start..end {
-    every bit in 0..64 {
-      has_bit(after[stretch], bit) == is_marked(pixels, floor, 64 * stretch + bit)
-    }
-  } by {
-    prove after[stretch] == after[start..end][stretch - start]
-    marks_of_part(
-      pixels,
-      floor,
-      band * band_size,
-      min((band + 1) * band_size, pixels.size),
-      64 * (stretch - start) + bit,
-    )
-  }
 }
 
 pub proof fn join_blocks(pixels: [Pixel], floor: Int, start: Int, end: Int, marked: Bool) {
@@ -316,13 +241,6 @@ pub proof fn join_blocks(pixels: [Pixel], floor: Int, start: Int, end: Int, mark
   if end > start {
     spec last = (end - 1) / block_size * block_size
     join_blocks(pixels, floor, start, last, marked)
-    next_block(pixels[..end], floor, last, marked)
-    next_block(pixels[start..end], floor, last - start, marked)
-    marks_of_part(pixels[..end], floor, start, end, (last - start) / block_size)
-    prove pixels[..end][..last] == pixels[..last]
-      and pixels[..end][start..end] == pixels[start..end]
-    prove pixels[start..end][..last - start] == pixels[start..last]
-    prove pixels[start..end][last - start..] == pixels[..end][last..]
   }
 }
 
@@ -362,17 +280,6 @@ spec fn is_plain_total(
     and every bin, load in loads { load == costs.total_load(bins.members(marked, bin)) }
 }
 
-proof fn is_marked_by_pixels(pixels: [Pixel], floor: Int, block: Int) {
-  spec start = block * block_size
-  spec end = min(start + block_size, pixels.size)
-
-  require 0 <= start <= pixels.size
-
-  claim is_marked(pixels, floor, block) == any pixel in pixels[start..end] { pixel.level() > floor }
-
-  prove every i in start..end { pixels[i] == pixels[start..end][i - start] }
-}
-
 proof fn add_to_bins(costs: Costs, earlier: [Pixel], block: [Pixel], k: Int) {
   require 0 <= k < block.size
   claim every bin in 0..bins.count {
@@ -380,8 +287,6 @@ proof fn add_to_bins(costs: Costs, earlier: [Pixel], block: [Pixel], k: Int) {
       == costs.total_load(bins.members(earlier + block[..k], bin))
         + if bins.of(block[k].level()) == bin { costs.load(block[k]) } else { 0 }
   }
-
-  prove earlier + block[..k + 1] == (earlier + block[..k]) + [block[k]]
 }
 
 proof fn only_one_survey(
@@ -393,22 +298,6 @@ proof fn only_one_survey(
 ) {
   require first.is_of(costs, floor, pixels), second.is_of(costs, floor, pixels)
   claim first == second
-
-  prove every bin in 0..bins.count { first.load(bin) == second.load(bin) }
-
-  if first.loads.size > 0 {
-    prove second.load(first.first_bin) != 0
-      and second.load(first.first_bin + first.loads.size - 1) != 0
-  }
-
-  if second.loads.size > 0 {
-    prove first.load(second.first_bin) != 0
-      and first.load(second.first_bin + second.loads.size - 1) != 0
-  }
-
-  prove every i, load in first.loads { load == second.loads[i] } by {
-    prove first.load(first.first_bin + i) == second.load(first.first_bin + i)
-  }
 }
 
 proof fn only_one_marking(first: [u64], second: [u64], floor: Int, pixels: [Pixel]) {
@@ -417,7 +306,10 @@ proof fn only_one_marking(first: [u64], second: [u64], floor: Int, pixels: [Pixe
     are_marks(second, floor, pixels)
   claim first == second
 
-  prove every i in 0..first.size { first[i] == second[i] } by {
-    lemmas.same_bits_are_equal(first[i], second[i])
-  }
+  prove every i in 0..first.size { first[i] == second[i] } by { same_bits(first[i], second[i]) }
+}
+
+proof fn same_bits(first: u64, second: u64) {
+  require every bit in 0..64 { has_bit(first, bit) == has_bit(second, bit) }
+  claim first == second by bits
 }

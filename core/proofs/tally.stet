@@ -38,15 +38,12 @@ proof fn slots_match_bins(level: u32) {
 
   prove checked_slots.tops == 1 << 16
 
-  if level < 1 << 16 {
-    prove has_its_bins_slot(level)
-  } else if level < level_limit {
-    prove level & ~0xff == (level >> 8) << 8 and bins.of(level & ~0xff) == bins.of(level) by bits
-    prove has_its_bins_slot(u32((level >> 8) << 8))
-  } else {
+  // Without its low bytes, a level is one of those that were tried, and is in the same bin.
+  if level >= level_limit {
     prove level & ~0xffff == (level >> 16) << 16
       and bins.of(level & ~0xffff) == bins.of(level) by bits
-    prove has_its_bins_slot(u32((level >> 16) << 16))
+  } else if level >= 1 << 16 {
+    prove level & ~0xff == (level >> 8) << 8 and bins.of(level & ~0xff) == bins.of(level) by bits
   }
 }
 
@@ -71,8 +68,6 @@ proof fn add_pixel(costs: Costs, earlier: [Pixel], block: [Pixel], k: Int) {
       == slot_load(costs, earlier + block[..k], slot)
         + if slot_of(block[k].level()) == slot { costs.load(block[k]) } else { 0 }
   }
-
-  prove earlier + block[..k + 1] == (earlier + block[..k]) + [block[k]]
 }
 
 proof fn slot_holds_its_bin(costs: Costs, pixels: [Pixel], bin: bins.Bin) {
@@ -83,8 +78,6 @@ proof fn slot_holds_its_bin(costs: Costs, pixels: [Pixel], bin: bins.Bin) {
   if pixels.last() is some(last) {
     slot_holds_its_bin(costs, pixels[..pixels.size - 1], bin)
     if last.level() > 0 { slots_match_bins(last.level()) }
-    if 0 < bin < bins.per_stop { slots_match_bins(u32(bin)) }
     prove bin == 0 or bin_in(u32(slot_for(bin))) == bin
-    prove (last.level() == 0) == (bins.of(last.level()) == 0)
   }
 }
