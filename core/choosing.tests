@@ -47,21 +47,17 @@ test "any frame can afford its curve, on any panel" (seed: Int, extra: u8, costs
   }
 }
 
-test "the bound is never below the load, for a lone pixel at either end of a bin" {
-  costs = Costs { red: 1, green: 1, blue: 1 }
-  curve = Curve {
-    dark_limit: 100,
-    knee: 500 * nit,
-    ceiling: each(200, 1000 * nit),
-    peak: 1000 * nit,
-  }
-
-  for bin in 0..bins.count by 13 {
+// A ceiling between two others is found from their bounds, so those can't count on any rounding.
+test "the bound is never below the load, even before rounding, for a lone pixel at either end of any bin" {
+  curve = Curve { dark_limit: 40, knee: 500 * nit, ceiling: each(80, 1000 * nit), peak: 1000 * nit }
+  for bin in 1..bins.count {
     (lowest, highest) = bins.levels(bin)
-    for red in [lowest, highest] {
-      pixel = Pixel { red, green: 0, blue: 0 }
-      survey = Survey.of(Frame.of_pixels([pixel]), costs, 0)
-      expect load_at_most(curve, survey) >= curve.map(pixel).red
+    for level in [lowest, highest] {
+      pixel = Pixel.gray(level)
+      survey = Survey.of(Frame.of_pixels([pixel]), television.costs, 0)
+      bound = load_at_most(curve, survey)
+      expect bound >= television.costs.load(curve.map(pixel))
+      expect bound * lowest >= i128(television.costs.load(pixel)) * min(curve.at(level), lowest)
     }
   }
 }
