@@ -5,6 +5,7 @@
 - **What are "raw light values"?** This takes them as linear red, green and blue in the panel's own primaries, in thousandths of a nit. Decoding PQ or HLG is the caller's job.
 - **Who knows where the cuts are?** The package guesses, unless the caller says.
 - **How slow is "slowly"?** This allows 25% a second. Nobody has judged that on a real panel.
+- **What should a television do if a frame is over the budget after all?** Only a fault in the vector code's floats could cause that. `fit` then panics, since SPEC.md allows no such frame.
 
 ## Rules that must always hold
 1. No frame comes out drawing more power than the panel's budget, however suddenly the picture changes.

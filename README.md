@@ -57,19 +57,30 @@ A night frame takes little longer than reading it once. Besides the frame, the p
 `tmp/bench stills` times other sizes and pictures. On four cores, a 4K frame that's all highlights takes 6 ms, where the plain curve alone takes about 160 ms on one. Pixels above 16,777 nits, which no PQ film has, go through the plain code, and a 4K frame full of them takes 45 ms. The F32 code is built on fused multiply-adds, and hasn't been timed on a processor without them.
 
 ## What's proved, and what isn't
-**Proved of the plain fixed-point curve,** for every curve and pixel:
+The claims are on `Mapper.fit` in highlights.stet, and the longer proofs are in core/proofs. They cover every panel, frame rate and sequence of frames.
+
+**Proved:**
+- **Power.** The chosen curve, as `curve.map` applies it, keeps the frame within the budget. That includes a ceiling that's still easing up. `milliwatts` is the power of what really came out, rounded up.
+- **No needless drop.** At a cut or a forced drop, any higher ceiling with that knee would draw at least 99% of the budget, less a white of 0.004 nits for rounding. At a cut, a picture that's within the peak and the budget gets a curve that leaves it alone.
+- **Slow change.** Except at a cut, the knee and the ceiling move by at most 25% divided by the caller's frame rate, or a thousandth of a nit if that's more. The one exception is a drop in the ceiling, which is reported as `:forced`.
+- **Recovery.** Otherwise each setting moves as fast as that allows toward its target, and stops there. The ceiling's target is the lowest that any frame in the scene's last second could afford, and the knee's depends only on their brightest pixel.
+- **Cuts.** Unless the caller says, a frame is a cut just when the detector finds it unlike every frame in the last second.
+- **The SIMD survey** gives exactly what the plain one does, and skipping blocks changes no setting.
+
+**Proved, if the floats are exact.** The second SIMD pass works out each pixel in floats, and the prover can't follow a rounding that's exact. So these claims have one condition: that the arithmetic in a single lane gives the plain answer for each of the frame's pixels (`is_exact` in core/mapping.stet). The loops, the blocks that are skipped and the sums around it are proved.
+- Each pixel comes out as `curve.map` gives it, so the frame is within the budget.
 - No channel comes out above the peak.
 - A gray stays gray, and a brighter one never comes out darker.
 - Dark tones are unchanged. Those go up to a quarter of the brightest white that the panel can show on the whole screen.
 - Each channel keeps its ratio to the strongest, to within a thousandth of a nit.
-- At the lowest ceiling, a screen of any color is within the budget.
+- `fit` returns without a panic, unless memory runs out.
 
-**Proved of the choice of curve:** it has the panel's own peak and dark tones. Except at a cut, its knee and ceiling move by at most 25% divided by the frame rate, or a thousandth of a nit if that's more. The one exception is a drop in the ceiling, which is reported as `:forced`.
+**Checked on every call:** the output's measured power is within the budget, or else `fit` panics. It's proved that only an inexact float could fail that check, and that `fit` has no other way to panic.
 
-**Checked on every call:** the output's measured power is within the budget. If it weren't, `fit` would panic and not return. That this never happens is only tested, on generated films and panels.
+**Checked by the build:** the survey finds a level's bin from the bits of a float. The compiler tries every value that can take, and the proofs use the result (core/proofs/tally.stet).
 
 **Only tested:**
-- The SIMD passes match the plain versions exactly, in pixels and in power, and `fit` applies the curve that was chosen. The proofs above reach real frames only through this. The tests include the hardest roundings, and every pixel of frames up to 8K in the built program.
-- Skipping blocks changes no pixel and no setting.
-- A drop is forced only when the budget needs it, steady patches don't pump, the curve holds still through a strobe, and it recovers afterward.
-- Cuts are found, and motion, fades and repeated flashes aren't taken for them. All of the test pictures are made up.
+- That the floats are exact. The tests try generated curves with the hardest roundings. In the built program, with AVX-512 and without, test/sweep.sh tries every level that vectors handle on 24 curves, and test/film.sh pins every pixel of a 4K film. test/full_size.sh checks frames up to 8K.
+- The shape of the shoulders, and just where the knee's target is. It's proved to be between half of the peak and the peak, and no lower than a picture that fits.
+- That slow settings make a steady picture: a patch that stays the same moves by under 60% a second, and a lamp holds still through a strobe.
+- What the detector finds unlike: cuts are found, and motion and fades aren't taken for them. All of the test pictures are made up.
