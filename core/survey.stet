@@ -245,11 +245,8 @@ simd fn survey_band(
 ) -> BandSurvey {
   require red.size <= band_size, green.size == red.size, blue.size == red.size
   require marks.size == red.size.ceil_div(stretch_size)
-  proved require red.size <= band_size, green.size == red.size, blue.size == red.size
-  proved require marks.size == red.size.ceil_div(stretch_size)
   spec pixels = pixels_of(red, green, blue)
   claim result.is_of(costs, floor, pixels) and are_marks(marks, floor, pixels)
-  claim same as plain_survey_band
 
   small_limit = tally.small_limit(costs)
   var binned = Tally.new(), unmarked_load = 0, highest = [u32(0); lanes]
@@ -362,24 +359,7 @@ simd fn survey_band(
     finish_band(costs, pixels, floor, marks, binned.added, unmarked_load)
   }
 
-  found = if marks.all(marked => marked == 0) {
-    BandSurvey { brightest, unmarked_load }
-  } else {
-    BandSurvey.new(brightest, unmarked_load, binned.by_bin(brightest))
-  }
+  if marks.all(marked => marked == 0) { return BandSurvey { brightest, unmarked_load } }
 
-  prove found.is_of(costs, floor, pixels)
-  prove every other: BandSurvey {
-    if other.is_of(costs, floor, pixels) { other == found }
-  } by {
-    only_one_survey(other, found, costs, floor, pixels)
-  }
-
-  prove every other: List<u64> {
-    if other.size == marks.size and are_marks(other, floor, pixels) { other == marks }
-  } by {
-    only_one_marking(other, marks, floor, pixels)
-  }
-
-  found
+  BandSurvey.new(brightest, unmarked_load, binned.by_bin(brightest))
 }

@@ -289,6 +289,36 @@ proof fn add_to_bins(costs: Costs, earlier: [Pixel], block: [Pixel], k: Int) {
   }
 }
 
+// If this claim were on `survey_band` itself, tests would run its others too, which takes minutes.
+pub fn vectors_match_the_plain_survey(
+  costs: Costs,
+  floor: PanelLight,
+  red: [u32],
+  green: [u32],
+  blue: [u32],
+  edit marks: [u64],
+) -> BandSurvey {
+  require red.size <= band_size, green.size == red.size, blue.size == red.size
+  require marks.size == red.size.ceil_div(stretch_size)
+  claim same as plain_survey_band
+
+  spec pixels = pixels_of(red, green, blue)
+  found = survey_band(costs, floor, red, green, blue, edit marks)
+  prove every other: BandSurvey {
+    if other.is_of(costs, floor, pixels) { other == found }
+  } by {
+    only_one_survey(other, found, costs, floor, pixels)
+  }
+
+  prove every other: List<u64> {
+    if other.size == marks.size and are_marks(other, floor, pixels) { other == marks }
+  } by {
+    only_one_marking(other, marks, floor, pixels)
+  }
+
+  found
+}
+
 proof fn only_one_survey(
   first: BandSurvey,
   second: BandSurvey,
