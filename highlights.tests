@@ -187,3 +187,11 @@ test "a flash is a cut only if there was none in the last second, at any frame r
     expect mapper.show(room(900), :unknown).1.change == change
   }
 }
+
+test "a lamp doesn't jump when the room around it fades to black" {
+  var mapper = Mapper.new(television, 24)
+  lamp = mapper.show(room(960), :unknown).0[0]
+  for step in reverse 0..24 {
+    expect mapper.show(room(u32(40 * step)), :unknown).0[0] == lamp
+  }
+}
