@@ -195,3 +195,49 @@ test "a lamp doesn't jump when the room around it fades to black" {
     expect mapper.show(room(u32(40 * step)), :unknown).0[0] == lamp
   }
 }
+
+// The pictures of a fade-out that takes this many steps. A wall of any light, perhaps with grain
+// and black bars, fades evenly in light or in a video signal. It ends in black or in a dim scene,
+// and lamps may stay lit in front of it.
+fn any_fade_out(edit rng: random.Rng, steps: Size) -> List<List<Pixel>> {
+  gamma = [1.0, 2.4][rng.below(2)]
+  grain = [0.0, 0.08][rng.below(2)]
+  brightest = (250 * nit) << rng.below(5)
+  dimmest = [0, 10 * nit][rng.below(2)]
+  var wall = List<(F64, F64)>(), steady = List.filled(rng.below(20), Pixel.gray(0))
+  for _ in 0..40 {
+    wall.push((F64(brightest - rng.below(brightest / 2)), F64(rng.below(dimmest + 1))))
+  }
+
+  for _ in 0..rng.below(3) { steady.push(Pixel.gray(u32(rng.below(4000 * nit)))) }
+
+  var pictures = List<List<Pixel>>()
+  for step in reverse 0..=steps {
+    share = (F64(step) / F64(steps)).pow(gamma)
+    var pixels = copy steady
+    for (from, to) in wall {
+      light = to + (from - to) * share * (1.0 - grain * rng.float())
+      pixels.push(Pixel.gray(u32(light.to_int() else panic("a fade's light is finite"))))
+    }
+
+    pictures.push(pixels)
+  }
+
+  pictures
+}
+
+test "a viewer sees the same fade-out, whether or not the caller says that it isn't a cut" (
+  seed: Int,
+) {
+  var rng = random.new(seed)
+
+  // A film's pictures are repeated if the screen is faster. The fade takes 0.5 to 2 seconds.
+  (rate, film_rate) = [(24, 12), (24, 24), (25, 25), (60, 24), (60, 60), (120, 24)][rng.below(6)]
+  pictures = any_fade_out(edit rng, film_rate.ceil_div(2) + rng.below(3 * film_rate / 2))
+
+  var guessing = Mapper.new(television, FramesPerSecond(rate)), told = copy guessing
+  for number in 0..pictures.size * rate / film_rate {
+    pixels = pictures[number * film_rate / rate]
+    expect guessing.show(pixels, :unknown).0 == told.show(pixels, :same).0
+  }
+}
