@@ -19,6 +19,7 @@
 ## Other rules
 - A mapper's first frame always counts as a cut.
 - A frame is guessed to be a cut if its spread of light is more than a stop away from that of every frame in the last second. So a first flash counts as a cut, and a return to a scene within a second doesn't.
+- A frame isn't guessed to be a cut if it only carries on a fade-out, by losing no more light than the picture did in the sixth of a second before. So a cut to a darker scene that soon after a flash can be missed. Once nothing is left above the dark tones, a fade's step can count as a cut, which can't be seen and gives the next scene a fresh curve.
 - At a cut, a picture that's within both the peak and the budget comes out unchanged.
 - The knee is never below half of the peak, and the ceiling never below twice the limit of the dark tones.
 - If a scene's brightest pixel is right at the peak, a brighter highlight that then appears is clipped, with its hue kept, until the knee eases down.

@@ -64,7 +64,7 @@ The claims are on `Mapper.fit` in highlights.stet, and the longer proofs are in 
 - **No needless drop.** At a cut or a forced drop, any higher ceiling with that knee would draw at least 99% of the budget, less a white of 0.004 nits for rounding. At a cut, a picture that's within the peak and the budget gets a curve that leaves it alone.
 - **Slow change.** Except at a cut, the knee and the ceiling move by at most 25% divided by the caller's frame rate, or a thousandth of a nit if that's more. The one exception is a drop in the ceiling, which is reported as `:forced`.
 - **Recovery.** Otherwise each setting moves as fast as that allows toward its target, and stops there. The ceiling's target is the lowest that any frame in the scene's last second could afford, and the knee's depends only on their brightest pixel.
-- **Cuts.** Unless the caller says, a frame is a cut just when the detector finds it unlike every frame in the last second.
+- **Cuts.** Unless the caller says, a frame is a cut just when the detector finds it unlike every frame in the last second. The exception is a frame that it takes for part of a fade-out, which isn't a cut while any pixel is above the dark tones.
 - **The SIMD survey** gives exactly what the plain one does, and skipping blocks changes no setting.
 
 **Proved, if the floats are exact.** The second SIMD pass works out each pixel in floats, and the prover can't follow a rounding that's exact. So these claims have one condition: that the arithmetic in a single lane gives the plain answer for each of the frame's pixels (`is_exact` in core/mapping.stet). The loops, the blocks that are skipped and the sums around it are proved.
@@ -83,4 +83,4 @@ The claims are on `Mapper.fit` in highlights.stet, and the longer proofs are in 
 - That the floats are exact. The tests try generated curves with the hardest roundings. In the built program, with AVX-512 and without, test/sweep.sh tries every level that vectors handle on 24 curves, and test/film.sh pins every pixel of a 4K film. test/full_size.sh checks frames up to 8K.
 - The shape of the shoulders, and just where the knee's target is. It's proved to be between half of the peak and the peak, and no lower than a picture that fits.
 - That slow settings make a steady picture: a patch that stays the same moves by under 60% a second, and a lamp holds still through a strobe.
-- What the detector finds unlike: cuts are found, and motion and fades aren't taken for them. All of the test pictures are made up.
+- The detector's guesses: cuts are found, motion isn't taken for one, and a fade-out of half a second or more doesn't make the picture jump. All of the test pictures are made up.

@@ -13,6 +13,7 @@ import ./core/pacing { Pacer }
 import ./core/panel
 import ./core/picture
 import ./core/rules
+import ./core/survey { Survey }
 
 pub type Demand = pacing.Demand
 
@@ -110,11 +111,14 @@ pub fn Mapper.fit(edit self, edit frame: Frame, scene: Scene = :unknown) -> Sett
     choosing.is_affordable_ceiling(result.curve.ceiling, result.curve, @panel(), input)
   }
 
-  // Unless the caller says, a cut is a frame that's unlike every one in the last second.
+  // Unless the caller says, a cut is a frame that's unlike every one in the last second, apart from
+  // a step in a fade-out that leaves something above the dark tones.
   claim (result.change is :cut)
     == ((old self).last_curve() is none
       or scene is :new
-      or (scene is :unknown and cuts.is_unlike_all(old frame, (old self).signatures())))
+      or (scene is :unknown
+        and cuts.is_unlike_all(old frame, (old self).signatures())
+        and not (@could_be_fading_out() and result.brightest_input > result.curve.dark_limit)))
   claim @signatures()
     == ([cuts.signature_of(old frame)] + (old self).signatures()).first_items(@frames_per_second())
 
@@ -141,7 +145,8 @@ pub fn Mapper.fit(edit self, edit frame: Frame, scene: Scene = :unknown) -> Sett
 
   // The detector sees every frame, so that it can take over if the caller stops saying.
   seems_new = @detector.observe(frame)
-  is_cut = scene is :new or (scene is :unknown and seems_new)
+  is_cut =
+    scene is :new or (scene is :unknown and seems_new and not @is_fading_with_lights_on(frame))
 
   survey = @pacer.survey(frame, is_cut)
   (chosen, change) = @pacer.next(survey, is_cut)
@@ -163,6 +168,18 @@ pub fn Mapper.fit(edit self, edit frame: Frame, scene: Scene = :unknown) -> Sett
   }
 
   Settings { curve: chosen, change, brightest_input: survey.brightest, milliwatts }
+}
+
+// A jump in the curve would show on whatever stays lit through a fade-out. But once only dark tones
+// are left it can't be seen, and counting that as a cut gives the next scene a fresh curve.
+fn Mapper.is_fading_with_lights_on(self, frame: Frame) -> Bool {
+  panel = @panel()
+  @could_be_fading_out()
+    and Survey.of(frame, panel.costs, panel.peak()).brightest > choosing.dark_limit(panel)
+}
+
+fn Mapper.could_be_fading_out(self) -> Bool {
+  cuts.could_be_fading_out(@detector.recent, @pacer.frames_per_second)
 }
 
 // Whether the vector code's arithmetic gives the plain answer for each of these pixels.

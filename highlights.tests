@@ -241,3 +241,23 @@ test "a viewer sees the same fade-out, whether or not the caller says that it is
     expect guessing.show(pixels, :unknown).0 == told.show(pixels, :same).0
   }
 }
+
+test "the scene after a fade through black starts with its own curve" {
+  var mapper = Mapper.new(television, 24), fresh = copy mapper
+  for step in reverse 0..=12 {
+    _ = mapper.show([Pixel.gray(u32(80 * step * nit))], :unknown)
+  }
+
+  expect mapper.show(room(5), :unknown).0 == fresh.show(room(5), :unknown).0
+}
+
+test "a cut to a dark scene is found, even if the scene before it was dimming or flickering" {
+  rate = each(24, 60)
+  (dimming, flicker) = each((0, 0), (600, 0), (0, 200))
+  var mapper = Mapper.new(television, FramesPerSecond(rate))
+  for i in 0..rate {
+    _ = mapper.show(room(u32(900 - dimming * i / rate - flicker * (i % 3) / 2)), :unknown)
+  }
+
+  expect mapper.show(room(40), :unknown).1.change == :cut
+}

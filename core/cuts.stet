@@ -10,7 +10,8 @@ import ./picture { Frame, nit }
 const sample_count = 1024
 
 // The bins of a sample of a frame's pixels, from darkest to brightest.
-pub type Signature = [u16; sample_count]
+pub type Signature = [SampledBin; sample_count]
+type SampledBin = u16 where it < bins.count
 
 pub type CutDetector {
   pub readonly frames_remembered: Size,
@@ -54,6 +55,30 @@ pub spec fn is_unlike_all(frame: Frame, signatures: [Signature]) -> Bool {
 pub spec fn signature_of(frame: Frame) -> Signature {
   signature(frame, sample_positions(frame.pixel_count()))
 }
+
+// Near the bottom of a fade, even a small step is more than a stop. So this asks whether the newest
+// frame is like the one before it, once each rank is allowed to lose as much light again as it did
+// in the sixth of a second before. That's two steps, even in a cartoon that repeats its pictures.
+pub fn could_be_fading_out(recent: Deque<Signature>, frames_per_second: Size) -> Bool {
+  claim never panics
+
+  if recent.size < 2 { return false }
+
+  (current, last) = (recent[0], recent[1])
+  earlier = recent[min(1 + frames_per_second.ceil_div(6), recent.size - 1)]
+  var faded = copy last
+  for rank in 0..sample_count {
+    lost = light_of(earlier[rank]) - light_of(last[rank])
+    if lost > 0 and current[rank] < last[rank] {
+      dimmest = bins.of(u32(max(light_of(last[rank]) - lost, 0)))
+      faded[rank] = max(current[rank], u16(dimmest))
+    }
+  }
+
+  not are_unlike(faded, current)
+}
+
+fn light_of(bin: SampledBin) -> Int { bins.levels(bin).0 }
 
 // Whether samples of the same rank are more than a stop apart, on average.
 fn are_unlike(first: Signature, second: Signature) -> Bool {
@@ -116,7 +141,7 @@ fn counting_sort(samples: [u32; sample_count]) -> Signature {
     (rank, total) = (total, total + rank)
   }
 
-  var sorted = [u16(0); sample_count]
+  var sorted = [SampledBin(0); sample_count]
   for done, bin in samples {
     invariant every b in 0..bins.count {
       ranks[b] == below(samples, b) + samples[..done].count(sample => sample == b)
