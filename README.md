@@ -30,7 +30,7 @@ Pixel { red: 911262, green: 455631, blue: 0 }
 
 - **Light** is linear, in thousandths of a nit, and any u32 is accepted. A panel's peak can be 1 to 16,000 nits and each cost 1 to 5,000, which keeps the arithmetic exact.
 - **`fit` changes the frame in place.** To reuse a frame's memory, write the next picture into `frame.red`, `frame.green` and `frame.blue`.
-- **If you know where the cuts are,** call `fit(edit frame, :new)` or `fit(edit frame, :same)`. Otherwise the mapper guesses.
+- **If you know where the cuts are,** call `fit(edit frame, :new)` or `fit(edit frame, :same)`. Otherwise the mapper guesses, and it can take a flash or the start of a fade-in for a cut.
 - **The settings** have the `curve`, the modeled `milliwatts`, the `brightest_input`, and the `change` since the last frame: `:cut`, `:eased`, or `:forced` by the budget. `curve.map(pixel)` is the plain fixed-point version of what was done.
 
 To see the settings follow a short film, run `stet build demo/main.stet -o tmp/demo && tmp/demo`.
@@ -62,7 +62,7 @@ The claims are on `Mapper.fit` in highlights.stet, and the longer proofs are in 
 **Proved:**
 - **Power.** The chosen curve, as `curve.map` applies it, keeps the frame within the budget. That includes a ceiling that's still easing up. `milliwatts` is the power of what really came out, rounded up.
 - **No needless drop.** At a cut or a forced drop, any higher ceiling with that knee would draw at least 99% of the budget, less a white of 0.004 nits for rounding. At a cut, a picture that's within the peak and the budget gets a curve that leaves it alone.
-- **Slow change.** Except at a cut, the knee and the ceiling move by at most 25% divided by the caller's frame rate, or a thousandth of a nit if that's more. The one exception is a drop in the ceiling, which is reported as `:forced`.
+- **Slow change.** Except at a cut, which may be a wrong guess, the knee and the ceiling move by at most 25% divided by the caller's frame rate, or a thousandth of a nit if that's more. The one exception is a drop in the ceiling, which is reported as `:forced`.
 - **Recovery.** Otherwise each setting moves as fast as that allows toward its target, and stops there. The ceiling's target is the lowest that any frame in the scene's last second could afford, and the knee's depends only on their brightest pixel.
 - **Cuts.** Unless the caller says, a frame is a cut just when the detector finds it unlike every frame in the last second. The exception is a frame that it takes for part of a fade-out, which isn't a cut while any pixel is above the dark tones.
 - **The SIMD survey** gives exactly what the plain one does, and skipping blocks changes no setting.
@@ -82,5 +82,5 @@ The claims are on `Mapper.fit` in highlights.stet, and the longer proofs are in 
 **Only tested:**
 - That the floats are exact. The tests try generated curves with the hardest roundings. In the built program, with AVX-512 and without, test/sweep.sh tries every level that vectors handle on 24 curves, and test/film.sh pins every pixel of a 4K film. test/full_size.sh checks frames up to 8K.
 - The shape of the shoulders, and just where the knee's target is. It's proved to be between half of the peak and the peak, and no lower than a picture that fits.
-- That slow settings make a steady picture: a patch that stays the same moves by under 60% a second, and a lamp holds still through a strobe.
+- That slow settings make a steady picture: on a 1,000-nit television, a patch that stays the same moves by under 60% a second, apart from cuts and forced drops. A lamp holds still through a strobe after its first flash, if the flashes are at most a second apart.
 - The detector's guesses: cuts are found, motion isn't taken for one, and a fade-out of half a second or more doesn't make the picture jump. All of the test pictures are made up.
