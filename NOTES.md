@@ -7,6 +7,12 @@
 - **How slow is "slowly"?** This allows 25% a second. Nobody has judged that on a real panel.
 - **What should a television do if a frame is over the budget after all?** Only a fault in the vector code's floats could cause that. `fit` then panics, since SPEC.md allows no such frame.
 
+The figures in the rest are for a lamp of 4,000 nits, on the README's television at 24 frames a second.
+- **May the mapper hold back a few frames?** Without seeing ahead, it can't tell a cut from a flash, a dark frame or the start of a fade-in, so it counts those as cuts. One dark frame in a bright scene takes the lamp from 244 nits to 937 and back. If a bright scene fades to black around the lamp, and fades in again a second later, the lamp jumps from 315 to 937. Looking ahead would add delay and a frame's memory for each frame held.
+- **Should a return to a scene within a second be a cut?** It isn't, so that a strobe doesn't pump. But after one flash or a short bright shot, a night scene's lamp stays at 244 nits for a second, and takes over five more to get back to 937.
+- **Is a second long enough to hold the curve?** With a flash every three seconds and no cuts, the lamp climbs from 244 nits to 394, and drops at each flash. A longer hold would steady that, and make every recovery later.
+- **Should the knee always leave room for a new highlight?** It doesn't, so that a picture that fits is unchanged. If a scene starts right at the peak, new highlights of 1,500 and 4,000 nits both come out at 999, and take about three seconds to separate fully. Leaving room would dim the brightest tones of a picture that fits.
+
 ## Rules that must always hold
 1. No frame comes out drawing more power than the panel's budget, however suddenly the picture changes.
 2. No pixel comes out brighter than the panel's peak.
