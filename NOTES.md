@@ -1,34 +1,48 @@
 # Notes
 
 ## Open questions
-- **What is the power model?** SPEC.md doesn't give one. This assumes a panel whose pixels make their own light: power is proportional to each channel's light, at a cost that the caller gives for each. It leaves out a white subpixel, backlight zones, heat, and whatever the set draws on a black screen.
-- **What are "raw light values"?** This takes them as linear red, green and blue in the panel's own primaries, in thousandths of a nit. Decoding PQ or HLG is the caller's job.
-- **Who knows where the cuts are?** The package guesses, unless the caller says.
-- **How slow is "slowly"?** This allows 25% a second. Nobody has judged that on a real panel.
-- **What should a television do if a frame is over the budget after all?** Only a fault in the vector code's floats could cause that. `fit` then panics, since SPEC.md allows no such frame.
-
-The figures in the rest are for a lamp of 4,000 nits, on the README's television at 24 frames a second.
-- **May the mapper hold back a few frames?** Without seeing ahead, it can't tell a cut from a flash, a dark frame or the start of a fade-in, so it counts those as cuts. One dark frame in a bright scene takes the lamp from 244 nits to 937 and back. If a bright scene fades to black around the lamp, and fades in again a second later, the lamp jumps from 315 to 937. Looking ahead would add delay and a frame's memory for each frame held.
-- **Should a return to a scene within a second be a cut?** It isn't, so that a strobe doesn't pump. But after one flash or a short bright shot, a night scene's lamp stays at 244 nits for a second, and takes over five more to get back to 937.
-- **Is a second long enough to hold the curve?** With a flash every three seconds and no cuts, the lamp climbs from 244 nits to 394, and drops at each flash. A longer hold would steady that, and make every recovery later.
-- **Should the knee always leave room for a new highlight?** It doesn't, so that a picture that fits is unchanged. If a scene starts right at the peak, new highlights of 1,500 and 4,000 nits both come out at 999, and take about three seconds to separate fully. Leaving room would dim the brightest tones of a picture that fits.
+- **Can a blip's follower start the next blip?** The dark frames between two flashes are also a short run that's unlike the frame before it. This takes "blips don't overlap" to cover the follower, so only the flashes are blips. Otherwise planning would ignore the ordinary frames between two dark ones, and a follower could be due both a restore and a strobe's fitting.
+- **Should discarding the previews end a blip that's under way?** It does, since after a seek the rest of it isn't coming. So there's no restore, and the next frame can be guessed to be a cut.
 
 ## Rules that must always hold
+Rules 1 to 5 hold whatever was previewed, rightly or wrongly.
 1. No frame comes out drawing more power than the panel's budget, however suddenly the picture changes.
 2. No pixel comes out brighter than the panel's peak.
 3. Within a frame, a brighter gray never comes out darker.
 4. Darker tones come out exactly as they went in.
 5. A color keeps its hue and saturation when it's dimmed.
-6. The picture doesn't pump: the curve changes slowly, except at a scene cut or to keep rule 1.
+6. The picture doesn't pump: the curve changes slowly, except at a cut, a forced drop or a restore. A restore never goes above the ceiling from before its blip.
 7. The SIMD code gives exactly what the plain fixed-point code gives.
+8. If a whole scene and the second after it are truly previewed before its first frame is fitted, it has no forced drop, except in a blip.
 
 ## Other rules
+- Power is proportional to each channel's light, at the caller's costs. That leaves out a white subpixel, backlight zones, heat, and whatever the set draws on a black screen.
+- Light is in the panel's own primaries. Decoding PQ or HLG is the caller's job.
 - A mapper's first frame always counts as a cut.
-- A frame is guessed to be a cut if its spread of light is more than a stop away from that of every frame in the last second. So a first flash counts as a cut, and a return to a scene within a second doesn't.
+- Two frames are alike if their spreads of light are within a stop of each other.
+- A frame that isn't in a blip is guessed to be a cut if it's unlike every frame in the last second, including a blip's. So a first flash that wasn't previewed counts as a cut, and a return to a scene within a second doesn't.
 - A frame isn't guessed to be a cut if it only carries on a fade-out, by losing no more light than the picture did in the sixth of a second before. So a cut to a darker scene that soon after a flash can be missed. Once nothing is left above the dark tones, a fade's step can count as a cut, which can't be seen and gives the next scene a fresh curve.
-- At a cut, a picture that's within both the peak and the budget comes out unchanged.
+- At a cut, a picture that's within both the peak and the budget comes out unchanged, if its scene's waiting frames are within them too.
 - The knee is never below half of the peak, and the ceiling never below twice the limit of the dark tones.
-- If a scene's brightest pixel is right at the peak, a brighter highlight that then appears is clipped, with its hue kept, until the knee eases down.
+- If a scene's brightest pixel is right at the peak, a brighter highlight that wasn't previewed in time is clipped, with its hue kept, until the knee eases down.
 - The peak limits each channel, and not a pixel's luminance.
 - A budget of 0 gives a black picture.
 - `Frame.new` refuses planes that are empty or of different sizes.
+
+### Previews
+- A preview leaves its frame untouched, and its memory doesn't grow with the frame's size.
+- Ten seconds of frames may wait. One more is refused, and changes nothing.
+- Each fit uses up the oldest waiting preview, whose mark applies unless the fit says new or same.
+- Fitting a different picture is no error. The picture that's fitted is the one that's judged and remembered.
+- The knee and the ceiling head for what suits both the scene's last second and its waiting frames, up to the next cut, told or guessed. They move at most 25% a second, and no lower than those frames need. At a cut they go straight there.
+- A waiting frame needs the ceiling that it could afford with the present knee.
+
+### Blips
+- A blip is a run of frames, shorter than a second, each unlike the frame before the run, and followed by one that's like it. Neither the run nor that follower may be marked new.
+- Blips don't overlap: the earliest start wins. Each is judged from what's been previewed when its first frame is fitted.
+- No frame of a blip is a cut. A fit that says new ends the blip, and is a cut.
+- Planning ignores a waiting blip, and a waiting run that may yet prove to be one.
+- A blip is lone unless less than a second separates it from another known blip in its scene.
+- Each frame of a lone blip, and its follower, gets the curve from before the blip, with the ceiling lowered only as far as that frame's budget needs. A rise that's faster than easing is reported as restored.
+- A lone blip doesn't count in the last second's demands, though its time passes as usual.
+- Other blips are a strobe, and their frames are fitted like ordinary ones.
