@@ -1,11 +1,11 @@
 // Chooses the best curve for one frame, without regard to the frames around it.
 
-part proofs/choosing
+part outline, proofs/choosing
 
 import ./bins
 import ./curve { Curve, PanelLight, curve_rises, shoulders_bend_down, tones_follow_the_ceiling }
 import ./panel { Costs, Panel }
-import ./picture { Pixel }
+import ./picture { Frame, Pixel }
 import ./proofs/estimates { is_close }
 import ./survey { Survey, are_loads, blocks_where, sum_by_mark }
 
@@ -31,6 +31,13 @@ fn bright_curve(panel: Panel, knee: PanelLight) -> Curve {
   require panel.peak() / 2 <= knee <= panel.peak()
 
   Curve { dark_limit: dark_limit(panel), knee, ceiling: panel.peak(), peak: panel.peak() }
+}
+
+// The curve that saves the most. Its knee makes no difference to it.
+fn dim_curve(panel: Panel, knee: PanelLight) -> Curve {
+  require panel.peak() / 2 <= knee <= panel.peak()
+
+  Curve { ..bright_curve(panel, knee), ceiling: 2 * dark_limit(panel) }
 }
 
 // Whether a survey tells `affordable_curve` all that one with a lower floor would. It does if every
@@ -60,15 +67,26 @@ pub fn affordable_curve(panel: Panel, knee: PanelLight, survey: Survey) -> Curve
   bright_load = load_at_most(bright, survey)
   if bright_load <= allowed { return bright }
 
-  // Any frame can afford this curve. On a tiny budget, rounding may keep the bound from showing it.
-  dim = Curve { ..bright, ceiling: bright.lowest_ceiling() }
-  dim_load = load_at_most(dim, survey)
-  if dim_load >= allowed { return dim }
+  dim_load = load_at_most(dim_curve(panel, knee), survey)
+  Curve { ..bright, ceiling: ceiling_between(panel, dim_load, bright_load, allowed) }
+}
+
+// The highest ceiling that's allowed, given a frame's load at the lowest one and at the peak.
+fn ceiling_between(panel: Panel, dim_load: i128, bright_load: i128, allowed: i128) -> PanelLight {
+  spec span = panel.peak() - 2 * dark_limit(panel)
+  proved require 0 <= dim_load, allowed <= 1 << 98, bright_load <= 1 << 120
+  claim result == 2 * dark_limit(panel) + estimates.rise(dim_load, bright_load, allowed, span)
+  claim 2 * dark_limit(panel) <= result <= panel.peak()
+
+  if bright_load <= allowed { return panel.peak() }
+
+  // Any frame can afford this. On a tiny budget, rounding may keep the bound from showing it.
+  lowest = 2 * dark_limit(panel)
+  if dim_load >= allowed { return lowest }
 
   // Every tone moves in a straight line as the ceiling goes from one to the other, so the load does
   // too.
-  rise = (allowed - dim_load) * (bright.ceiling - dim.ceiling) / (bright_load - dim_load)
-  Curve { ..dim, ceiling: dim.ceiling + Int(rise) }
+  lowest + Int((allowed - dim_load) * (panel.peak() - lowest) / (bright_load - dim_load))
 }
 
 // An upper bound on the frame's load under a curve. No pixel in a bin goes in below the bin's
@@ -85,15 +103,21 @@ fn load_at_most(curve: Curve, survey: Survey) -> i128 {
     invariant total == survey.unmarked_load + bound_before(curve, survey.loads, bin)
     invariant 0 <= total <= (bin + 1) * panel.max_pixel_load * survey.pixel_count
 
-    if load == 0 { continue }
-
-    (lowest, highest) = bins.levels(bin)
-    shown = curve.at(highest)
-    prove 0 <= load <= 1 << 102 and shown <= 1 << 24
-    total += if shown >= lowest { load } else { (load * shown + lowest - 1) / lowest }
+    total += bin_load_at_most(curve, bin, load)
   }
 
   total
+}
+
+inline fn bin_load_at_most(curve: Curve, bin: bins.Bin, load: i128) -> i128 {
+  proved require 0 <= load <= 1 << 102
+  claim result == bin_bound(curve, bin, load) and 0 <= result <= load
+
+  if load == 0 { return 0 }
+
+  (lowest, highest) = bins.levels(bin)
+  shown = curve.at(highest)
+  if shown >= lowest { load } else { (load * shown + lowest - 1) / lowest }
 }
 
 // The frame's load, if the plain curve maps it.

@@ -2,7 +2,7 @@ import random
 
 import ./panel { Costs }
 import ./picture { Frame, Pixel, nit }
-import ./samples { any_panel, is_within_budget, noise, television, total_microwatts }
+import ./samples { any_panel, is_within_budget, noise, patches, television, total_microwatts }
 
 fn curve_for(panel: Panel, pixels: [Pixel]) -> Curve {
   survey = Survey.of(Frame.of_pixels(pixels), panel.costs, dark_limit(panel))
@@ -60,4 +60,32 @@ test "the bound is never below the load, even before rounding, for a lone pixel 
       expect bound * lowest >= i128(television.costs.load(pixel)) * min(curve.at(level), lowest)
     }
   }
+}
+
+test "an outline gives the same ceiling as the frame itself, for any knee" (
+  seed: Int,
+  costs: Costs,
+  is_likely_costly: Bool,
+) {
+  var rng = random.new(seed)
+  peak_nits = any_panel(edit rng, costs).peak_nits
+  white_cost = Int(costs.red + costs.green + costs.blue)
+  panel = Panel { peak_nits, budget_milliwatts: u32(rng.below(white_cost * peak_nits)), costs }
+  pixels = patches(edit rng, 1 + rng.below(200), rng.below(panel.peak()))
+  frame = Frame.of_pixels(pixels)
+
+  outline = Outline.of(frame, panel, is_likely_costly)
+  survey = Survey.of(frame, costs, 0)
+  expect outline.brightest == survey.brightest
+  for rise in [0, 1, rng.below(lowest_knee(panel)), lowest_knee(panel)] {
+    knee = lowest_knee(panel) + rise
+    expect outline.affordable_ceiling(panel, knee) == affordable_curve(panel, knee, survey).ceiling
+  }
+}
+
+test "an outline knows of a frame that only a high knee takes over the budget" {
+  pixels = List.filled(72, Pixel.gray(0)) + List.filled(28, Pixel.gray(1000 * nit))
+  outline = Outline.of(Frame.of_pixels(pixels), television, each(false, true))
+  expect outline.affordable_ceiling(television, 500 * nit) == 1000 * nit
+  expect outline.affordable_ceiling(television, 1000 * nit) < 900 * nit
 }
