@@ -1,17 +1,19 @@
 // Fits very bright pictures to a television's peak brightness and power budget, keeping colors
 // steady and the picture from pumping.
 //
-// Make one `Mapper` for each stream of video, and give its `fit` each frame in order.
+// Make one `Mapper` for each stream of video, and give its `fit` each frame in order. If you
+// have frames before they're due, give them to `preview` first.
 
 pub module
 
-import ./core/choosing
+import ./core/choosing { Outline }
 import ./core/curve
 import ./core/cuts { CutDetector }
 import ./core/mapping
 import ./core/pacing { Pacer }
 import ./core/panel
 import ./core/picture
+import ./core/previews { Preview }
 import ./core/rules
 import ./core/survey { Survey }
 
@@ -32,9 +34,10 @@ pub type MilliwattsPerNit = panel.MilliwattsPerNit
 pub type FramesPerSecond = pacing.FramesPerSecond
 pub type Curve = curve.Curve
 pub type Change = pacing.Change
+pub type TooManyPreviews = previews.TooManyPreviews
 
 // Whether a frame starts a new scene. If the film's metadata doesn't say, the mapper guesses.
-pub type Scene = new | same | unknown
+pub type Scene = previews.Scene
 
 // What was done to a frame.
 pub data Settings {
@@ -47,13 +50,15 @@ pub data Settings {
   milliwatts: Int,
 }
 
-pub type Mapper { pacer: Pacer, detector: CutDetector }
+pub type Mapper { pacer: Pacer, detector: CutDetector, waiting: Deque<Preview> = Deque() }
   claim @detector.frames_remembered == @pacer.frames_per_second
+  claim @waiting.size <= 10 * @pacer.frames_per_second
 
 // Round the frame rate to a whole number, such as 24 for 23.976.
 pub fn Mapper.new(panel: Panel, frames_per_second: FramesPerSecond) -> Mapper {
   claim result.panel() == panel and result.frames_per_second() == frames_per_second
   claim result.last_curve() is none and result.last_second() == [] and result.signatures() == []
+  claim result.previews() == []
 
   Mapper {
     pacer: Pacer.new(panel, frames_per_second),
@@ -73,12 +78,59 @@ pub spec fn Mapper.last_second(self) -> [pacing.Demand] { @pacer.recent.items() 
 // How the light was spread in the latest frames, whatever their scenes, newest first.
 pub spec fn Mapper.signatures(self) -> [cuts.Signature] { @detector.recent.items() }
 
-// Replaces the frame's light with what the panel should show.
+// The previews that are waiting, oldest first.
+internal spec fn Mapper.previews(self) -> [Preview] { @waiting.items() }
+
+pub fn Mapper.previews_waiting(self) -> Size { @waiting.size }
+
+// Tells the mapper of the next frame that it hasn't seen, which is to be fitted after those that
+// are waiting. It fails, and changes nothing, if ten seconds of previews are waiting.
+pub fn Mapper.preview(edit self, frame: Frame, scene: Scene = :unknown) fails TooManyPreviews {
+  claim fails == ((old self).previews().size == 10 * @frames_per_second())
+  claim if fails { identical(self, old self) }
+  claim @has_the_same_past(old self)
+  claim if succeeds {
+    @previews().last() is some(latest)
+      and @previews() == (old self).previews() + [latest]
+      and latest.scene == scene
+      and latest.signature == cuts.signature_of(frame)
+  }
+
+  if @waiting.size >= previews.max_seconds * Int(@pacer.frames_per_second) {
+    fail TooManyPreviews {}
+  }
+
+  is_likely_costly = @waiting.last()?.outline.is_costly() else @pacer.was_over_budget()
+  outline = Outline.of(frame, @panel(), is_likely_costly)
+  @waiting.push_back(Preview { scene, signature: @detector.sample(frame), outline })
+}
+
+// Call this if the frames that were previewed aren't coming after all, as after a seek.
+pub fn Mapper.discard_previews(edit self) {
+  claim @previews() == [] and @has_the_same_past(old self)
+
+  @waiting.clear()
+}
+
+// Whether the two remember the same of the frames that have been fitted.
+pub spec fn Mapper.has_the_same_past(self, other: Mapper) -> Bool {
+  identical(@pacer, other.pacer) and @signatures() == other.signatures()
+}
+
+// Replaces the frame's light with what the panel should show. It uses up the oldest preview, if one
+// is waiting, and goes by that one's mark unless `scene` says new or same.
 pub fn Mapper.fit(edit self, edit frame: Frame, scene: Scene = :unknown) -> Settings {
   spec input = (old frame).pixels()
   spec fits = rules.keeps_the_peak((old self).panel(), input)
     and rules.keeps_the_budget((old self).panel(), input)
   spec earlier = if result.change is :cut { [] } else { (old self).last_second() }
+  spec mark = if scene is :unknown and (old self).previews().first() is some(own) {
+    own.scene
+  } else {
+    scene
+  }
+
+  claim @previews() == (old self).previews()[min(1, (old self).previews().size)..]
   claim @panel() == (old self).panel() and @frames_per_second() == (old self).frames_per_second()
   claim @last_curve() == result.curve
   claim never panics except [over_budget]
@@ -115,8 +167,8 @@ pub fn Mapper.fit(edit self, edit frame: Frame, scene: Scene = :unknown) -> Sett
   // a step in a fade-out that leaves something above the dark tones.
   claim (result.change is :cut)
     == ((old self).last_curve() is none
-      or scene is :new
-      or (scene is :unknown
+      or mark is :new
+      or (mark is :unknown
         and cuts.is_unlike_all(old frame, (old self).signatures())
         and not (@could_be_fading_out() and result.brightest_input > result.curve.dark_limit)))
   claim @signatures()
@@ -143,10 +195,12 @@ pub fn Mapper.fit(edit self, edit frame: Frame, scene: Scene = :unknown) -> Sett
       @frames_per_second(),
     )
 
+  previewed = @waiting.pop_front()?.scene else :unknown
+  told = if scene is :unknown { previewed } else { scene }
+
   // The detector sees every frame, so that it can take over if the caller stops saying.
   seems_new = @detector.observe(frame)
-  is_cut =
-    scene is :new or (scene is :unknown and seems_new and not @is_fading_with_lights_on(frame))
+  is_cut = told is :new or (told is :unknown and seems_new and not @is_fading_with_lights_on(frame))
 
   survey = @pacer.survey(frame, is_cut)
   (chosen, change) = @pacer.next(survey, is_cut)

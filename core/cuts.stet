@@ -36,16 +36,25 @@ pub fn CutDetector.observe(edit self, frame: Frame) -> Bool {
   claim @recent.items()
     == ([signature_of(frame)] + (old @recent).items()).first_items(@frames_remembered)
 
+  current = @sample(frame)
+  is_cut = @recent.all(earlier => are_unlike(earlier, current))
+  @recent.push_front(current)
+  if @recent.size > @frames_remembered { _ = @recent.pop_back() }
+  is_cut
+}
+
+// Takes a frame's signature, without counting the frame as a recent one.
+pub fn CutDetector.sample(edit self, frame: Frame) -> Signature {
+  claim result == signature_of(frame)
+  claim never panics
+  claim @frames_remembered == old @frames_remembered and @recent == old @recent
+
   if frame.pixel_count() != @pixel_count {
     @pixel_count = frame.pixel_count()
     @positions = sample_positions(@pixel_count)
   }
 
-  current = signature(frame, @positions)
-  is_cut = @recent.all(earlier => are_unlike(earlier, current))
-  @recent.push_front(current)
-  if @recent.size > @frames_remembered { _ = @recent.pop_back() }
-  is_cut
+  signature(frame, @positions)
 }
 
 pub spec fn is_unlike_all(frame: Frame, signatures: [Signature]) -> Bool {

@@ -48,13 +48,16 @@ pub fn Pacer.survey(self, frame: Frame, is_cut: Bool) -> Survey {
   claim result.is_of(@panel.costs, frame.pixels()) and result.is_in_range()
   claim choosing.has_enough_detail(@panel, @next_knee(result.brightest, is_cut), result)
 
-  was_over_budget = @recent.last() is some(demand) and demand.affordable_ceiling < @panel.peak()
-  if not was_over_budget {
+  if not @was_over_budget() {
     quick = Survey.of(frame, @panel.costs, lowest_knee(@panel))
     if is_detailed_enough(@panel, @next_knee(quick.brightest, is_cut), quick) { return quick }
   }
 
   Survey.of(frame, @panel.costs, dark_limit(@panel))
+}
+
+pub fn Pacer.was_over_budget(self) -> Bool {
+  @recent.last() is some(demand) and demand.affordable_ceiling < @panel.peak()
 }
 
 pub fn Pacer.next(edit self, survey: Survey, is_cut: Bool) -> (Curve, Change) {
