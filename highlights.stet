@@ -13,6 +13,7 @@ import ./core/mapping
 import ./core/pacing { Pacer }
 import ./core/panel
 import ./core/picture
+import ./core/planning { Plan }
 import ./core/previews { Preview }
 import ./core/rules
 import ./core/survey { Survey }
@@ -101,7 +102,7 @@ pub fn Mapper.preview(edit self, frame: Frame, scene: Scene = :unknown) fails To
   }
 
   is_likely_costly = @waiting.last()?.outline.is_costly() else @pacer.was_over_budget()
-  outline = Outline.of(frame, @panel(), is_likely_costly)
+  outline = Frozen.of(Outline.of(frame, @panel(), is_likely_costly))
   @waiting.push_back(Preview { scene, signature: @detector.sample(frame), outline })
 }
 
@@ -153,14 +154,17 @@ pub fn Mapper.fit(edit self, edit frame: Frame, scene: Scene = :unknown) -> Sett
       and rules.keeps_colors(input, frame.pixels())
   }
 
-  // At a cut, a picture that the panel can show as it is gets a curve that leaves it alone.
-  claim if result.change is :cut and fits {
+  // At a cut, a picture that the panel can show as it is gets a curve that leaves it alone, if its
+  // scene's waiting frames fit too.
+  claim if result.change is :cut and fits and @plan().fits(@panel()) {
     result.brightest_input <= result.curve.unchanged_up_to()
   }
 
-  // A ceiling jumps only as far as it has to, since any higher one would spend the whole budget.
+  // A ceiling jumps only as far as it has to, since any higher one would spend the whole budget, in
+  // this frame or, at a cut, in one that's waiting.
   claim if result.change is not :eased {
     choosing.is_affordable_ceiling(result.curve.ceiling, result.curve, @panel(), input)
+      or (result.change is :cut and @plan().needs(@panel(), result.curve))
   }
 
   // Unless the caller says, a cut is a frame that's unlike every one in the last second, apart from
@@ -180,7 +184,8 @@ pub fn Mapper.fit(edit self, edit frame: Frame, scene: Scene = :unknown) -> Sett
       and pacing.moves_slowly(before, result.curve, result.change, @frames_per_second())
   }
 
-  // The curve keeps up with the scene's last second, and so recovers from anything before that.
+  // The curve keeps up with the scene's last second and its waiting frames, and so recovers from
+  // anything before them.
   claim @last_second().last() is some(latest)
     and latest.brightest == result.brightest_input
     and choosing.is_affordable_ceiling(latest.affordable_ceiling, result.curve, @panel(), input)
@@ -189,6 +194,7 @@ pub fn Mapper.fit(edit self, edit frame: Frame, scene: Scene = :unknown) -> Sett
     and pacing.follows(
       @panel(),
       earlier + [latest],
+      @plan(),
       (old self).last_curve(),
       result.curve,
       result.change,
@@ -202,10 +208,11 @@ pub fn Mapper.fit(edit self, edit frame: Frame, scene: Scene = :unknown) -> Sett
   seems_new = @detector.observe(frame)
   is_cut = told is :new or (told is :unknown and seems_new and not @is_fading_with_lights_on(frame))
 
-  survey = @pacer.survey(frame, is_cut)
-  (chosen, change) = @pacer.next(survey, is_cut)
+  plan = @plan()
+  survey = @pacer.survey(frame, is_cut, plan)
+  (chosen, change) = @pacer.next(survey, is_cut, plan)
   proof choosing.a_survey_gives_the_right_ceiling(@panel(), chosen, survey, input)
-  proof if change is :cut and fits {
+  proof if change is :cut and fits and plan.fits(@panel()) {
     choosing.a_frame_that_fits_affords_the_peak(@panel(), chosen, input)
   }
 
@@ -223,6 +230,9 @@ pub fn Mapper.fit(edit self, edit frame: Frame, scene: Scene = :unknown) -> Sett
 
   Settings { curve: chosen, change, brightest_input: survey.brightest, milliwatts }
 }
+
+// The waiting frames that the latest frame's curve is meant to suit.
+fn Mapper.plan(self) -> Plan { Plan.new(@waiting, @detector, @panel()) }
 
 // A jump in the curve would show on whatever stays lit through a fade-out. But once only dark tones
 // are left it can't be seen, and counting that as a cut gives the next scene a fresh curve.

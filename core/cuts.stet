@@ -37,10 +37,21 @@ pub fn CutDetector.observe(edit self, frame: Frame) -> Bool {
     == ([signature_of(frame)] + (old @recent).items()).first_items(@frames_remembered)
 
   current = @sample(frame)
-  is_cut = @recent.all(earlier => are_unlike(earlier, current))
+  is_cut = @seems_new(current)
+  @remember(current)
+  is_cut
+}
+
+pub fn CutDetector.seems_new(self, current: Signature) -> Bool {
+  @recent.all(earlier => are_unlike(earlier, current))
+}
+
+pub fn CutDetector.remember(edit self, current: Signature) {
+  claim @frames_remembered == old @frames_remembered
+  claim @recent.items() == ([current] + (old @recent).items()).first_items(@frames_remembered)
+
   @recent.push_front(current)
   if @recent.size > @frames_remembered { _ = @recent.pop_back() }
-  is_cut
 }
 
 // Takes a frame's signature, without counting the frame as a recent one.
@@ -90,7 +101,7 @@ pub fn could_be_fading_out(recent: Deque<Signature>, frames_per_second: Size) ->
 fn light_of(bin: SampledBin) -> Int { bins.levels(bin).0 }
 
 // Whether samples of the same rank are more than a stop apart, on average.
-fn are_unlike(first: Signature, second: Signature) -> Bool {
+pub fn are_unlike(first: Signature, second: Signature) -> Bool {
   var distance = 0
   for rank in 0..sample_count { distance += (Int(first[rank]) - second[rank]).abs() }
   distance > sample_count * bins.per_stop

@@ -4,6 +4,7 @@ import ./choosing { affordable_curve, dark_limit, ideal_knee, is_detailed_enough
 import ./curve { Curve, PanelLight }
 import ./panel { Panel }
 import ./picture { Frame }
+import ./planning { Plan }
 import ./survey { Survey }
 
 const percent_per_second = 25
@@ -44,13 +45,13 @@ pub fn Pacer.new(panel: Panel, frames_per_second: FramesPerSecond) -> Pacer {
 
 // Surveys a frame in just enough detail for `next`. A frame that's within the budget needs only its
 // highlights sorted into bins, and most frames are like the one before.
-pub fn Pacer.survey(self, frame: Frame, is_cut: Bool) -> Survey {
+pub fn Pacer.survey(self, frame: Frame, is_cut: Bool, plan: Plan) -> Survey {
   claim result.is_of(@panel.costs, frame.pixels()) and result.is_in_range()
-  claim choosing.has_enough_detail(@panel, @next_knee(result.brightest, is_cut), result)
+  claim choosing.has_enough_detail(@panel, @next_knee(result.brightest, is_cut, plan), result)
 
   if not @was_over_budget() {
     quick = Survey.of(frame, @panel.costs, lowest_knee(@panel))
-    if is_detailed_enough(@panel, @next_knee(quick.brightest, is_cut), quick) { return quick }
+    if is_detailed_enough(@panel, @next_knee(quick.brightest, is_cut, plan), quick) { return quick }
   }
 
   Survey.of(frame, @panel.costs, dark_limit(@panel))
@@ -60,11 +61,17 @@ pub fn Pacer.was_over_budget(self) -> Bool {
   @recent.last() is some(demand) and demand.affordable_ceiling < @panel.peak()
 }
 
-pub fn Pacer.next(edit self, survey: Survey, is_cut: Bool) -> (Curve, Change) {
+pub fn Pacer.next(
+  edit self,
+  survey: Survey,
+  is_cut: Bool,
+  plan: Plan = Plan {},
+) -> (Curve, Change) {
   spec earlier = if is_cut { [] } else { (old @recent).items() }
   proved require survey.is_in_range()
   claim @panel == old @panel and @frames_per_second == old @frames_per_second
-  claim @previous == result.0 and result.0.knee == (old self).next_knee(survey.brightest, is_cut)
+  claim @previous == result.0
+    and result.0.knee == (old self).next_knee(survey.brightest, is_cut, plan)
   claim result.0.peak == @panel.peak() and result.0.dark_limit == dark_limit(@panel)
   claim (result.1 is :cut) == (is_cut or old @previous is none)
   claim if not is_cut and old @previous is some(before) {
@@ -75,11 +82,20 @@ pub fn Pacer.next(edit self, survey: Survey, is_cut: Bool) -> (Curve, Change) {
     and latest.brightest == survey.brightest
     and latest.affordable_ceiling == choosing.surveyed_ceiling(@panel, result.0.knee, survey)
     and @recent.items() == (earlier + [latest]).last_items(@frames_per_second)
-    and follows(@panel, earlier + [latest], old @previous, result.0, result.1, @frames_per_second)
+    and follows(
+      @panel,
+      earlier + [latest],
+      plan,
+      old @previous,
+      result.0,
+      result.1,
+      @frames_per_second,
+    )
 
-  knee = @next_knee(survey.brightest, is_cut)
+  knee = @next_knee(survey.brightest, is_cut, plan)
   affordable = affordable_curve(@panel, knee, survey)
-  (ceiling, change) = @next_ceiling(affordable.ceiling, is_cut)
+  needed = min(affordable.ceiling, plan.ceiling(@panel, knee))
+  (ceiling, change) = @next_ceiling(affordable.ceiling, needed, is_cut)
   curve = Curve { ..affordable, ceiling }
 
   if is_cut { @recent.clear() }
@@ -89,24 +105,26 @@ pub fn Pacer.next(edit self, survey: Survey, is_cut: Bool) -> (Curve, Change) {
   (curve, change)
 }
 
-fn Pacer.next_knee(self, brightest: u32, is_cut: Bool) -> PanelLight {
+fn Pacer.next_knee(self, brightest: u32, is_cut: Bool, plan: Plan) -> PanelLight {
+  spec earlier = if is_cut { 0 } else { brightest_of(@recent.items()) }
   claim lowest_knee(@panel) <= result <= @panel.peak()
   claim if not is_cut and @previous is some(before) {
     is_slow(before.knee, result, @frames_per_second)
   }
 
   claim heads_for(
-    ideal_knee(@panel, max(brightest, if is_cut { 0 } else { brightest_of(@recent.items()) })),
+    ideal_knee(@panel, max(earlier, max(brightest, plan.brightest()))),
     if is_cut { none } else { @previous?.knee },
     result,
     @frames_per_second,
   )
 
-  if is_cut { return ideal_knee(@panel, brightest) }
+  coming = max(brightest, plan.brightest())
+  if is_cut { return ideal_knee(@panel, coming) }
 
-  var recent_brightest = brightest
+  var recent_brightest = coming
   for done, demand in @recent {
-    invariant recent_brightest == max(brightest, brightest_of(@recent.items()[..done]))
+    invariant recent_brightest == max(coming, brightest_of(@recent.items()[..done]))
 
     recent_brightest = max(recent_brightest, demand.brightest)
   }
@@ -114,7 +132,14 @@ fn Pacer.next_knee(self, brightest: u32, is_cut: Bool) -> PanelLight {
   step_toward(ideal_knee(@panel, recent_brightest), @previous?.knee, @frames_per_second)
 }
 
-fn Pacer.next_ceiling(self, affordable: PanelLight, is_cut: Bool) -> (PanelLight, Change) {
+// This frame can afford the one ceiling, and it and the planned frames can all afford the other.
+fn Pacer.next_ceiling(
+  self,
+  affordable: PanelLight,
+  needed: PanelLight,
+  is_cut: Bool,
+) -> (PanelLight, Change) {
+  proved require needed <= affordable
   claim (result.1 is :cut) == (is_cut or @previous is none)
   claim if not is_cut and @previous is some(before) {
     is_slow(before.ceiling, result.0, @frames_per_second) == (result.1 is :eased)
@@ -124,20 +149,20 @@ fn Pacer.next_ceiling(self, affordable: PanelLight, is_cut: Bool) -> (PanelLight
   claim result.0 <= affordable
   claim if result.1 is :eased {
     heads_for(
-      min(affordable, lowest_ceiling_of(@recent.items())),
+      min(needed, lowest_ceiling_of(@recent.items())),
       @previous?.ceiling,
       result.0,
       @frames_per_second,
     )
   } else {
-    result.0 == affordable
+    result.0 == if result.1 is :cut { needed } else { affordable }
   }
 
-  if is_cut or @previous is none { return (affordable, :cut) }
+  if is_cut or @previous is none { return (needed, :cut) }
 
-  var target = affordable
+  var target = needed
   for done, demand in @recent {
-    invariant target == min(affordable, lowest_ceiling_of(@recent.items()[..done]))
+    invariant target == min(needed, lowest_ceiling_of(@recent.items()[..done]))
 
     target = min(target, demand.affordable_ceiling)
   }
@@ -178,30 +203,29 @@ spec fn is_slow(before: Int, after: Int, frames_per_second: Int) -> Bool {
   distance <= 1 or 4 * frames_per_second * distance <= before
 }
 
-// The curve goes as fast as it may toward the best one that suits all of these frames, the last of
-// which is being shown. A ceiling that jumps lands on the one that this frame can afford.
+// The curve goes as fast as it may toward the best one that suits the planned frames and all of
+// these, the last of which is being shown. A forced ceiling lands on the one that this frame can
+// afford.
 pub spec fn follows(
   panel: Panel,
   demands: [Demand],
+  plan: Plan,
   before: Curve?,
   after: Curve,
   change: Change,
   frames_per_second: Int,
 ) -> Bool {
   latest = demands.last() else return false
-  knee = ideal_knee(panel, brightest_of(demands))
-  ceiling = lowest_ceiling_of(demands)
-  after.ceiling <= latest.affordable_ceiling
-    and heads_for(
-      knee,
-      if change is :cut { none } else { before?.knee },
-      after.knee,
-      frames_per_second,
-    )
-    and if change is :eased {
-      heads_for(ceiling, before?.ceiling, after.ceiling, frames_per_second)
-    } else {
+  knee = ideal_knee(panel, max(brightest_of(demands), plan.brightest()))
+  from = if change is :cut { none } else { before }
+  lowest_knee(panel) <= after.knee <= panel.peak()
+    and after.ceiling <= latest.affordable_ceiling
+    and heads_for(knee, from?.knee, after.knee, frames_per_second)
+    and if change is :forced {
       after.ceiling == latest.affordable_ceiling
+    } else {
+      ceiling = min(lowest_ceiling_of(demands), plan.ceiling(panel, after.knee))
+      heads_for(ceiling, from?.ceiling, after.ceiling, frames_per_second)
     }
 }
 

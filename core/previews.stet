@@ -9,7 +9,7 @@ pub const max_seconds = 10
 // Whether a frame starts a new scene. If the film's metadata doesn't say, the mapper guesses.
 pub type Scene = new | same | unknown
 
-pub data Preview { scene: Scene, signature: Signature, outline: Outline }
+pub data Preview { scene: Scene, signature: Signature, outline: Frozen<Outline> }
 
 pub data TooManyPreviews {}
 

@@ -1,6 +1,8 @@
 // Plays small films through the package, as a player that sees ahead would.
 
-import highlights { Costs, Frame, Mapper, Panel, Pixel, nit }
+import highlights {
+  Change, Costs, Frame, FramesPerSecond, Mapper, Panel, Pixel, Scene, Settings, nit,
+}
 
 // The README's. It can show 1,000 nits in a highlight, and 200 on the whole screen.
 pub const television = Panel {
@@ -13,4 +15,46 @@ pub const television = Panel {
 pub fn wall(nits: Int, lamp_nits: Int = 4000) -> Frame {
   lamp = Pixel.gray(u32(lamp_nits * nit))
   Frame.of_pixels([lamp] + List.filled(99, Pixel.gray(u32(nits * nit))))
+}
+
+pub data Marked { frame: Frame, scene: Scene = :unknown }
+
+// A film of runs, each a count of frames and their wall's nits.
+pub fn walls(runs: [(Int, Int)], scene: Scene = :unknown) -> List<Marked> {
+  runs.flat_map(((count, nits)) => List.filled(count, Marked { frame: wall(nits), scene }))
+}
+
+pub data Shown { frame: Frame, settings: Settings }
+
+pub fn Shown.lamp(self) -> u32 { @frame.red[0] }
+
+// Keeps `ahead` previews waiting at each fit, or as many as are left.
+pub fn play(
+  film: [Marked],
+  ahead: Int = 240,
+  panel: Panel = television,
+  rate: FramesPerSecond = 24,
+) -> List<Shown> {
+  var mapper = Mapper.new(panel, rate), shown = List<Shown>()
+  for number, marked in film {
+    for coming in film[number + mapper.previews_waiting()..min(number + ahead, film.size)] {
+      mapper.preview(coming.frame, coming.scene)
+    }
+
+    var frame = copy marked.frame
+    settings = mapper.fit(edit frame, if ahead == 0 { marked.scene } else { :unknown })
+    shown.push(Shown { frame, settings })
+  }
+
+  shown
+}
+
+// The frames that weren't eased, counting from 1.
+pub fn jumps(shown: [Shown]) -> List<(Int, Change)> {
+  var found = List<(Int, Change)>()
+  for i, each in shown {
+    if each.settings.change is not :eased { found.push((i + 1, each.settings.change)) }
+  }
+
+  found
 }

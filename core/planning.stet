@@ -1,0 +1,81 @@
+// Picks out the waiting frames that the curve should suit, and finds what they need.
+
+import parallel
+
+import ./choosing { Outline, dark_limit, lowest_knee }
+import ./curve { Curve, PanelLight }
+import ./cuts { CutDetector, are_unlike }
+import ./panel { Panel }
+import ./previews { Preview }
+
+pub data Plan { frames: List<Frozen<Outline>> = [] }
+
+// The rest of the scene, as far as it's been previewed. The detector has seen the frame that's
+// being fitted, which is no longer waiting.
+pub fn Plan.new(waiting: Deque<Preview>, detector: CutDetector, panel: Panel) -> Plan {
+  require not detector.recent.is_empty()
+
+  var plan = Plan {}
+  for position, preview in waiting {
+    if preview.scene is :new { break }
+
+    before = if position == 0 { detector.recent[0] } else { waiting[position - 1].signature }
+    if are_unlike(before, preview.signature)
+        and preview.scene is :unknown
+        and will_seem_a_cut(waiting, position, detector, panel) {
+      break
+    }
+
+    plan.frames.push(preview.outline)
+  }
+
+  plan
+}
+
+// The guess that `Mapper.fit` will make when it gets to this frame.
+fn will_seem_a_cut(
+  waiting: Deque<Preview>,
+  position: Size,
+  detector: CutDetector,
+  panel: Panel,
+) -> Bool {
+  require position < waiting.size
+
+  second = detector.frames_remembered
+  var later = copy detector
+  for i in max(position - second, 0)..position { later.remember(waiting[i].signature) }
+
+  seems_new = later.seems_new(waiting[position].signature)
+  later.remember(waiting[position].signature)
+  has_lights_on = waiting[position].outline.brightest > dark_limit(panel)
+  seems_new and not (has_lights_on and cuts.could_be_fading_out(later.recent, second))
+}
+
+pub fn Plan.brightest(self) -> u32 {
+  claim every frame in @frames { frame.brightest <= result }
+  claim result == 0 or any frame in @frames { frame.brightest == result }
+
+  @frames.map(frame => frame.brightest).max() else 0
+}
+
+// The highest ceiling that all of the frames can afford with this knee.
+pub fn Plan.ceiling(self, panel: Panel, knee: PanelLight) -> PanelLight {
+  require lowest_knee(panel) <= knee <= panel.peak()
+  claim 2 * dark_limit(panel) <= result <= panel.peak()
+  claim every frame in @frames { result <= frame.affordable_ceiling(panel, knee) }
+  claim result == panel.peak()
+    or any frame in @frames { result == frame.affordable_ceiling(panel, knee) }
+
+  parallel.map(@frames, frame => frame.affordable_ceiling(panel, knee)).min() else panel.peak()
+}
+
+// Whether the panel could show all of the frames as they are.
+pub spec fn Plan.fits(self, panel: Panel) -> Bool {
+  every frame in @frames { frame.brightest <= panel.peak() and not frame.is_costly() }
+}
+
+// Whether this curve's ceiling is just what one of the frames can afford.
+pub spec fn Plan.needs(self, panel: Panel, curve: Curve) -> Bool {
+  lowest_knee(panel) <= curve.knee <= panel.peak()
+    and any frame in @frames { frame.affordable_ceiling(panel, curve.knee) == curve.ceiling }
+}
