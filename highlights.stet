@@ -6,6 +6,7 @@
 
 pub module
 
+import ./core/blips { Blip, frames_to_follower }
 import ./core/choosing { Outline }
 import ./core/curve
 import ./core/cuts { CutDetector }
@@ -51,9 +52,16 @@ pub data Settings {
   milliwatts: Int,
 }
 
-pub type Mapper { pacer: Pacer, detector: CutDetector, waiting: Deque<Preview> = Deque() }
+pub type Mapper {
+  pacer: Pacer,
+  detector: CutDetector,
+  waiting: Deque<Preview> = Deque(),
+  // The scene's latest blip.
+  blip: Blip? = none,
+}
   claim @detector.frames_remembered == @pacer.frames_per_second
   claim @waiting.size <= 10 * @pacer.frames_per_second
+  claim if @blip is some(blip) { blip.frames_to_follower <= @waiting.size }
 
 // Round the frame rate to a whole number, such as 24 for 23.976.
 pub fn Mapper.new(panel: Panel, frames_per_second: FramesPerSecond) -> Mapper {
@@ -82,6 +90,9 @@ pub spec fn Mapper.signatures(self) -> [cuts.Signature] { @detector.recent.items
 // The previews that are waiting, oldest first.
 internal spec fn Mapper.previews(self) -> [Preview] { @waiting.items() }
 
+// Whether the latest frame that was fitted is in a blip. Its follower is then still waiting.
+pub spec fn Mapper.is_in_blip(self) -> Bool { frames_to_follower(@blip) > 0 }
+
 pub fn Mapper.previews_waiting(self) -> Size { @waiting.size }
 
 // Tells the mapper of the next frame that it hasn't seen, which is to be fitted after those that
@@ -89,7 +100,7 @@ pub fn Mapper.previews_waiting(self) -> Size { @waiting.size }
 pub fn Mapper.preview(edit self, frame: Frame, scene: Scene = :unknown) fails TooManyPreviews {
   claim fails == ((old self).previews().size == 10 * @frames_per_second())
   claim if fails { identical(self, old self) }
-  claim @has_the_same_past(old self)
+  claim @has_the_same_past(old self) and @blip == old @blip
   claim if succeeds {
     @previews().last() is some(latest)
       and @previews() == (old self).previews() + [latest]
@@ -111,6 +122,9 @@ pub fn Mapper.discard_previews(edit self) {
   claim @previews() == [] and @has_the_same_past(old self)
 
   @waiting.clear()
+
+  // A blip that's under way ends here, with no follower.
+  if edit @blip is some(blip) { blip.frames_to_follower = min(blip.frames_to_follower, 0) }
 }
 
 // Whether the two remember the same of the frames that have been fitted.
@@ -168,11 +182,12 @@ pub fn Mapper.fit(edit self, edit frame: Frame, scene: Scene = :unknown) -> Sett
   }
 
   // Unless the caller says, a cut is a frame that's unlike every one in the last second, apart from
-  // a step in a fade-out that leaves something above the dark tones.
+  // a blip's frames, and a step in a fade-out that leaves something above the dark tones.
   claim (result.change is :cut)
     == ((old self).last_curve() is none
       or mark is :new
       or (mark is :unknown
+        and not @is_in_blip()
         and cuts.is_unlike_all(old frame, (old self).signatures())
         and not (@could_be_fading_out() and result.brightest_input > result.curve.dark_limit)))
   claim @signatures()
@@ -206,7 +221,13 @@ pub fn Mapper.fit(edit self, edit frame: Frame, scene: Scene = :unknown) -> Sett
 
   // The detector sees every frame, so that it can take over if the caller stops saying.
   seems_new = @detector.observe(frame)
-  is_cut = told is :new or (told is :unknown and seems_new and not @is_fading_with_lights_on(frame))
+  @blip = blips.latest(@blip, @detector.recent, @waiting, @pacer.frames_per_second)
+  is_cut = told is :new
+    or (told is :unknown
+      and seems_new
+      and frames_to_follower(@blip) == 0
+      and not @is_fading_with_lights_on(frame))
+  if is_cut { @blip = none }
 
   plan = @plan()
   survey = @pacer.survey(frame, is_cut, plan)
@@ -232,7 +253,9 @@ pub fn Mapper.fit(edit self, edit frame: Frame, scene: Scene = :unknown) -> Sett
 }
 
 // The waiting frames that the latest frame's curve is meant to suit.
-fn Mapper.plan(self) -> Plan { Plan.new(@waiting, @detector, @panel()) }
+fn Mapper.plan(self) -> Plan {
+  Plan.new(@waiting, @detector, frames_to_follower(@blip), @panel(), @pacer.frames_per_second)
+}
 
 // A jump in the curve would show on whatever stays lit through a fade-out. But once only dark tones
 // are left it can't be seen, and counting that as a cut gives the next scene a fresh curve.

@@ -2,6 +2,7 @@
 
 import parallel
 
+import ./blips
 import ./choosing { Outline, dark_limit, lowest_knee }
 import ./curve { Curve, PanelLight }
 import ./cuts { CutDetector, are_unlike }
@@ -10,23 +11,42 @@ import ./previews { Preview }
 
 pub data Plan { frames: List<Frozen<Outline>> = [] }
 
-// The rest of the scene, as far as it's been previewed. The detector has seen the frame that's
-// being fitted, which is no longer waiting.
-pub fn Plan.new(waiting: Deque<Preview>, detector: CutDetector, panel: Panel) -> Plan {
-  require not detector.recent.is_empty()
+// The rest of the scene, as far as it's been previewed, without its blips. The detector has seen
+// the frame that's being fitted, which is no longer waiting. If that frame is in a blip, its
+// follower is this many frames on.
+pub fn Plan.new(
+  waiting: Deque<Preview>,
+  detector: CutDetector,
+  frames_to_follower: Size,
+  panel: Panel,
+  frames_per_second: u16,
+) -> Plan {
+  require frames_to_follower <= waiting.size, not detector.recent.is_empty()
+  claim if waiting.is_empty() { result.frames.is_empty() }
 
-  var plan = Plan {}
-  for position, preview in waiting {
+  var plan = Plan {}, position = frames_to_follower
+  if position > 0 { plan.frames.push(waiting[position - 1].outline) }
+  while position < waiting.size {
+    decreases waiting.size - position
+
+    preview = waiting[position]
     if preview.scene is :new { break }
 
     before = if position == 0 { detector.recent[0] } else { waiting[position - 1].signature }
-    if are_unlike(before, preview.signature)
-        and preview.scene is :unknown
-        and will_seem_a_cut(waiting, position, detector, panel) {
-      break
+    if are_unlike(before, preview.signature) {
+      match blips.judge_run(before, waiting, position + 1, frames_per_second) {
+        :blip(follower) => position = follower
+        :undecided => break
+        :lasting => {
+          if preview.scene is :unknown and will_seem_a_cut(waiting, position, detector, panel) {
+            break
+          }
+        }
+      }
     }
 
-    plan.frames.push(preview.outline)
+    plan.frames.push(waiting[position].outline)
+    position += 1
   }
 
   plan
