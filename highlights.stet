@@ -11,7 +11,7 @@ import ./core/choosing { Outline }
 import ./core/curve
 import ./core/cuts { CutDetector }
 import ./core/mapping
-import ./core/pacing { Pacer }
+import ./core/pacing { Pacer, Role }
 import ./core/panel
 import ./core/picture
 import ./core/planning { Plan }
@@ -138,7 +138,11 @@ pub fn Mapper.fit(edit self, edit frame: Frame, scene: Scene = :unknown) -> Sett
   spec input = (old frame).pixels()
   spec fits = rules.keeps_the_peak((old self).panel(), input)
     and rules.keeps_the_budget((old self).panel(), input)
-  spec earlier = if result.change is :cut { [] } else { (old self).last_second() }
+  spec latest = Demand {
+    brightest: result.brightest_input,
+    affordable_ceiling: choosing.plain_ceiling(result.curve, (old self).panel(), input),
+  }
+
   spec mark = if scene is :unknown and (old self).previews().first() is some(own) {
     own.scene
   } else {
@@ -176,7 +180,7 @@ pub fn Mapper.fit(edit self, edit frame: Frame, scene: Scene = :unknown) -> Sett
 
   // A ceiling jumps only as far as it has to, since any higher one would spend the whole budget, in
   // this frame or, at a cut, in one that's waiting.
-  claim if result.change is not :eased {
+  claim if result.change is :cut | :forced {
     choosing.is_affordable_ceiling(result.curve.ceiling, result.curve, @panel(), input)
       or (result.change is :cut and @plan().needs(@panel(), result.curve))
   }
@@ -193,35 +197,28 @@ pub fn Mapper.fit(edit self, edit frame: Frame, scene: Scene = :unknown) -> Sett
   claim @signatures()
     == ([cuts.signature_of(old frame)] + (old self).signatures()).first_items(@frames_per_second())
 
-  // The picture doesn't pump.
+  // The picture doesn't pump, and a restore goes no higher than the ceiling from before its blip.
   claim if result.change is not :cut {
     (old self).last_curve() is some(before)
       and pacing.moves_slowly(before, result.curve, result.change, @frames_per_second())
   }
 
+  claim if result.change is :restored {
+    @role().is_held() and result.curve.ceiling <= (old self).pacer.resting_ceiling
+  }
+
   // The curve keeps up with the scene's last second and its waiting frames, and so recovers from
-  // anything before them.
-  claim @last_second().last() is some(latest)
-    and latest.brightest == result.brightest_input
-    and choosing.is_affordable_ceiling(latest.affordable_ceiling, result.curve, @panel(), input)
-    and latest.affordable_ceiling == choosing.plain_ceiling(result.curve, @panel(), input)
-    and @last_second() == (earlier + [latest]).last_items(@frames_per_second())
-    and pacing.follows(
-      @panel(),
-      earlier + [latest],
-      @plan(),
-      (old self).last_curve(),
-      result.curve,
-      result.change,
-      @frames_per_second(),
-    )
+  // anything before them. But it's held through a lone blip, as far as the budget lets it.
+  claim choosing.is_affordable_ceiling(latest.affordable_ceiling, result.curve, @panel(), input)
+  claim (old self).pacer.allows(@role(), latest, @plan(), result.curve, result.change)
+  claim @pacer.remembers((old self).pacer, @role(), latest, result.curve, result.change)
 
   previewed = @waiting.pop_front()?.scene else :unknown
   told = if scene is :unknown { previewed } else { scene }
 
   // The detector sees every frame, so that it can take over if the caller stops saying.
   seems_new = @detector.observe(frame)
-  @blip = blips.latest(@blip, @detector.recent, @waiting, @pacer.frames_per_second)
+  @blip = planning.latest_blip(@blip, @waiting, @detector, @pacer.panel, @pacer.frames_per_second)
   is_cut = told is :new
     or (told is :unknown
       and seems_new
@@ -229,9 +226,10 @@ pub fn Mapper.fit(edit self, edit frame: Frame, scene: Scene = :unknown) -> Sett
       and not @is_fading_with_lights_on(frame))
   if is_cut { @blip = none }
 
+  role = if is_cut { Role.cut } else { @role() }
   plan = @plan()
-  survey = @pacer.survey(frame, is_cut, plan)
-  (chosen, change) = @pacer.next(survey, is_cut, plan)
+  survey = @pacer.survey(frame, role, plan)
+  (chosen, change) = @pacer.next(survey, role, plan)
   proof choosing.a_survey_gives_the_right_ceiling(@panel(), chosen, survey, input)
   proof if change is :cut and fits and plan.fits(@panel()) {
     choosing.a_frame_that_fits_affords_the_peak(@panel(), chosen, input)
@@ -250,6 +248,14 @@ pub fn Mapper.fit(edit self, edit frame: Frame, scene: Scene = :unknown) -> Sett
   }
 
   Settings { curve: chosen, change, brightest_input: survey.brightest, milliwatts }
+}
+
+// The latest frame's role, unless it's a cut.
+fn Mapper.role(self) -> Role {
+  blip = @blip else return :ordinary
+  if not blip.is_lone or blip.frames_to_follower < 0 { return :ordinary }
+
+  if blip.frames_to_follower > 0 { :in_lone_blip } else { :after_lone_blip }
 }
 
 // The waiting frames that the latest frame's curve is meant to suit.

@@ -91,7 +91,7 @@ test "skipping blocks changes no answer, as a film goes in and out of its budget
 
     (shown, settings) = mapper.show(pixels, if starts_scene { :new } else { :same })
     expect (settings.curve, settings.change)
-      == plain.next(plain_survey(costs, pixels), starts_scene)
+      == plain.next(plain_survey(costs, pixels), if starts_scene { :cut } else { :ordinary })
     expect_rules_within_a_frame(panel, pixels, shown, settings)
   }
 }

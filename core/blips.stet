@@ -58,26 +58,31 @@ spec fn carries_on(before: Signature, preview: Preview) -> Bool {
 
 // A blip whose first frame has been fitted.
 pub data Blip {
-  // From the latest frame that was fitted. It's above 0 in the blip, and 0 at its follower.
+  // From the latest frame that was fitted. It's above 0 in the blip, 0 at its follower, and then
+  // below.
   frames_to_follower: Int,
+  // No other blip was known within a second of it, in its scene. Otherwise it's part of a strobe.
+  is_lone: Bool,
 }
 
 // This is 0 unless the latest frame is in a blip.
 pub fn frames_to_follower(blip: Blip?) -> Size { max(blip?.frames_to_follower else 0, 0) }
 
-// The blip as of the newest of the recent frames, given the one as of the frame before.
-pub fn latest(
-  earlier: Blip?,
+// A blip is forgotten once a second separates it from the latest frame.
+pub fn Blip.a_frame_later(self, frames_per_second: u16) -> Blip? {
+  if @frames_to_follower <= 1 - Int(frames_per_second) { return none }
+
+  Blip { ..self, frames_to_follower: @frames_to_follower - 1 }
+}
+
+// The length of the blip that starts with the newest of the recent frames, if one does.
+pub fn starting_now(
   recent: Deque<Signature>,
   waiting: Deque<Preview>,
   frames_per_second: u16,
-) -> Blip? {
-  if earlier is some(blip) and blip.frames_to_follower > 0 {
-    return Blip { frames_to_follower: blip.frames_to_follower - 1 }
-  }
-
+) -> Size? {
   if waiting.is_empty() or recent.size < 2 or not are_unlike(recent[1], recent[0]) { return none }
 
   :blip(follower) = judge_run(recent[1], waiting, 0, frames_per_second) else return none
-  Blip { frames_to_follower: follower + 1 }
+  follower + 1
 }

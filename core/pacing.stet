@@ -19,6 +19,15 @@ pub type Change =
   | eased
   // Its ceiling had to drop faster than that, to keep within the budget.
   | forced
+  // Its ceiling rose faster than that, toward the one from before a lone blip.
+  | restored
+
+// A frame's part in the film. A strobe's frames are ordinary. A pacer's first frame is a cut,
+// whatever its role.
+pub type Role = cut | ordinary | in_lone_blip | after_lone_blip
+
+// Whether the frame gets the curve from before a lone blip.
+pub fn Role.is_held(self) -> Bool { self is :in_lone_blip | :after_lone_blip }
 
 // What one frame asked of the curve.
 pub data Demand { brightest: u32, affordable_ceiling: PanelLight }
@@ -27,6 +36,8 @@ pub type Pacer {
   pub readonly panel: Panel,
   pub readonly frames_per_second: FramesPerSecond,
   pub readonly previous: Curve? = none,
+  // The ceiling of the latest frame that wasn't in a lone blip.
+  pub readonly resting_ceiling: PanelLight = 0,
   // The scene's last second. The curve heads for what would suit all of those frames, so that it
   // holds still through a flicker or a strobe.
   pub readonly recent: Deque<Demand> = Deque(),
@@ -36,6 +47,7 @@ pub type Pacer {
     curve.peak == @panel.peak()
       and curve.dark_limit == dark_limit(@panel)
       and curve.knee >= lowest_knee(@panel)
+      and curve.ceiling <= @resting_ceiling
   }
   claim every demand in @recent { demand.affordable_ceiling >= 2 * dark_limit(@panel) }
 
@@ -45,13 +57,13 @@ pub fn Pacer.new(panel: Panel, frames_per_second: FramesPerSecond) -> Pacer {
 
 // Surveys a frame in just enough detail for `next`. A frame that's within the budget needs only its
 // highlights sorted into bins, and most frames are like the one before.
-pub fn Pacer.survey(self, frame: Frame, is_cut: Bool, plan: Plan) -> Survey {
+pub fn Pacer.survey(self, frame: Frame, role: Role, plan: Plan) -> Survey {
   claim result.is_of(@panel.costs, frame.pixels()) and result.is_in_range()
-  claim choosing.has_enough_detail(@panel, @next_knee(result.brightest, is_cut, plan), result)
+  claim choosing.has_enough_detail(@panel, @next_knee(result.brightest, role, plan), result)
 
   if not @was_over_budget() {
     quick = Survey.of(frame, @panel.costs, lowest_knee(@panel))
-    if is_detailed_enough(@panel, @next_knee(quick.brightest, is_cut, plan), quick) { return quick }
+    if is_detailed_enough(@panel, @next_knee(quick.brightest, role, plan), quick) { return quick }
   }
 
   Survey.of(frame, @panel.costs, dark_limit(@panel))
@@ -61,66 +73,80 @@ pub fn Pacer.was_over_budget(self) -> Bool {
   @recent.last() is some(demand) and demand.affordable_ceiling < @panel.peak()
 }
 
-pub fn Pacer.next(
-  edit self,
-  survey: Survey,
-  is_cut: Bool,
-  plan: Plan = Plan {},
-) -> (Curve, Change) {
-  spec earlier = if is_cut { [] } else { (old @recent).items() }
+pub fn Pacer.next(edit self, survey: Survey, role: Role, plan: Plan = Plan {}) -> (Curve, Change) {
+  spec latest = Demand {
+    brightest: survey.brightest,
+    affordable_ceiling: choosing.surveyed_ceiling(old @panel, result.0.knee, survey),
+  }
+
   proved require survey.is_in_range()
   claim @panel == old @panel and @frames_per_second == old @frames_per_second
   claim @previous == result.0
-    and result.0.knee == (old self).next_knee(survey.brightest, is_cut, plan)
+    and result.0.knee == (old self).next_knee(survey.brightest, role, plan)
   claim result.0.peak == @panel.peak() and result.0.dark_limit == dark_limit(@panel)
-  claim (result.1 is :cut) == (is_cut or old @previous is none)
-  claim if not is_cut and old @previous is some(before) {
+  claim (result.1 is :cut) == (role is :cut or old @previous is none)
+  claim if role is not :cut and old @previous is some(before) {
     moves_slowly(before, result.0, result.1, @frames_per_second)
   }
 
-  claim @recent.last() is some(latest)
-    and latest.brightest == survey.brightest
-    and latest.affordable_ceiling == choosing.surveyed_ceiling(@panel, result.0.knee, survey)
-    and @recent.items() == (earlier + [latest]).last_items(@frames_per_second)
-    and follows(
-      @panel,
-      earlier + [latest],
-      plan,
-      old @previous,
-      result.0,
-      result.1,
-      @frames_per_second,
-    )
+  claim (old self).allows(role, latest, plan, result.0, result.1)
+  claim @remembers(old self, role, latest, result.0, result.1)
 
-  knee = @next_knee(survey.brightest, is_cut, plan)
+  knee = @next_knee(survey.brightest, role, plan)
   affordable = affordable_curve(@panel, knee, survey)
-  needed = min(affordable.ceiling, plan.ceiling(@panel, knee))
-  (ceiling, change) = @next_ceiling(affordable.ceiling, needed, is_cut)
-  curve = Curve { ..affordable, ceiling }
+  (ceiling, change) = if role.is_held() and @previous is some(before) {
+    @held_ceiling(before.ceiling, affordable.ceiling)
+  } else {
+    needed = min(affordable.ceiling, plan.ceiling(@panel, knee))
+    @next_ceiling(affordable.ceiling, needed, role is :cut)
+  }
 
-  if is_cut { @recent.clear() }
-  @previous = curve
-  @recent.push_back(Demand { brightest: survey.brightest, affordable_ceiling: affordable.ceiling })
-  if @recent.size > @frames_per_second { _ = @recent.pop_front() }
+  curve = Curve { ..affordable, ceiling }
+  @remember(
+    role,
+    Demand { brightest: survey.brightest, affordable_ceiling: affordable.ceiling },
+    curve,
+    change,
+  )
   (curve, change)
 }
 
-fn Pacer.next_knee(self, brightest: u32, is_cut: Bool, plan: Plan) -> PanelLight {
-  spec earlier = if is_cut { 0 } else { brightest_of(@recent.items()) }
+fn Pacer.remember(edit self, role: Role, latest: Demand, curve: Curve, change: Change) {
+  @previous = curve
+  if change is :cut { @recent.clear() }
+  if role is :in_lone_blip and change is not :cut {
+    // It asks for nothing, but takes its turn, so that no other frame counts for over a second.
+    @recent.push_back(Demand { brightest: 0, affordable_ceiling: @panel.peak() })
+  } else {
+    @resting_ceiling = curve.ceiling
+    @recent.push_back(latest)
+  }
+
+  if @recent.size > @frames_per_second { _ = @recent.pop_front() }
+}
+
+fn Pacer.next_knee(self, brightest: u32, role: Role, plan: Plan) -> PanelLight {
+  spec earlier = if role is :cut { 0 } else { brightest_of(@recent.items()) }
   claim lowest_knee(@panel) <= result <= @panel.peak()
-  claim if not is_cut and @previous is some(before) {
+  claim if role is not :cut and @previous is some(before) {
     is_slow(before.knee, result, @frames_per_second)
   }
 
-  claim heads_for(
-    ideal_knee(@panel, max(earlier, max(brightest, plan.brightest()))),
-    if is_cut { none } else { @previous?.knee },
-    result,
-    @frames_per_second,
-  )
+  claim if role.is_held() and @previous is some(before) {
+    result == before.knee
+  } else {
+    heads_for(
+      ideal_knee(@panel, max(earlier, max(brightest, plan.brightest()))),
+      if role is :cut { none } else { @previous?.knee },
+      result,
+      @frames_per_second,
+    )
+  }
+
+  if role.is_held() and @previous is some(before) { return before.knee }
 
   coming = max(brightest, plan.brightest())
-  if is_cut { return ideal_knee(@panel, coming) }
+  if role is :cut { return ideal_knee(@panel, coming) }
 
   var recent_brightest = coming
   for done, demand in @recent {
@@ -143,7 +169,7 @@ fn Pacer.next_ceiling(
   claim (result.1 is :cut) == (is_cut or @previous is none)
   claim if not is_cut and @previous is some(before) {
     is_slow(before.ceiling, result.0, @frames_per_second) == (result.1 is :eased)
-      and (result.1 is :eased or result.0 < before.ceiling)
+      and (result.1 is :eased or (result.1 is :forced and result.0 < before.ceiling))
   }
 
   claim result.0 <= affordable
@@ -171,6 +197,14 @@ fn Pacer.next_ceiling(
   if eased > affordable { (affordable, :forced) } else { (eased, :eased) }
 }
 
+// The ceiling from before a lone blip, or as near to it as this frame can afford.
+fn Pacer.held_ceiling(self, before: PanelLight, affordable: PanelLight) -> (PanelLight, Change) {
+  ceiling = min(@resting_ceiling, affordable)
+  if step_toward(ceiling, before, @frames_per_second) == ceiling { return (ceiling, :eased) }
+
+  (ceiling, if ceiling < before { :forced } else { :restored })
+}
+
 // One frame's move toward a target. The first frame of a scene goes straight there.
 fn step_toward(
   target: PanelLight,
@@ -185,7 +219,43 @@ fn step_toward(
   Int(target).clamp(from - step, from + step)
 }
 
-// Neither setting moves quickly, apart from a drop in the ceiling that's reported as `:forced`.
+// Whether this is the right curve to follow the pacer's last one, for a frame with this demand.
+pub spec fn Pacer.allows(
+  self,
+  role: Role,
+  latest: Demand,
+  plan: Plan,
+  curve: Curve,
+  change: Change,
+) -> Bool {
+  earlier = if change is :cut { [] } else { @recent.items() }
+  if role.is_held() and change is not :cut {
+    curve.knee == @previous?.knee
+      and curve.ceiling == min(@resting_ceiling, latest.affordable_ceiling)
+  } else {
+    change is not :restored
+      and follows(@panel, earlier + [latest], plan, @previous, curve, change, @frames_per_second)
+  }
+}
+
+// Whether the pacer is what the earlier one became by fitting that frame.
+pub spec fn Pacer.remembers(
+  self,
+  before: Pacer,
+  role: Role,
+  latest: Demand,
+  curve: Curve,
+  change: Change,
+) -> Bool {
+  earlier = if change is :cut { [] } else { before.recent.items() }
+  counts = role is not :in_lone_blip or change is :cut
+  counted = if counts { latest } else { Demand { brightest: 0, affordable_ceiling: @panel.peak() } }
+  @recent.items() == (earlier + [counted]).last_items(@frames_per_second)
+    and @resting_ceiling == if counts { curve.ceiling } else { before.resting_ceiling }
+}
+
+// Neither setting moves quickly, apart from a drop in the ceiling that's reported as `:forced`, or
+// a rise that's reported as `:restored`.
 pub spec fn moves_slowly(
   before: Curve,
   after: Curve,
@@ -194,7 +264,8 @@ pub spec fn moves_slowly(
 ) -> Bool {
   is_slow(before.knee, after.knee, frames_per_second)
     and is_slow(before.ceiling, after.ceiling, frames_per_second) == (change is :eased)
-    and (change is :eased or after.ceiling < before.ceiling)
+    and (change is :eased
+      or change == if after.ceiling < before.ceiling { :forced } else { :restored })
 }
 
 // At most a quarter of the value in a second's frames, or the smallest step that there is.

@@ -9,27 +9,27 @@ fn room(wall_nits: u32, lamp_nits: u32) -> Survey {
 
 test "a cut forgets the scene before it" {
   var pacer = Pacer.new(television, 24)
-  (first, change) = pacer.next(room(10, 800), false)
+  (first, change) = pacer.next(room(10, 800), :ordinary)
   expect change == :cut and first.knee == 800 * nit and first.ceiling == 1000 * nit
-  _ = pacer.next(room(3000, 4000), true)
-  expect pacer.next(room(10, 800), true) == (first, :cut)
+  _ = pacer.next(room(3000, 4000), :cut)
+  expect pacer.next(room(10, 800), :cut) == (first, :cut)
 }
 
 test "a flash drops the ceiling at once, and it waits a second and then takes five to recover" {
   rate = FramesPerSecond(each(24, 60))
   night = room(10, 4000)
   var pacer = Pacer.new(television, rate)
-  _ = pacer.next(night, false)
-  (dropped, change) = pacer.next(room(3000, 4000), false)
+  _ = pacer.next(night, :ordinary)
+  (dropped, change) = pacer.next(room(3000, 4000), :ordinary)
   expect change == :forced and dropped.ceiling < 300 * nit
 
-  for _ in 0..rate { expect pacer.next(night, false) == (dropped, :eased) }
+  for _ in 0..rate { expect pacer.next(night, :ordinary) == (dropped, :eased) }
   for _ in 0..5 * rate {
-    expect dropped.ceiling < pacer.next(night, false).0.ceiling < 1000 * nit
+    expect dropped.ceiling < pacer.next(night, :ordinary).0.ceiling < 1000 * nit
   }
 
-  for _ in 0..rate / 2 { _ = pacer.next(night, false) }
-  expect pacer.next(night, false).0.ceiling == 1000 * nit
+  for _ in 0..rate / 2 { _ = pacer.next(night, :ordinary) }
+  expect pacer.next(night, :ordinary).0.ceiling == 1000 * nit
 }
 
 test "the curve holds still through a strobe" {
@@ -37,32 +37,32 @@ test "the curve holds still through a strobe" {
   night = room(10, 600)
   flash = room(900, 900)
   var pacer = Pacer.new(television, 24)
-  (first, _) = pacer.next(flash, false)
+  (first, _) = pacer.next(flash, :ordinary)
   for i in 1..72 {
-    expect pacer.next(if i % period == 0 { flash } else { night }, false) == (first, :eased)
+    expect pacer.next(if i % period == 0 { flash } else { night }, :ordinary) == (first, :eased)
   }
 }
 
 test "a lamp that lights up moves the knee slowly, and gets there" {
   var pacer = Pacer.new(television, 25)
-  _ = pacer.next(room(10, 800), false)
+  _ = pacer.next(room(10, 800), :ordinary)
   lit = room(10, 4000)
-  expect pacer.next(lit, false).0.knee == 792 * nit
-  for _ in 0..50 { _ = pacer.next(lit, false) }
-  expect pacer.next(lit, false).0.knee == 500 * nit
+  expect pacer.next(lit, :ordinary).0.knee == 792 * nit
+  for _ in 0..50 { _ = pacer.next(lit, :ordinary) }
+  expect pacer.next(lit, :ordinary).0.knee == 500 * nit
 }
 
 test "the knee waits a second after a lamp dims, and then rises all the way back" {
   rate = FramesPerSecond(each(24, 120))
   var pacer = Pacer.new(television, rate)
-  expect pacer.next(room(10, 4000), false).0.knee == 500 * nit
+  expect pacer.next(room(10, 4000), :ordinary).0.knee == 500 * nit
 
   dimmed = room(10, 900)
-  for _ in 0..rate { expect pacer.next(dimmed, false).0.knee == 500 * nit }
+  for _ in 0..rate { expect pacer.next(dimmed, :ordinary).0.knee == 500 * nit }
   for _ in 0..2 * rate {
-    expect 500 * nit < pacer.next(dimmed, false).0.knee < 900 * nit
+    expect 500 * nit < pacer.next(dimmed, :ordinary).0.knee < 900 * nit
   }
 
-  for _ in 0..rate / 2 { _ = pacer.next(dimmed, false) }
-  expect pacer.next(dimmed, false).0.knee == 900 * nit
+  for _ in 0..rate / 2 { _ = pacer.next(dimmed, :ordinary) }
+  expect pacer.next(dimmed, :ordinary).0.knee == 900 * nit
 }

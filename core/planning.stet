@@ -2,14 +2,18 @@
 
 import parallel
 
-import ./blips
+import ./blips { Blip }
 import ./choosing { Outline, dark_limit, lowest_knee }
 import ./curve { Curve, PanelLight }
 import ./cuts { CutDetector, are_unlike }
 import ./panel { Panel }
 import ./previews { Preview }
 
-pub data Plan { frames: List<Frozen<Outline>> = [] }
+pub data Plan {
+  frames: List<Frozen<Outline>> = [],
+  // Where the scene's next known blip starts, among the waiting frames.
+  next_blip: Size? = none,
+}
 
 // The rest of the scene, as far as it's been previewed, without its blips. The detector has seen
 // the frame that's being fitted, which is no longer waiting. If that frame is in a blip, its
@@ -35,7 +39,10 @@ pub fn Plan.new(
     before = if position == 0 { detector.recent[0] } else { waiting[position - 1].signature }
     if are_unlike(before, preview.signature) {
       match blips.judge_run(before, waiting, position + 1, frames_per_second) {
-        :blip(follower) => position = follower
+        :blip(follower) => {
+          plan.next_blip = plan.next_blip else position
+          position = follower
+        }
         :undecided => break
         :lasting => {
           if preview.scene is :unknown and will_seem_a_cut(waiting, position, detector, panel) {
@@ -50,6 +57,25 @@ pub fn Plan.new(
   }
 
   plan
+}
+
+// The scene's latest blip as of the frame that's being fitted, given the one as of the frame
+// before.
+pub fn latest_blip(
+  before: Blip?,
+  waiting: Deque<Preview>,
+  detector: CutDetector,
+  panel: Panel,
+  frames_per_second: u16,
+) -> Blip? {
+  earlier = before?.a_frame_later(frames_per_second)
+  if earlier is some(blip) and blip.frames_to_follower >= 0 { return earlier }
+
+  length = blips.starting_now(detector.recent, waiting, frames_per_second) else return earlier
+  next = Plan.new(waiting, detector, length, panel, frames_per_second).next_blip
+  follower = length - 1
+  is_another_near = next is some(start) and start - follower < frames_per_second
+  Blip { frames_to_follower: length, is_lone: earlier is none and not is_another_near }
 }
 
 // The guess that `Mapper.fit` will make when it gets to this frame.

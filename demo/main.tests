@@ -7,6 +7,7 @@ test "the film's three scenes are found, and only the fireball forces the curve"
       :cut => cuts.push(number)
       :forced => forced.push(number)
       :eased => {}
+      :restored => panic("nothing was previewed")
     }
   }
 

@@ -1,6 +1,60 @@
-import highlights { Mapper }
+import highlights { Mapper, Scene, nit }
 
-import ./player { jumps, play, television, wall, walls }
+import ./player { Marked, jumps, play, television, wall, walls }
+
+test "the curve is restored straight after a flash" {
+  (ahead, scene) = each((240, Scene.unknown), (2, Scene.unknown), (240, Scene.same))
+  shown = play(walls([(30, 5), (1, 800), (30, 5)], scene), ahead)
+  expect jumps(shown) == [(1, :cut), (31, :forced), (32, :restored)]
+  for i, each in shown {
+    expect each.lamp() == if i == 30 { 244_341 } else { 937_500 }
+  }
+}
+
+test "each frame of a flash is restored as far as it can afford" {
+  shown = play(walls([(30, 5), (1, 800), (1, 350), (30, 5)]))
+  expect jumps(shown) == [(1, :cut), (31, :forced), (32, :restored), (33, :restored)]
+  expect shown[31].settings.curve.ceiling == 465_484
+  expect shown[32].settings.curve.ceiling == 1000 * nit
+}
+
+test "the longest blip is a frame short of a second" {
+  shown = play(walls([(30, 5), (23, 800), (30, 5)]))
+  expect jumps(shown) == [(1, :cut), (31, :forced), (54, :restored)]
+  for i, each in shown {
+    expect each.lamp() == if 30 <= i < 53 { 244_341 } else { 937_500 }
+  }
+}
+
+test "two flashes a second apart are each lone" {
+  shown = play(walls([(30, 5), (1, 800), (24, 5), (1, 800), (24, 5)]))
+  expect jumps(shown) == [(1, :cut), (31, :forced), (32, :restored), (56, :forced), (57, :restored)]
+}
+
+test "a strobe's first flash is lone if the second isn't known yet, and the second is not" {
+  shown = play(walls([(30, 5), (1, 800), (23, 5), (1, 800), (24, 5)]), 2)
+  expect jumps(shown) == [(1, :cut), (31, :forced), (32, :restored), (55, :forced)]
+}
+
+test "flashes on either side of a cut are each lone" {
+  var film = walls([(30, 5), (1, 800), (6, 5), (1, 800), (30, 5)])
+  film[34].scene = :new
+  expect jumps(play(film))
+    == [(1, :cut), (31, :forced), (32, :restored), (35, :cut), (38, :forced), (39, :restored)]
+}
+
+test "a lone flash doesn't move the knee, then or later" {
+  night = List.filled(30, Marked { frame: wall(5, 900) })
+  shown = play(night + walls([(5, 800)]) + night)
+  expect shown.all(each => each.settings.curve.knee == 900 * nit)
+  expect shown[35..].all(each => each.frame == wall(5, 900))
+}
+
+test "a lone blip doesn't make the one-second hold any longer" {
+  steady = play(walls([(1, 350), (40, 190)]))
+  broken = play(walls([(1, 350), (5, 190), (10, 0), (25, 190)]))
+  expect broken.map(each => each.settings.curve) == steady.map(each => each.settings.curve)
+}
 
 test "a lamp holds still through a dark frame" {
   shown = play(walls([(30, 800), (1, 0), (30, 800)]))
@@ -67,6 +121,15 @@ test "no frame of a blip is guessed to be a cut, until the previews are discarde
   has_seeked = each(false, true)
   if has_seeked { mapper.discard_previews() }
   expect (mapper.fit(edit frame).change is :cut) == has_seeked
+}
+
+test "nothing is restored once the previews are discarded" {
+  var mapper = in_a_flash()
+  mapper.discard_previews()
+  for _ in 0..4 {
+    var frame = wall(5)
+    expect mapper.fit(edit frame).change == :eased and frame.red[0] < 300 * nit
+  }
 }
 
 test "a fit that says new ends a blip" {
