@@ -15,8 +15,7 @@ fn Mapper.show(edit self, pixels: [Pixel], scene: Scene) -> (List<Pixel>, Settin
 }
 
 fn expect_rules_within_a_frame(panel: Panel, pixels: [Pixel], shown: [Pixel], settings: Settings) {
-  expect is_within_budget(panel, shown)
-  expect settings.milliwatts == total_microwatts(panel, shown).ceil_div(1000 * shown.size)
+  expect_rules_of_any_curve(panel, pixels, shown, settings)
 
   // The ceiling jumps no further than the budget needs, apart from rounding.
   if settings.change is not :eased and settings.curve.ceiling < panel.peak() {
@@ -25,6 +24,12 @@ fn expect_rules_within_a_frame(panel: Panel, pixels: [Pixel], shown: [Pixel], se
     rounding = total_microwatts(panel, [Pixel.gray(4)])
     expect load / pixels.size + rounding >= Int(panel.budget_milliwatts) * 990
   }
+}
+
+// These hold even if the curve was chosen for other frames too.
+fn expect_rules_of_any_curve(panel: Panel, pixels: [Pixel], shown: [Pixel], settings: Settings) {
+  expect is_within_budget(panel, shown)
+  expect settings.milliwatts == total_microwatts(panel, shown).ceil_div(1000 * shown.size)
 
   var grays = List<(u32, u32)>()
   for i, pixel in pixels {
@@ -260,4 +265,51 @@ test "a cut to a dark scene is found, even if the scene before it was dimming or
   }
 
   expect mapper.show(room(40), :unknown).1.change == :cut
+}
+
+test "whatever was previewed, rightly or wrongly, every frame keeps the rules" (
+  seed: Int,
+  costs: Costs,
+) {
+  var rng = random.new(seed)
+  panel = any_panel(edit rng, costs)
+  rate = 1 + rng.below(5)
+  pictures = List.filled_by(3, _ => {
+    bits = rng.below(33)
+    noise(edit rng, 1 + rng.below(10), bits)
+      + List.filled_by(5, _ => Pixel.gray(any_light(edit rng, bits)))
+  })
+
+  marks: List<Scene> = [:new, :same, :same] + List.filled(9, Scene.unknown)
+  var mapper = Mapper.new(panel, FramesPerSecond(rate))
+  var coming = Deque<Int>()
+  var curves = List<Curve>()
+  for _ in 0..16 {
+    while coming.size < rng.below(2 * rate + 2) {
+      choice = rng.below(pictures.size)
+      mapper.preview(Frame.of_pixels(pictures[choice]), marks[rng.below(marks.size)])
+      coming.push_back(if rng.below(4) == 0 { rng.below(pictures.size) } else { choice })
+    }
+
+    pixels = pictures[coming.pop_front() else 0]
+    (shown, settings) = mapper.show(pixels, marks[rng.below(marks.size)])
+    expect_rules_of_any_curve(panel, pixels, shown, settings)
+    if settings.change is not :cut { expect_no_pumping(curves, settings, rate) }
+    if settings.change is :cut { curves.clear() }
+    curves.push(settings.curve)
+  }
+}
+
+// The earlier curves are those of the same scene.
+fn expect_no_pumping(earlier: [Curve], settings: Settings, rate: Int) {
+  (before, after) = (earlier[earlier.size - 1], settings.curve)
+  expect (after.knee - before.knee).abs() <= max(before.knee / (4 * rate), 1)
+
+  step = max(before.ceiling / (4 * rate), 1)
+  rise = after.ceiling - before.ceiling
+  expect (settings.change is :forced) == (rise < -step)
+  expect (settings.change is :restored) == (rise > step)
+  if settings.change is :restored {
+    expect earlier.last_items(rate).any(curve => curve.ceiling >= after.ceiling)
+  }
 }

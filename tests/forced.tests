@@ -1,0 +1,77 @@
+// A scene that was previewed in full has no forced drop, except in a blip.
+
+import highlights { Costs, Frame, FramesPerSecond, Mapper, Panel, Pixel, Scene }
+import random
+
+import ../core/cuts { CutDetector, Signature, are_unlike }
+import ./player { Marked }
+
+// Its light drifts, and sometimes jumps for a frame or for good. Its brightest pixel is often near
+// the peak, so that the knee moves.
+fn any_film(edit rng: random.Rng, size: Size, peak: Int) -> List<Marked> {
+  var film = List<Marked>(), light = rng.below(peak), lamp = peak
+  for _ in 0..size {
+    light = if rng.below(10) == 0 {
+      peak >> rng.below(8)
+    } else {
+      light * (80 + rng.below(41)) / 100
+    }
+
+    if rng.below(6) == 0 { lamp = rng.below(2 * peak) }
+    level = if rng.below(8) == 0 { rng.below(peak) >> rng.below(8) } else { light }
+    pixels = [Pixel.gray(u32(lamp))] + List.filled(9, Pixel.gray(u32(level)))
+    scene = match rng.below(20) {
+      0 => Scene.new
+      1..=4 => Scene.same
+      else => Scene.unknown
+    }
+
+    film.push(Marked { frame: Frame.of_pixels(pixels), scene })
+  }
+
+  film
+}
+
+// Whether it's in any short run that's followed by a frame like the one before the run.
+fn could_be_in_blip(signatures: [Signature], number: Int, rate: Int) -> Bool {
+  for before in max(number - rate + 1, 0)..number {
+    after = signatures[before + 1..].first_items(rate)
+    if after.find_where(each => not are_unlike(signatures[before], each)) is some(length)
+        and number <= before + length {
+      return true
+    }
+  }
+
+  false
+}
+
+test "no drop is forced outside a blip, even if the scene before was wrongly previewed" (
+  seed: Int,
+  costs: Costs,
+) {
+  var rng = random.new(seed)
+  peak_nits = 1 + rng.below(1 << rng.below(14))
+  white_cost = Int(costs.red + costs.green + costs.blue)
+  panel = Panel { peak_nits, budget_milliwatts: u32(rng.below(white_cost * peak_nits)), costs }
+  rate = 1 + rng.below(5)
+  film = any_film(edit rng, 10 * rate, panel.peak())
+  wrong = any_film(edit rng, rng.below(rate + 1), panel.peak())
+
+  var mapper = Mapper.new(panel, FramesPerSecond(rate)), detector = CutDetector.new(1)
+  for marked in wrong + film[wrong.size..] { mapper.preview(marked.frame, marked.scene) }
+
+  signatures = film.map(marked => detector.sample(marked.frame))
+  var is_truly_previewed = false, has_forced_drop = false
+  for number, marked in film[..=film.size - rate] {
+    var frame = copy marked.frame
+    change = mapper.fit(edit frame).change
+    if change is :forced and not could_be_in_blip(signatures, number, rate) {
+      has_forced_drop = true
+    }
+
+    if change is :cut {
+      expect not (is_truly_previewed and has_forced_drop)
+      (is_truly_previewed, has_forced_drop) = (number >= wrong.size, false)
+    }
+  }
+}
