@@ -211,6 +211,8 @@ pub fn Mapper.fit(edit self, edit frame: Frame, scene: Scene = :unknown) -> Sett
   // anything before them. But it's held through a lone blip, as far as the budget lets it.
   claim choosing.is_affordable_ceiling(latest.affordable_ceiling, result.curve, @panel(), input)
   claim (old self).pacer.allows(@role(), latest, @plan(), result.curve, result.change)
+    or (result.change is :eased | :forced
+      and (old self).lets_the_knee_wait(latest, @plan(), result.curve, input))
   claim @pacer.remembers((old self).pacer, @role(), latest, result.curve, result.change)
 
   previewed = @waiting.pop_front()?.scene else :unknown
@@ -248,6 +250,18 @@ pub fn Mapper.fit(edit self, edit frame: Frame, scene: Scene = :unknown) -> Sett
   }
 
   Settings { curve: chosen, change, brightest_input: survey.brightest, milliwatts }
+}
+
+spec fn Mapper.lets_the_knee_wait(
+  self,
+  latest: Demand,
+  plan: Plan,
+  curve: Curve,
+  input: [Pixel],
+) -> Bool {
+  knee = @pacer.next_knee(latest.brightest, :ordinary, plan)
+  affordable = choosing.plain_ceiling(Curve { ..curve, knee }, @panel(), input)
+  @pacer.lets_the_knee_wait(latest, plan, curve, knee, affordable)
 }
 
 // The latest frame's role, unless it's a cut.

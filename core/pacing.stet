@@ -79,10 +79,11 @@ pub fn Pacer.next(edit self, survey: Survey, role: Role, plan: Plan = Plan {}) -
     affordable_ceiling: choosing.surveyed_ceiling(old @panel, result.0.knee, survey),
   }
 
+  spec wanted_knee = (old self).next_knee(survey.brightest, role, plan)
   proved require survey.is_in_range()
   claim @panel == old @panel and @frames_per_second == old @frames_per_second
   claim @previous == result.0
-    and result.0.knee == (old self).next_knee(survey.brightest, role, plan)
+  claim lowest_knee(@panel) <= result.0.knee <= wanted_knee
   claim result.0.peak == @panel.peak() and result.0.dark_limit == dark_limit(@panel)
   claim (result.1 is :cut) == (role is :cut or old @previous is none)
   claim if role is not :cut and old @previous is some(before) {
@@ -90,15 +91,27 @@ pub fn Pacer.next(edit self, survey: Survey, role: Role, plan: Plan = Plan {}) -
   }
 
   claim (old self).allows(role, latest, plan, result.0, result.1)
+    or (old self).lets_the_knee_wait(
+      latest,
+      plan,
+      result.0,
+      wanted_knee,
+      choosing.surveyed_ceiling(@panel, wanted_knee, survey),
+    )
   claim @remembers(old self, role, latest, result.0, result.1)
 
-  knee = @next_knee(survey.brightest, role, plan)
-  affordable = affordable_curve(@panel, knee, survey)
+  wanted = affordable_curve(@panel, @next_knee(survey.brightest, role, plan), survey)
+  planned = plan.ceiling(@panel, wanted.knee)
+  affordable = if role is :ordinary {
+    @wait_for_ceiling(wanted, planned, survey, plan)
+  } else {
+    wanted
+  }
+
   (ceiling, change) = if role.is_held() and @previous is some(before) {
     @held_ceiling(before.ceiling, affordable.ceiling)
   } else {
-    needed = min(affordable.ceiling, plan.ceiling(@panel, knee))
-    @next_ceiling(affordable.ceiling, needed, role is :cut)
+    @next_ceiling(affordable.ceiling, min(wanted.ceiling, planned), role is :cut)
   }
 
   curve = Curve { ..affordable, ceiling }
@@ -109,6 +122,27 @@ pub fn Pacer.next(edit self, survey: Survey, role: Role, plan: Plan = Plan {}) -
     change,
   )
   (curve, change)
+}
+
+// A higher knee draws more power, so it may need a lower ceiling. The ceiling keeps up with that
+// easily, unless its steps are so small that rounding matters. Then the knee has to wait for it, or
+// a drop could be forced in a scene that was previewed. Like `wanted`, the result has the highest
+// ceiling that this frame can afford.
+fn Pacer.wait_for_ceiling(
+  self,
+  wanted: Curve,
+  planned: PanelLight,
+  survey: Survey,
+  plan: Plan,
+) -> Curve {
+  before = @previous else return wanted
+  if not plan.has_previews or wanted.knee <= before.knee { return wanted }
+
+  unmoved = affordable_curve(@panel, before.knee, survey)
+  lowest = step_toward(0, before.ceiling, @frames_per_second)
+  outruns_this_frame = wanted.ceiling < lowest and before.ceiling <= unmoved.ceiling
+  outruns_plan = planned < lowest and before.ceiling <= plan.ceiling(@panel, before.knee)
+  if outruns_this_frame or outruns_plan { unmoved } else { wanted }
 }
 
 fn Pacer.remember(edit self, role: Role, latest: Demand, curve: Curve, change: Change) {
@@ -125,7 +159,7 @@ fn Pacer.remember(edit self, role: Role, latest: Demand, curve: Curve, change: C
   if @recent.size > @frames_per_second { _ = @recent.pop_front() }
 }
 
-fn Pacer.next_knee(self, brightest: u32, role: Role, plan: Plan) -> PanelLight {
+pub fn Pacer.next_knee(self, brightest: u32, role: Role, plan: Plan) -> PanelLight {
   spec earlier = if role is :cut { 0 } else { brightest_of(@recent.items()) }
   claim lowest_knee(@panel) <= result <= @panel.peak()
   claim if role is not :cut and @previous is some(before) {
@@ -236,6 +270,27 @@ pub spec fn Pacer.allows(
     change is not :restored
       and follows(@panel, earlier + [latest], plan, @previous, curve, change, @frames_per_second)
   }
+}
+
+// The one exception. The curve suited this frame, or the planned ones, but wouldn't if the knee
+// rose as it should, however fast the ceiling eased down. So only the ceiling moves.
+pub spec fn Pacer.lets_the_knee_wait(
+  self,
+  latest: Demand,
+  plan: Plan,
+  curve: Curve,
+  higher_knee: PanelLight,
+  affordable_with_it: Int,
+) -> Bool {
+  before = @previous else return false
+  lowest = before.ceiling - max(before.ceiling / (4 * @frames_per_second), 1)
+  plan.has_previews
+    and curve.knee == before.knee
+    and before.knee < higher_knee <= @panel.peak()
+    and curve.ceiling == min(lowest, latest.affordable_ceiling)
+    and ((before.ceiling <= latest.affordable_ceiling and affordable_with_it < lowest)
+      or (before.ceiling <= plan.ceiling(@panel, before.knee)
+        and plan.ceiling(@panel, higher_knee) < lowest))
 }
 
 // Whether the pacer is what the earlier one became by fitting that frame.

@@ -10,6 +10,8 @@ import ./panel { Panel }
 import ./previews { Preview }
 
 pub data Plan {
+  // Whether any are waiting, even in another scene.
+  has_previews: Bool = false,
   frames: List<Frozen<Outline>> = [],
   // Where the scene's next known blip starts, among the waiting frames.
   next_blip: Size? = none,
@@ -28,7 +30,7 @@ pub fn Plan.new(
   require frames_to_follower <= waiting.size, not detector.recent.is_empty()
   claim if waiting.is_empty() { result.frames.is_empty() }
 
-  var plan = Plan {}, position = frames_to_follower
+  var plan = Plan { has_previews: not waiting.is_empty() }, position = frames_to_follower
   if position > 0 { plan.frames.push(waiting[position - 1].outline) }
   while position < waiting.size {
     decreases waiting.size - position

@@ -1,10 +1,10 @@
 // A scene that was previewed in full has no forced drop, except in a blip.
 
-import highlights { Costs, Frame, FramesPerSecond, Mapper, Panel, Pixel, Scene }
+import highlights { Costs, Frame, FramesPerSecond, Mapper, Panel, Pixel, Scene, nit }
 import random
 
 import ../core/cuts { CutDetector, Signature, are_unlike }
-import ./player { Marked }
+import ./player { Marked, jumps, play, television }
 
 // Its light drifts, and sometimes jumps for a frame or for good. Its brightest pixel is often near
 // the peak, so that the knee moves.
@@ -74,4 +74,20 @@ test "no drop is forced outside a blip, even if the scene before was wrongly pre
       (is_truly_previewed, has_forced_drop) = (number >= wrong.size, false)
     }
   }
+}
+
+// With so little light and so many frames, the curve moves by a thousandth of a nit in each.
+test "rounding doesn't let a rising knee force a drop, or stop it from rising" {
+  panel = Panel { peak_nits: 1, budget_milliwatts: 240, costs: television.costs }
+  steady = List.filled(27, Pixel.gray(nit)) + List.filled(73, Pixel.gray(0))
+  glint = Marked { frame: Frame.of_pixels([Pixel.gray(4 * nit)] + steady[1..]) }
+  var film = [glint] + List.filled(each(167, 240), Marked { frame: Frame.of_pixels(steady) })
+  film.push(Marked { ..glint, scene: :new })
+
+  shown = play(film, film.size, panel, 120)
+  expect jumps(shown) == [(1, :cut), (film.size, :cut)]
+
+  // It's held for a second, and then free to rise by one in each frame.
+  free_frames = film.size - 122
+  expect shown[film.size - 2].settings.curve.knee >= 500 + free_frames * 9 / 10
 }
