@@ -6,6 +6,7 @@ import highlights { Costs, Frame, Mapper, Panel, Pixel, nit }
 import parallel
 import random
 
+import ./ahead
 import ./film { Scene }
 import ./sweep { check_against_plain }
 
@@ -32,10 +33,11 @@ type Picture = shadows | white | noise | gray_ramp | blinding
 fn main() -> u8 {
   match Env.args() {
     ["film"] => play_film()
+    ["ahead"] => ahead.run(television)
     ["stills"] => show_stills()
     ["sweep"] => sweep.run()
     else => {
-      Log.line("usage: bench film | bench stills | bench sweep")
+      Log.line("usage: bench film | bench ahead | bench stills | bench sweep")
       return 2
     }
   }
