@@ -114,7 +114,10 @@ pub fn Mapper.preview(edit self, frame: Frame, scene: Scene = :unknown) fails To
 
   is_likely_costly = @waiting.last()?.outline.is_costly() else @pacer.was_over_budget()
   outline = Frozen.of(Outline.of(frame, @panel(), is_likely_costly))
-  @waiting.push_back(Preview { scene, signature: @detector.sample(frame), outline })
+  signature = @detector.sample(frame)
+  is_like_previous =
+    @waiting.last() is some(last) and not cuts.are_unlike(last.signature, signature)
+  @waiting.push_back(Preview { scene, signature, is_like_previous, outline })
 }
 
 // Call this if the frames that were previewed aren't coming after all, as after a seek.

@@ -38,8 +38,15 @@ pub fn Plan.new(
     preview = waiting[position]
     if preview.scene is :new { break }
 
-    before = if position == 0 { detector.recent[0] } else { waiting[position - 1].signature }
-    if are_unlike(before, preview.signature) {
+    // The frame that's being fitted may not be the one that was previewed.
+    is_steady = if position == 0 {
+      not are_unlike(detector.recent[0], preview.signature)
+    } else {
+      preview.is_like_previous
+    }
+
+    if not is_steady {
+      before = if position == 0 { detector.recent[0] } else { waiting[position - 1].signature }
       match blips.judge_run(before, waiting, position + 1, frames_per_second) {
         :blip(follower) => {
           plan.next_blip = plan.next_blip else position

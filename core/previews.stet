@@ -9,7 +9,13 @@ pub const max_seconds = 10
 // Whether a frame starts a new scene. If the film's metadata doesn't say, the mapper guesses.
 pub type Scene = new | same | unknown
 
-pub data Preview { scene: Scene, signature: Signature, outline: Frozen<Outline> }
+pub data Preview {
+  scene: Scene,
+  signature: Signature,
+  // Whether it's like the preview before it. Planning would otherwise ask that again at every fit.
+  is_like_previous: Bool,
+  outline: Frozen<Outline>,
+}
 
 pub data TooManyPreviews {}
 
