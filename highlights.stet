@@ -106,6 +106,7 @@ pub fn Mapper.preview(edit self, frame: Frame, scene: Scene = :unknown) fails To
       and @previews() == (old self).previews() + [latest]
       and latest.scene == scene
       and latest.signature == cuts.signature_of(frame)
+      and latest.outline.is_of(@panel(), frame.pixels())
   }
 
   if @waiting.size >= previews.max_seconds * Int(@pacer.frames_per_second) {
@@ -200,6 +201,23 @@ pub fn Mapper.fit(edit self, edit frame: Frame, scene: Scene = :unknown) -> Sett
   claim @signatures()
     == ([cuts.signature_of(old frame)] + (old self).signatures()).first_items(@frames_per_second())
 
+  // Unless it belongs to an earlier blip or follows one, a frame starts a blip just when the
+  // previews show that it does.
+  claim if not (old self).is_in_blip() {
+    @is_in_blip()
+      == (mark is not :new
+        and (old self).signatures().first() is some(before)
+        and cuts.are_unlike(before, cuts.signature_of(old frame))
+        and any follower in 0..@previews().size {
+          blips.is_blip(before, @previews(), 0, follower, @frames_per_second())
+        })
+  }
+
+  // Without previews, nothing is planned or held.
+  claim if (old self).previews() == [] {
+    @plan().frames.is_empty() and not @plan().has_previews and @role() is :ordinary
+  }
+
   // The picture doesn't pump, and a restore goes no higher than the ceiling from before its blip.
   claim if result.change is not :cut {
     (old self).last_curve() is some(before)
@@ -234,8 +252,17 @@ pub fn Mapper.fit(edit self, edit frame: Frame, scene: Scene = :unknown) -> Sett
   role = if is_cut { Role.cut } else { @role() }
   plan = @plan()
   survey = @pacer.survey(frame, role, plan)
+  spec wanted_knee = @pacer.next_knee(survey.brightest, role, plan)
   (chosen, change) = @pacer.next(survey, role, plan)
-  proof choosing.a_survey_gives_the_right_ceiling(@panel(), chosen, survey, input)
+  spec wanted = Curve { ..chosen, knee: wanted_knee }
+  prove identical(@plan(), plan)
+  prove change is :cut or @role() == role
+  proof {
+    choosing.a_lower_knee_needs_no_more_detail(@panel(), chosen.knee, wanted.knee, survey)
+    choosing.a_survey_gives_the_right_ceiling(@panel(), chosen, survey, input)
+    choosing.a_survey_gives_the_right_ceiling(@panel(), wanted, survey, input)
+  }
+
   proof if change is :cut and fits and plan.fits(@panel()) {
     choosing.a_frame_that_fits_affords_the_peak(@panel(), chosen, input)
   }

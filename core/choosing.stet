@@ -1,9 +1,12 @@
 // Chooses the best curve for one frame, without regard to the frames around it.
 
-part outline, proofs/choosing
+part outline, proofs/choosing, proofs/outline
 
 import ./bins
-import ./curve { Curve, PanelLight, curve_rises, shoulders_bend_down, tones_follow_the_ceiling }
+import ./curve {
+  Curve, PanelLight, a_higher_knee_is_never_darker, curve_rises, is_a_shoulder, shoulders_bend_down,
+  tones_follow_the_ceiling,
+}
 import ./panel { Costs, Panel }
 import ./picture { Frame, Pixel }
 import ./proofs/estimates { is_close }

@@ -146,6 +146,35 @@ proof fn shoulder_rises(knee: PanelLight, limit: PanelLight, darker: u32, bright
   }
 }
 
+pub proof fn a_higher_knee_is_never_darker(curve: Curve, knee: PanelLight, level: u32) {
+  require curve.ceiling == curve.peak, curve.knee <= knee <= curve.peak
+  claim curve.at(level) <= Curve { ..curve, knee }.at(level)
+
+  is_a_shoulder(curve, level)
+  is_a_shoulder(Curve { ..curve, knee }, level)
+  shoulder_rises_with_its_knee(curve.knee, knee, curve.peak, level)
+}
+
+proof fn shoulder_rises_with_its_knee(
+  lower: PanelLight,
+  higher: PanelLight,
+  limit: PanelLight,
+  level: u32,
+) {
+  require lower <= higher <= limit
+  claim shoulder(lower, limit, level) <= shoulder(higher, limit, level)
+
+  if level > higher {
+    spec gap = higher - lower
+    spec excess = level - higher
+    spec room = limit - higher
+    spec rise = shoulder(lower, limit, level) - higher
+    prove (rise + gap) * (excess + room + 2 * gap) <= (excess + gap) * (room + gap)
+    prove rise * (excess + room + 2 * gap) <= excess * room
+    prove rise * (excess + room) <= excess * room
+  }
+}
+
 // Each channel keeps its ratio to the strongest one, to within a thousandth of a nit.
 pub proof fn colors_keep_their_proportions(curve: Curve, pixel: Pixel) {
   require pixel.level() > 0
@@ -174,7 +203,7 @@ pub proof fn tones_follow_the_ceiling(curve: Curve, level: u32) {
   is_a_shoulder(curve, level)
 }
 
-proof fn is_a_shoulder(curve: Curve, level: u32) {
+pub proof fn is_a_shoulder(curve: Curve, level: u32) {
   claim curve.dimmest().at(level) == shoulder(curve.dark_limit, curve.lowest_ceiling(), level)
   claim curve.brightest().at(level) == shoulder(curve.knee, curve.peak, level)
 }

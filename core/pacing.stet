@@ -59,6 +59,7 @@ pub fn Pacer.new(panel: Panel, frames_per_second: FramesPerSecond) -> Pacer {
 // highlights sorted into bins, and most frames are like the one before.
 pub fn Pacer.survey(self, frame: Frame, role: Role, plan: Plan) -> Survey {
   claim result.is_of(@panel.costs, frame.pixels()) and result.is_in_range()
+  claim result.floor <= lowest_knee(@panel)
   claim choosing.has_enough_detail(@panel, @next_knee(result.brightest, role, plan), result)
 
   if not @was_over_budget() {
@@ -111,16 +112,25 @@ pub fn Pacer.next(edit self, survey: Survey, role: Role, plan: Plan = Plan {}) -
   (ceiling, change) = if role.is_held() and @previous is some(before) {
     @held_ceiling(before.ceiling, affordable.ceiling)
   } else {
-    @next_ceiling(affordable.ceiling, min(wanted.ceiling, planned), role is :cut)
+    needed = min(affordable.ceiling, min(wanted.ceiling, planned))
+    @next_ceiling(affordable.ceiling, needed, role is :cut)
   }
 
   curve = Curve { ..affordable, ceiling }
-  @remember(
-    role,
-    Demand { brightest: survey.brightest, affordable_ceiling: affordable.ceiling },
-    curve,
-    change,
-  )
+  @previous = curve
+  if change is :cut { @recent.clear() }
+  if role is :in_lone_blip and change is not :cut {
+    // It asks for nothing, but takes its turn, so that no other frame counts for over a second.
+    @recent.push_back(Demand { brightest: 0, affordable_ceiling: @panel.peak() })
+  } else {
+    @resting_ceiling = ceiling
+    @recent.push_back(Demand {
+      brightest: survey.brightest,
+      affordable_ceiling: affordable.ceiling,
+    })
+  }
+
+  if @recent.size > @frames_per_second { _ = @recent.pop_front() }
   (curve, change)
 }
 
@@ -135,6 +145,8 @@ fn Pacer.wait_for_ceiling(
   survey: Survey,
   plan: Plan,
 ) -> Curve {
+  proved require survey.is_in_range()
+
   before = @previous else return wanted
   if not plan.has_previews or wanted.knee <= before.knee { return wanted }
 
@@ -143,20 +155,6 @@ fn Pacer.wait_for_ceiling(
   outruns_this_frame = wanted.ceiling < lowest and before.ceiling <= unmoved.ceiling
   outruns_plan = planned < lowest and before.ceiling <= plan.ceiling(@panel, before.knee)
   if outruns_this_frame or outruns_plan { unmoved } else { wanted }
-}
-
-fn Pacer.remember(edit self, role: Role, latest: Demand, curve: Curve, change: Change) {
-  @previous = curve
-  if change is :cut { @recent.clear() }
-  if role is :in_lone_blip and change is not :cut {
-    // It asks for nothing, but takes its turn, so that no other frame counts for over a second.
-    @recent.push_back(Demand { brightest: 0, affordable_ceiling: @panel.peak() })
-  } else {
-    @resting_ceiling = curve.ceiling
-    @recent.push_back(latest)
-  }
-
-  if @recent.size > @frames_per_second { _ = @recent.pop_front() }
 }
 
 pub fn Pacer.next_knee(self, brightest: u32, role: Role, plan: Plan) -> PanelLight {

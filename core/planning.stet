@@ -28,7 +28,7 @@ pub fn Plan.new(
   frames_per_second: u16,
 ) -> Plan {
   require frames_to_follower <= waiting.size, not detector.recent.is_empty()
-  claim if waiting.is_empty() { result.frames.is_empty() }
+  claim if waiting.is_empty() { result.frames.is_empty() and not result.has_previews }
 
   var plan = Plan { has_previews: not waiting.is_empty() }, position = frames_to_follower
   if position > 0 { plan.frames.push(waiting[position - 1].outline) }
