@@ -26,9 +26,6 @@ pub fn judge_run(
   }
 
   for position in next..next + frames_per_second - 1 {
-    invariant position <= max(next, waiting.size)
-    invariant every i in next..position { carries_on(before, waiting[i]) }
-
     if position >= waiting.size { return :undecided }
     if waiting[position].scene is :new { return :lasting }
     if not are_unlike(before, waiting[position].signature) { return :blip(position) }

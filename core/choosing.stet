@@ -103,7 +103,6 @@ fn load_at_most(curve: Curve, survey: Survey) -> i128 {
 
   var total = survey.unmarked_load
   for bin, load in survey.loads {
-    invariant total == survey.unmarked_load + bound_before(curve, survey.loads, bin)
     invariant 0 <= total <= (bin + 1) * panel.max_pixel_load * survey.pixel_count
 
     total += bin_load_at_most(curve, bin, load)

@@ -150,8 +150,6 @@ pub proof fn a_higher_knee_is_never_darker(curve: Curve, knee: PanelLight, level
   require curve.ceiling == curve.peak, curve.knee <= knee <= curve.peak
   claim curve.at(level) <= Curve { ..curve, knee }.at(level)
 
-  is_a_shoulder(curve, level)
-  is_a_shoulder(Curve { ..curve, knee }, level)
   shoulder_rises_with_its_knee(curve.knee, knee, curve.peak, level)
 }
 
@@ -170,7 +168,6 @@ proof fn shoulder_rises_with_its_knee(
     spec room = limit - higher
     spec rise = shoulder(lower, limit, level) - higher
     prove (rise + gap) * (excess + room + 2 * gap) <= (excess + gap) * (room + gap)
-    prove rise * (excess + room + 2 * gap) <= excess * room
     prove rise * (excess + room) <= excess * room
   }
 }

@@ -39,6 +39,7 @@ pub fn Outline.of(frame: Frame, panel: Panel, is_likely_costly: Bool) -> Outline
     }
   }
 
+  // A ceiling below the peak changes every tone above the dark ones, so those all need their bins.
   survey = Survey.of(frame, panel.costs, dark_limit(panel))
   loads = if affords_every_curve(panel, survey) { none } else { Loads.of(survey, panel) }
   outline = Outline { brightest: survey.brightest, loads }

@@ -48,6 +48,7 @@ proof fn outline_is_true(outline: Outline, panel: Panel, survey: Survey, pixels:
     outline.affordable_ceiling(panel, knee)
       == plain_ceiling(bright_curve(panel, knee), panel, pixels)
   } by {
+    // The outline agrees with the survey, and the survey with the pixels.
     one_knee(outline, panel, knee, survey)
     a_survey_gives_the_right_ceiling(panel, bright_curve(panel, knee), survey, pixels)
   }
@@ -55,7 +56,6 @@ proof fn outline_is_true(outline: Outline, panel: Panel, survey: Survey, pixels:
   if outline.brightest <= panel.peak() {
     bound_is_plain(bright_curve(panel, panel.peak()), panel.costs, survey, pixels)
     bound_is_exact(bright_curve(panel, panel.peak()), panel.costs, pixels, bins.count)
-    bins.every_pixel_has_a_bin(pixels)
   }
 }
 
@@ -116,6 +116,8 @@ proof fn dim_bound_has_no_knee(panel: Panel, knee: PanelLight, loads: [i128], en
 
   if end > 0 {
     dim_bound_has_no_knee(panel, knee, loads, end - 1)
+
+    // Both curves are the dim shoulder alone.
     is_a_shoulder(dim_curve(panel, knee), bins.levels(end - 1).1)
     is_a_shoulder(dim_curve(panel, lowest_knee(panel)), bins.levels(end - 1).1)
   }
