@@ -66,3 +66,24 @@ test "the knee waits a second after a lamp dims, and then rises all the way back
   for _ in 0..rate / 2 { _ = pacer.next(dimmed, :ordinary) }
   expect pacer.next(dimmed, :ordinary).0.knee == 900 * nit
 }
+
+// With so little light and so many frames, the curve moves by a thousandth of a nit in each.
+test "a curve that suits a planned frame keeps suiting it as the knee rises, despite rounding" {
+  panel = Panel { peak_nits: 1, budget_milliwatts: 240, costs: television.costs }
+  lit = Frame.of_pixels(List.filled(27, Pixel.gray(nit)) + List.filled(73, Pixel.gray(0)))
+  plan = Plan { has_previews: true, frames: [Frozen.of(choosing.Outline.of(lit, panel, true))] }
+  var pacer = Pacer.new(panel, 120)
+  _ = pacer.next(speck(panel, 4 * nit), :cut, plan)
+
+  dark = speck(panel, 0)
+  for _ in 0..700 {
+    (curve, change) = pacer.next(dark, :ordinary, plan)
+    expect change == :eased and curve.ceiling <= plan.ceiling(panel, curve.knee)
+  }
+
+  expect pacer.previous?.knee == nit
+}
+
+fn speck(panel: Panel, light: u32) -> Survey {
+  Survey.of(Frame.of_pixels([Pixel.gray(light)] + List.filled(99, Pixel.gray(0))), panel.costs, 0)
+}
