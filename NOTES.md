@@ -30,9 +30,6 @@ Rules 1 to 5 hold whatever was previewed, rightly or wrongly.
 - `Frame.new` refuses planes that are empty or of different sizes.
 
 ### Previews
-- A preview leaves its frame untouched, and its memory doesn't grow with the frame's size.
-- Ten seconds of frames may wait. One more is refused, and changes nothing.
-- Each fit uses up the oldest waiting preview, whose mark applies unless the fit says new or same.
 - Fitting a different picture is no error. The picture that's fitted is the one that's judged and remembered.
 - The knee and the ceiling head for what suits both the scene's last second and its waiting frames, up to the next cut, told or guessed. They move at most 25% a second, and no lower than those frames need. At a cut they go straight there.
 - A waiting frame needs the ceiling that it could afford with the present knee. If rounding would let a rise in the knee outrun the ceiling and break rule 8, the knee waits a frame while the ceiling comes down. That takes a panel of a few nits, or a frame rate in the thousands.

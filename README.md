@@ -1,5 +1,5 @@
 # highlights
-A Stet package that fits very bright video to a television's peak brightness and power budget. It leaves darker tones alone, gently compresses the rest, keeps each color's hue, and moves its curve slowly except at scene cuts.
+A Stet package that fits very bright video to a television's peak brightness and power budget. It leaves darker tones alone, gently compresses the rest, keeps each color's hue, and moves its curve slowly except at scene cuts. If it's shown the frames that are coming, it plans for them and rides out flashes.
 
 ## Using it
 Add it with `stet add PATH/TO/THIS/FOLDER tv/highlights`. Make one `Mapper` for each stream, and give it the frames in order.
@@ -30,15 +30,48 @@ Pixel { red: 911262, green: 455631, blue: 0 }
 
 - **Light** is linear, in thousandths of a nit, and any u32 is accepted. A panel's peak can be 1 to 16,000 nits and each cost 1 to 5,000, which keeps the arithmetic exact.
 - **`fit` changes the frame in place.** To reuse a frame's memory, write the next picture into `frame.red`, `frame.green` and `frame.blue`.
-- **If you know where the cuts are,** call `fit(edit frame, :new)` or `fit(edit frame, :same)`. Otherwise the mapper guesses, and it can take a flash or the start of a fade-in for a cut.
-- **The settings** have the `curve`, the modeled `milliwatts`, the `brightest_input`, and the `change` since the last frame: `:cut`, `:eased`, or `:forced` by the budget. `curve.map(pixel)` is the plain fixed-point version of what was done.
+- **If you know where the cuts are,** call `fit(edit frame, :new)` or `fit(edit frame, :same)`. Otherwise the mapper guesses, and it can take the start of a fade-in, or a flash that wasn't previewed, for a cut.
+- **The settings** have the `curve`, the modeled `milliwatts`, the `brightest_input`, and the `change` since the last frame: `:cut`, `:eased`, `:forced` down by the budget, or `:restored` after a flash. `curve.map(pixel)` is the plain fixed-point version of what was done.
 
 To see the settings follow a short film, run `stet build demo/main.stet -o tmp/demo && tmp/demo`.
+
+## Seeing ahead
+A player that has frames before they're due can preview them, in order. Each `fit` uses up the oldest preview. This loop keeps two seconds of frames waiting.
+
+```stet
+import tv/highlights { Frame, Mapper, Panel }
+
+const frames_ahead = 48
+
+fn play(panel: Panel, take film: List<Frame>) {
+  var mapper = Mapper.new(panel, 24), held = Deque<Frame>()
+  for frame in take film {
+    mapper.preview(frame)
+    held.push_back(frame)
+    if held.size == frames_ahead { show_oldest(edit mapper, edit held) }
+  }
+
+  // The film has ended, but its last frames are still waiting.
+  while not held.is_empty() { show_oldest(edit mapper, edit held) }
+}
+
+fn show_oldest(edit mapper: Mapper, edit held: Deque<Frame>) {
+  var frame = held.pop_front() else return
+  settings = mapper.fit(edit frame)
+  Console.print("{settings.change.name}: {frame.pixel(0)}")  // A player would show the frame here.
+}
+```
+
+- **The curve is planned** for the scene's waiting frames, up to the next cut. If a whole scene and the second after it are previewed in time, it has no forced drop outside a blip. With less, the ceiling starts down when a bright frame is previewed. Coming down from 1,000 nits to 250 takes five and a half seconds.
+- **A blip,** such as a flash or a dark frame, is a change that's over in under a second. It's no cut if the frame after it has been previewed by the time it starts. The ceiling drops only as far as the blip needs, and is `:restored` straight afterwards. Blips less than a second apart are a strobe, and the ceiling stays down. NOTES.md has the exact rules.
+- **A fade-in can still be guessed wrongly,** as a cut, and whatever stayed lit through the dark then jumps. If you know, call `preview(frame, :same)` or `preview(frame, :new)`. That mark applies unless `fit` is given one.
+- **Ten seconds of previews may wait.** One more fails with `TooManyPreviews`, and changes nothing. `previews_waiting()` counts them. After a seek, call `discard_previews()`.
+- **A preview doesn't keep or change its frame.** It takes about 2 KB, whatever the frame's size. On the television above, one that may be over the budget takes up to 11 KB if its light is PQ. If you fit a different picture, it's still kept within the panel's limits.
 
 ## How it works
 1. A SIMD pass estimates each pixel's power, and marks the blocks of 64 pixels that a curve might change. It totals those by brightness, and only adds up the rest (core/survey.stet). While a scene is within the budget, only its highlights are marked.
 2. Those totals bound the power under any curve, so the brightest safe one is known before a pixel is changed (core/choosing.stet). Its *knee* is where highlights start to bend toward the peak, and its *ceiling* comes down to save power (core/curve.stet).
-3. The curve moves toward one that suits the whole of the last second (core/pacing.stet), or jumps at a cut (core/cuts.stet).
+3. The curve moves toward one that suits the whole of the last second and the scene's waiting frames (core/pacing.stet, core/planning.stet), or jumps at a cut (core/cuts.stet), or is held through a blip (core/blips.stet). A preview keeps enough of the totals to find its frame's ceiling for any knee (core/outline.stet).
 4. A second SIMD pass applies it, and measures the exact power of the result (core/mapping.stet). It skips the unmarked blocks if the curve leaves them alone. It works in F32 and corrects each quotient by its remainder (core/narrow.stet), or in F64 for a peak above 4,194 nits (core/wide.stet).
 
 Everything above the dark tones shares a power saving, so in a scene that's bright all over, even a small highlight stays well below the peak.
@@ -54,17 +87,21 @@ These are times for a frame of a made-up 4K film, from `stet build src/bench/mai
 
 A night frame takes little longer than reading it once. Besides the frame, the package uses about 3 MB.
 
+Previewing ten seconds ahead and fitting takes 1.7 times as long as fitting that film alone, on four cores (`tmp/bench ahead`). A long night scene takes 1.9 times as long, and a long bright one 1.5. Each `fit` goes through the scene's waiting previews, which takes 0.15 ms for 600 of them, or more if they're over the budget and the knee is above half of the peak.
+
 `tmp/bench stills` times other sizes and pictures. On four cores, a 4K frame that's all highlights takes 6 ms, where the plain curve alone takes about 160 ms on one. Pixels above 16,777 nits, which no PQ film has, go through the plain code, and a 4K frame full of them takes 45 ms. The F32 code is built on fused multiply-adds, and hasn't been timed on a processor without them.
 
 ## What's proved, and what isn't
-The claims are on `Mapper.fit` in highlights.stet, and the longer proofs are in core/proofs. They cover every panel, frame rate and sequence of frames.
+The claims are on `Mapper.fit` and `Mapper.preview` in highlights.stet, and the longer proofs are in core/proofs. They cover every panel, frame rate and sequence of frames, whatever was previewed. *Planned* frames are the waiting ones that the mapper picks out as the rest of the scene. Without previews there are none, and no blips.
 
 **Proved:**
 - **Power.** The chosen curve, as `curve.map` applies it, keeps the frame within the budget. That includes a ceiling that's still easing up. `milliwatts` is the power of what really came out, rounded up.
-- **No needless drop.** At a cut or a forced drop, any higher ceiling with that knee would draw at least 99% of the budget, less a white of 0.004 nits for rounding. At a cut, a picture that's within the peak and the budget gets a curve that leaves it alone.
-- **Slow change.** Except at a cut, which may be a wrong guess, the knee and the ceiling move by at most 25% divided by the caller's frame rate, or a thousandth of a nit if that's more. The one exception is a drop in the ceiling, which is reported as `:forced`.
-- **Recovery.** Otherwise each setting moves as fast as that allows toward its target, and stops there. The ceiling's target is the lowest that any frame in the scene's last second could afford, and the knee's depends only on their brightest pixel.
-- **Cuts.** Unless the caller says, a frame is a cut just when the detector finds it unlike every frame in the last second. The exception is a frame that it takes for part of a fade-out, which isn't a cut while any pixel is above the dark tones.
+- **No needless drop.** At a cut or a forced drop, any higher ceiling with that knee would draw at least 99% of the budget, less a white of 0.004 nits for rounding. At a cut, it may be a planned frame that would. At a cut, a picture that's within the peak and the budget gets a curve that leaves it alone, if the planned frames are within them too.
+- **Slow change.** Except at a cut, which may be a wrong guess, the knee and the ceiling move by at most 25% divided by the caller's frame rate, or a thousandth of a nit if that's more. The exceptions are a drop in the ceiling, which is reported as `:forced`, and a rise in a lone blip or its follower, which is reported as `:restored`.
+- **Lone blips.** A frame that the mapper takes for part of one, or for its follower, keeps the knee from before the blip. It gets the ceiling from before too, or what it can afford if that's less.
+- **Recovery and planning.** Otherwise each setting moves as fast as it may toward its target, and stops there. The ceiling's target is the lowest that the planned frames and the scene's last second, without lone blips, could afford. The knee's depends only on their brightest pixel. While previews wait, the knee puts off a rise that the ceiling couldn't keep up with.
+- **Cuts.** Unless the caller says, a frame is a cut just when the detector finds it unlike every frame in the last second. The exceptions are a frame in a blip, and one that it takes for part of a fade-out, which isn't a cut while any pixel is above the dark tones. A frame that isn't in or straight after an earlier blip starts one just when the previews show that it does.
+- **Previews.** One is refused just when ten seconds are waiting, and then changes nothing. For every knee, it gives the same ceiling as its frame would.
 - **The SIMD survey** gives exactly what the plain one does, and skipping blocks changes no setting.
 
 **Proved, if the floats are exact.** The second SIMD pass works out each pixel in floats, and the prover can't follow a rounding that's exact. So these claims have one condition: that the arithmetic in a single lane gives the plain answer for each of the frame's pixels (`is_exact` in core/mapping.stet). The loops, the blocks that are skipped and the sums around it are proved.
@@ -81,6 +118,8 @@ The claims are on `Mapper.fit` in highlights.stet, and the longer proofs are in 
 
 **Only tested:**
 - That the floats are exact. The tests try generated curves with the hardest roundings. In the built program, with AVX-512 and without, test/sweep.sh tries every level that vectors handle on 24 curves, and test/film.sh pins every pixel of a 4K film. test/full_size.sh checks frames up to 8K.
+- Which waiting frames are planned for, where a blip ends, and whether it's lone. A slow model in tests/model.tests has to give the same settings for generated films, with wrong previews and seeks.
+- That a scene that was previewed in full has no forced drop outside a blip.
 - The shape of the shoulders, and just where the knee's target is. It's proved to be between half of the peak and the peak, and no lower than a picture that fits.
-- That slow settings make a steady picture: on a 1,000-nit television, a patch that stays the same moves by under 60% a second, apart from cuts and forced drops. A lamp holds still through a strobe after its first flash, if the flashes are at most a second apart.
+- That slow settings make a steady picture: on a 1,000-nit television, a patch that stays the same moves by under 60% a second, apart from cuts and forced drops, in a film that isn't previewed. A lamp holds still through a strobe after its first flash, if the flashes are at most a second apart.
 - The detector's guesses: cuts are found, motion isn't taken for one, and a fade-out of half a second or more doesn't make the picture jump. All of the test pictures are made up.
