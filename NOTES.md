@@ -1,8 +1,7 @@
 # Notes
 
 ## Open questions
-- **Can a blip's follower start the next blip?** The dark frames between two flashes are also a short run that's unlike the frame before it. This takes "blips don't overlap" to cover the follower, so only the flashes are blips. Otherwise planning would ignore the ordinary frames between two dark ones, and a follower could be due both a restore and a strobe's fitting.
-- **Should discarding the previews end a blip that's under way?** It does, since after a seek the rest of it isn't coming. So there's no restore, and the next frame can be guessed to be a cut.
+- **Should a cap that's lowered in the middle of a scene take hold at once?** The ticket says that a cap is the highest that the ceiling may be, but jumping to it would break rule 6, and calling that a forced drop would break rule 8. So the ceiling eases down, and is above the cap until it gets there. From 1,000 nits to 400, that's 3.7 seconds. A caller that wants it at once can mark the next frame new.
 
 ## Rules that must always hold
 Rules 1 to 5 hold whatever was previewed, rightly or wrongly.
@@ -14,6 +13,7 @@ Rules 1 to 5 hold whatever was previewed, rightly or wrongly.
 6. The picture doesn't pump: the curve changes slowly, except at a cut, a forced drop or a restore. A restore never goes above the ceiling from before its blip.
 7. The SIMD code gives exactly what the plain fixed-point code gives.
 8. If a whole scene and the second after it are truly previewed before its first frame is fitted, it has no forced drop, except in a blip.
+9. A film that's played from start to end under one cap has no pixel above it, whatever was previewed. A cap below the lowest possible ceiling counts as that ceiling.
 
 ## Other rules
 - Power is proportional to each channel's light, at the caller's costs. That leaves out a white subpixel, backlight zones, heat, and whatever the set draws on a black screen.
@@ -22,7 +22,7 @@ Rules 1 to 5 hold whatever was previewed, rightly or wrongly.
 - Two frames are alike if their spreads of light are within a stop of each other.
 - A frame that isn't in a blip is guessed to be a cut if it's unlike every frame in the last second, including a blip's. So a first flash that wasn't previewed counts as a cut, and a return to a scene within a second doesn't.
 - A frame isn't guessed to be a cut if it only carries on a fade-out, by losing no more light than the picture did in the sixth of a second before. So a cut to a darker scene that soon after a flash can be missed. Once nothing is left above the dark tones, a fade's step can count as a cut, which can't be seen and gives the next scene a fresh curve.
-- At a cut, a picture that's within both the peak and the budget comes out unchanged, if its scene's waiting frames are within them too.
+- At a cut, a picture that's within both the peak and the budget comes out unchanged, if its scene's waiting frames are within them too, and there's no cap below the peak.
 - The knee is never below half of the peak, and the ceiling never below twice the limit of the dark tones.
 - If a scene's brightest pixel is right at the peak, a brighter highlight that wasn't previewed in time is clipped, with its hue kept, until the knee eases down.
 - The peak limits each channel, and not a pixel's luminance.
@@ -31,15 +31,22 @@ Rules 1 to 5 hold whatever was previewed, rightly or wrongly.
 
 ### Previews
 - Fitting a different picture is no error. The picture that's fitted is the one that's judged and remembered.
-- The knee and the ceiling head for what suits both the scene's last second and its waiting frames, up to the next cut, told or guessed. They move at most 25% a second, and no lower than those frames need. At a cut they go straight there.
+- The knee and the ceiling head for what suits both the scene's last second and its waiting frames, up to the next cut, told or guessed. They move at most 25% a second, and no lower than those frames and any cap need. At a cut they go straight there.
 - A waiting frame needs the ceiling that it could afford with the present knee. If rounding would let a rise in the knee outrun the ceiling and break rule 8, the knee waits a frame while the ceiling comes down. That takes a panel of a few nits, or a frame rate in the thousands.
 
 ### Blips
 - A blip is a run of frames, shorter than a second, each unlike the frame before the run, and followed by one that's like it. Neither the run nor that follower may be marked new.
-- Blips don't overlap: the earliest start wins. Each is judged from what's been previewed when its first frame is fitted.
+- Blips don't overlap: the earliest start wins, and a follower can't start the next blip. Each is judged from what's been previewed when its first frame is fitted.
 - No frame of a blip is a cut. A fit that says new ends the blip, and is a cut.
+- Discarding the previews ends a blip that's under way, with no restore.
 - Planning ignores a waiting blip, and a waiting run that may yet prove to be one.
 - A blip is lone unless less than a second separates it from another known blip in its scene.
-- Each frame of a lone blip, and its follower, gets the curve from before the blip, with the ceiling lowered only as far as that frame's budget needs. A rise that's faster than easing is reported as restored.
+- Each frame of a lone blip, and its follower, gets the curve from before the blip, with the ceiling lowered only as far as that frame's budget and any cap need. A rise that's faster than easing is reported as restored.
 - A lone blip doesn't count in the last second's demands, though its time passes as usual.
 - Other blips are a strobe, and their frames are fitted like ordinary ones.
+
+### The cap
+- A cap is the highest that the ceiling may be, so cuts, recovery and restores stop there. It plays no part in choosing the knee.
+- A ceiling that's above a new cap eases down to it as fast as it may, even in a blip. At a cut or a forced drop it's jumping anyway, so it goes at least as far as the cap. A cap never causes either.
+- When a cap is raised or lifted, the ceiling recovers at its usual speed. A cap isn't one of the last second's demands, so it leaves no wait behind it. A lone blip still gets no more than the ceiling from before it.
+- Setting, changing or lifting a cap keeps the waiting previews and the scene's history. Discarding the previews keeps the cap.
