@@ -34,6 +34,7 @@ pub type PeakNits = panel.PeakNits
 pub type Costs = panel.Costs
 pub type MilliwattsPerNit = panel.MilliwattsPerNit
 pub type FramesPerSecond = pacing.FramesPerSecond
+pub type CapNits = pacing.CapNits
 pub type Curve = curve.Curve
 pub type Change = pacing.Change
 pub type TooManyPreviews = previews.TooManyPreviews
@@ -130,6 +131,17 @@ pub fn Mapper.discard_previews(edit self) {
   // A blip that's under way ends here, with no follower.
   if edit @blip is some(blip) { blip.frames_to_follower = min(blip.frames_to_follower, 0) }
 }
+
+// The cap, just as it was set.
+pub fn Mapper.cap(self) -> CapNits? { @pacer.cap }
+
+// Limits the ceiling, as for a night setting. A cap below the panel's lowest possible ceiling
+// counts as that ceiling. In the middle of a scene the ceiling eases to a new cap, so that the
+// picture doesn't jump.
+pub fn Mapper.set_cap(edit self, nits: CapNits) { @pacer.cap = nits }
+
+// The ceiling recovers at its usual speed, or at the next cut.
+pub fn Mapper.lift_cap(edit self) { @pacer.cap = none }
 
 // Whether the two remember the same of the frames that have been fitted.
 pub spec fn Mapper.has_the_same_past(self, other: Mapper) -> Bool {

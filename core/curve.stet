@@ -18,7 +18,7 @@ pub data Curve {
   dark_limit: PanelLight,
   // The bright shoulder starts here, and tends to `peak`.
   knee: PanelLight,
-  // Nothing comes out brighter than this. It's below `peak` only to save power.
+  // Nothing comes out brighter than this. It's below `peak` only to save power, or for a cap.
   ceiling: PanelLight,
   peak: PanelLight,
 }

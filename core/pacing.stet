@@ -2,14 +2,16 @@
 
 import ./choosing { affordable_curve, dark_limit, ideal_knee, is_detailed_enough, lowest_knee }
 import ./curve { Curve, PanelLight }
-import ./panel { Panel }
-import ./picture { Frame }
+import ./panel { Panel, max_peak_nits }
+import ./picture { Frame, nit }
 import ./planning { Plan }
 import ./survey { Survey }
 
 const percent_per_second = 25
 
 pub type FramesPerSecond = u16 where it > 0
+
+pub type CapNits = Int where 1 <= it <= max_peak_nits
 
 // How a frame's curve follows from the one before.
 pub type Change =
@@ -35,6 +37,8 @@ pub data Demand { brightest: u32, affordable_ceiling: PanelLight }
 pub type Pacer {
   pub readonly panel: Panel,
   pub readonly frames_per_second: FramesPerSecond,
+  // It's kept as it was set, and out of `recent`, so that nothing is left of it once it's lifted.
+  pub cap: CapNits? = none,
   pub readonly previous: Curve? = none,
   // The ceiling of the latest frame that wasn't in a lone blip.
   pub readonly resting_ceiling: PanelLight = 0,
@@ -53,6 +57,12 @@ pub type Pacer {
 
 pub fn Pacer.new(panel: Panel, frames_per_second: FramesPerSecond) -> Pacer {
   Pacer { panel, frames_per_second }
+}
+
+// The cap as a ceiling that the panel can have, or the peak if there's none.
+pub fn Pacer.highest_ceiling(self) -> PanelLight {
+  nits = @cap else return @panel.peak()
+  (nits * nit).clamp(2 * dark_limit(@panel), @panel.peak())
 }
 
 // Surveys a frame in just enough detail for `next`. A frame that's within the budget needs only its
@@ -191,6 +201,7 @@ pub fn Pacer.next_knee(self, brightest: u32, role: Role, plan: Plan) -> PanelLig
 }
 
 // This frame can afford the one ceiling, and it and the planned frames can all afford the other.
+// Only the budget can force a drop, so a ceiling that's above a new cap eases down to it.
 fn Pacer.next_ceiling(
   self,
   affordable: PanelLight,
@@ -216,25 +227,27 @@ fn Pacer.next_ceiling(
     result.0 == if result.1 is :cut { needed } else { affordable }
   }
 
-  if is_cut or @previous is none { return (needed, :cut) }
+  highest = @highest_ceiling()
+  var target = min(needed, highest)
+  if is_cut or @previous is none { return (target, :cut) }
 
-  var target = needed
   for done, demand in @recent {
-    invariant target == min(needed, lowest_ceiling_of(@recent.items()[..done]))
+    invariant target == min(min(needed, highest), lowest_ceiling_of(@recent.items()[..done]))
 
     target = min(target, demand.affordable_ceiling)
   }
 
   eased = step_toward(target, @previous?.ceiling, @frames_per_second)
-  if eased > affordable { (affordable, :forced) } else { (eased, :eased) }
+  if eased > affordable { (min(affordable, highest), :forced) } else { (eased, :eased) }
 }
 
-// The ceiling from before a lone blip, or as near to it as this frame can afford.
+// The ceiling from before a lone blip, or as near to it as this frame's budget and the cap allow.
 fn Pacer.held_ceiling(self, before: PanelLight, affordable: PanelLight) -> (PanelLight, Change) {
-  ceiling = min(@resting_ceiling, affordable)
-  if step_toward(ceiling, before, @frames_per_second) == ceiling { return (ceiling, :eased) }
+  target = min(@resting_ceiling, min(affordable, @highest_ceiling()))
+  eased = step_toward(target, before, @frames_per_second)
+  if eased < target { return (target, :restored) }
 
-  (ceiling, if ceiling < before { :forced } else { :restored })
+  if eased > affordable { (target, :forced) } else { (eased, :eased) }
 }
 
 // One frame's move toward a target. The first frame of a scene goes straight there.

@@ -1,7 +1,7 @@
 // Plays small films through the package, as a player that sees ahead would.
 
 import highlights {
-  Change, Costs, Frame, FramesPerSecond, Mapper, Panel, Pixel, Scene, Settings, nit,
+  CapNits, Change, Costs, Frame, FramesPerSecond, Mapper, Panel, Pixel, Scene, Settings, nit,
 }
 
 // The README's. It can show 1,000 nits in a highlight, and 200 on the whole screen.
@@ -28,17 +28,29 @@ pub data Shown { frame: Frame, settings: Settings }
 
 pub fn Shown.lamp(self) -> u32 { @frame.red[0] }
 
+// It's made just before this frame is fitted, counting from 1. With no nits, it lifts the cap.
+pub data CapChange { frame: Int, nits: CapNits? }
+
+pub fn change_cap(edit mapper: Mapper, cap: CapNits?) {
+  if cap is some(nits) { mapper.set_cap(nits) } else { mapper.lift_cap() }
+}
+
 // Keeps `ahead` previews waiting at each fit, or as many as are left.
 pub fn play(
   film: [Marked],
   ahead: Int = 240,
   panel: Panel = television,
   rate: FramesPerSecond = 24,
+  caps: [CapChange] = [],
 ) -> List<Shown> {
   var mapper = Mapper.new(panel, rate), shown = List<Shown>()
   for number, marked in film {
     for coming in film[number + mapper.previews_waiting()..min(number + ahead, film.size)] {
       mapper.preview(coming.frame, coming.scene)
+    }
+
+    for change in caps {
+      if change.frame == number + 1 { change_cap(edit mapper, change.nits) }
     }
 
     var frame = copy marked.frame
