@@ -267,10 +267,13 @@ test "a cut to a dark scene is found, even if the scene before it was dimming or
   expect mapper.show(room(40), :unknown).1.change == :cut
 }
 
-test "whatever was previewed, rightly or wrongly, every frame keeps the rules" (
+type Caps = no_cap | one_cap | changing
+
+test "whatever was previewed, rightly or wrongly, or capped, every frame keeps the rules" (
   seed: Int,
   costs: Costs,
 ) {
+  caps = each(Caps.all)
   var rng = random.new(seed)
   panel = any_panel(edit rng, costs)
   rate = 1 + rng.below(5)
@@ -284,7 +287,16 @@ test "whatever was previewed, rightly or wrongly, every frame keeps the rules" (
   var mapper = Mapper.new(panel, FramesPerSecond(rate))
   var coming = Deque<Int>()
   var curves = List<Curve>()
+  if caps is :one_cap { mapper.set_cap(CapNits(1 + rng.below(panel.peak_nits))) }
   for _ in 0..16 {
+    if caps is :changing {
+      match rng.below(6) {
+        0 => mapper.lift_cap()
+        1 | 2 => mapper.set_cap(CapNits(1 + rng.below(panel.peak_nits)))
+        else => {}
+      }
+    }
+
     while coming.size < rng.below(2 * rate + 2) {
       choice = rng.below(pictures.size)
       mapper.preview(Frame.of_pixels(pictures[choice]), marks[rng.below(marks.size)])
@@ -294,6 +306,10 @@ test "whatever was previewed, rightly or wrongly, every frame keeps the rules" (
     pixels = pictures[coming.pop_front() else 0]
     (shown, settings) = mapper.show(pixels, marks[rng.below(marks.size)])
     expect_rules_of_any_curve(panel, pixels, shown, settings)
+    if mapper.cap() is some(nits) and (caps is :one_cap or settings.change is not :eased) {
+      expect shown.all(pixel => pixel.level() <= max(nits * nit, panel.full_screen_white() / 4 * 2))
+    }
+
     if settings.change is not :cut { expect_no_pumping(curves, settings, rate) }
     if settings.change is :cut { curves.clear() }
     curves.push(settings.curve)

@@ -93,6 +93,13 @@ test "a cap counts as no less than the lowest ceiling, and no more than the peak
   expect frame.red[1] == 20 * nit and mapper.cap() == nits
 }
 
+test "a cap that's at or above the peak changes nothing" {
+  film = walls([(30, 5), (1, 800), (30, 5), (10, 350), (40, 190)], :same)
+  ahead = each(0, 13)
+  caps = [CapChange { frame: each(1, 31), nits: CapNits(each(1000, 16_000)) }]
+  expect play(film, ahead, caps: caps) == play(film, ahead)
+}
+
 test "a cap is from 1 to 16,000 nits" { expect CapNits.of(each(-1, 0, 16_001)) is none }
 
 test "a seek keeps the cap" {

@@ -1,10 +1,10 @@
 // A scene that was previewed in full has no forced drop, except in a blip.
 
-import highlights { Costs, Frame, FramesPerSecond, Mapper, Panel, Pixel, Scene, nit }
+import highlights { CapNits, Costs, Frame, FramesPerSecond, Mapper, Panel, Pixel, Scene, nit }
 import random
 
 import ../core/cuts { CutDetector, Signature, are_unlike }
-import ./player { Marked, jumps, play, television }
+import ./player { Marked, change_cap, jumps, play, television }
 
 // Its light drifts, and sometimes jumps for a frame or for good. Its brightest pixel is often near
 // the peak, so that the knee moves.
@@ -49,6 +49,7 @@ test "no drop is forced outside a blip, even if the scene before was wrongly pre
   seed: Int,
   costs: Costs,
 ) {
+  has_caps = each(false, true)
   var rng = random.new(seed)
   peak_nits = 1 + rng.below(1 << rng.below(14))
   white_cost = Int(costs.red + costs.green + costs.blue)
@@ -63,6 +64,13 @@ test "no drop is forced outside a blip, even if the scene before was wrongly pre
   signatures = film.map(marked => detector.sample(marked.frame))
   var is_truly_previewed = false, has_forced_drop = false
   for number, marked in film[..=film.size - rate] {
+    if has_caps and rng.below(4) == 0 {
+      change_cap(
+        edit mapper,
+        if rng.below(2) == 0 { none } else { CapNits(1 + rng.below(peak_nits)) },
+      )
+    }
+
     var frame = copy marked.frame
     change = mapper.fit(edit frame).change
     if change is :forced and not could_be_in_blip(signatures, number, rate) {

@@ -1,16 +1,16 @@
-// A slow, plain model of previews, planning and blips, written from the rules in NOTES.md. It keeps
-// the whole film, and works everything out afresh for each frame. It shares only what was there
-// before previews: likeness, the test for a fade, and the best curve for a single frame.
+// A slow, plain model of previews, planning, blips and caps, written from the rules in NOTES.md. It
+// keeps the whole film, and works everything out afresh for each frame. It shares only what was
+// there before previews: likeness, the test for a fade, and the best curve for a single frame.
 
 import highlights {
-  Change, Curve, Frame, FramesPerSecond, Mapper, PanelLight, Scene, TooManyPreviews,
+  CapNits, Change, Curve, Frame, FramesPerSecond, Mapper, PanelLight, Scene, TooManyPreviews, nit,
 }
 import random
 
 import ../core/choosing { affordable_curve, dark_limit, ideal_knee }
 import ../core/cuts { CutDetector, Signature, are_unlike }
 import ../core/survey { Survey }
-import ./player { television, wall }
+import ./player { change_cap, television, wall }
 
 data Picture { frame: Frame, signature: Signature, survey: Survey }
 
@@ -35,6 +35,7 @@ type Model {
   fitted: List<Fitted> = [],
   scene_start: Int = 0,
   blips: List<Span> = [],
+  cap: CapNits? = none,
 }
 
 fn Model.is_like(self, a: Int, b: Int) -> Bool {
@@ -142,7 +143,7 @@ fn Model.fit(edit self, picture: Frozen<Picture>, scene: Scene) -> (Curve, Chang
   curve = Curve {
     dark_limit: dark_limit(television),
     knee,
-    ceiling: min(ceiling, affordable),
+    ceiling: @under_the_cap(now, min(ceiling, affordable)),
     peak: television.peak(),
   }
 
@@ -155,7 +156,18 @@ fn Model.fit(edit self, picture: Frozen<Picture>, scene: Scene) -> (Curve, Chang
   (curve, if curve.ceiling < was { :forced } else { :restored })
 }
 
-// The knee and the ceiling, before any forced drop.
+// What a cap makes of the ceiling that this frame would have without one.
+fn Model.under_the_cap(self, now: Int, ceiling: Int) -> Int {
+  nits = @cap else return ceiling
+  cap = max(nits, 100) * nit  // That's the television's lowest ceiling.
+  if now == @scene_start { return min(ceiling, cap) }
+
+  fastest_fall = @ease(@fitted[now - 1].curve.ceiling, 0)
+  is_forced = ceiling < fastest_fall
+  min(ceiling, if is_forced { cap } else { max(cap, fastest_fall) })
+}
+
+// The knee and the ceiling, before any forced drop or cap.
 fn Model.aim(self, now: Int) -> (Int, Int) {
   coming = [now] + @look_ahead(now).0
   first = max(@scene_start, now - @rate)
@@ -179,7 +191,10 @@ fn any_mark(edit rng: random.Rng) -> Scene {
   }
 }
 
-test "the mapper agrees with the model, whatever is previewed, fitted or discarded" (seed: Int) {
+test "the mapper agrees with the model, whatever is previewed, fitted, discarded or capped" (
+  seed: Int,
+) {
+  has_caps = each(false, true)
   var rng = random.new(seed)
   pictures = List.filled_by(4, _ => {
     Picture.of(
@@ -204,6 +219,11 @@ test "the mapper agrees with the model, whatever is previewed, fitted or discard
       model.film.push(Entry { picture, scene })
     }
 
+    if has_caps and rng.below(5) == 0 {
+      model.cap = if rng.below(3) == 0 { none } else { CapNits(1 + rng.below(1100)) }
+      change_cap(edit mapper, model.cap)
+    }
+
     picture = if rng.below(10) > 0 and model.film.get(model.fitted.size) is some(entry) {
       entry.picture
     } else {
@@ -215,5 +235,6 @@ test "the mapper agrees with the model, whatever is previewed, fitted or discard
     settings = mapper.fit(edit frame, scene)
     expect (settings.curve, settings.change) == model.fit(picture, scene)
     expect mapper.previews_waiting() == model.film.size - model.fitted.size
+    expect mapper.cap() == model.cap
   }
 }
