@@ -2,7 +2,7 @@
 // time, so this also checks the real instructions: every pixel of a still has to match the plain
 // version, and the film prints a digest of all its pixels and settings.
 
-import highlights { Costs, Frame, Mapper, Panel, Pixel, nit }
+import highlights { CapNits, Costs, Frame, Mapper, Panel, Pixel, nit }
 import parallel
 import random
 
@@ -11,6 +11,7 @@ import ./film { Scene }
 import ./sweep { check_against_plain }
 
 const rounds = 9
+const night_cap = 400
 
 const television = Panel {
   peak_nits: 1000,
@@ -33,11 +34,12 @@ type Picture = shadows | white | noise | gray_ramp | blinding
 fn main() -> u8 {
   match Env.args() {
     ["film"] => play_film()
+    ["capped"] => play_film(night_cap)
     ["ahead"] => ahead.run(television)
     ["stills"] => show_stills()
     ["sweep"] => sweep.run()
     else => {
-      Log.line("usage: bench film | bench ahead | bench stills | bench sweep")
+      Log.line("usage: bench film | bench capped | bench ahead | bench stills | bench sweep")
       return 2
     }
   }
@@ -46,10 +48,12 @@ fn main() -> u8 {
 }
 
 // Only `fit` is timed. Each picture is drawn into the same frame, as a decoder would.
-fn play_film() {
+fn play_film(cap: CapNits? = none) {
   black = List.filled(film.width * film.height, u32(0))
   var frame = Frame.new(black, black, black)
   var mapper = Mapper.new(television, film.frames_per_second)
+  if cap is some(nits) { mapper.set_cap(nits) }
+
   var total = 0s, digest: u64 = 0
   for scene in Scene.all {
     var time = 0s, milliwatts = 0
@@ -93,11 +97,12 @@ fn show_stills() {
   }
 
   show(billboard, :eight_k, :gray_ramp)
+  show(television, :eight_k, :gray_ramp, 150)  // The budget alone would allow about 200 nits.
 }
 
-fn show(panel: Panel, screen: Screen, picture: Picture) {
-  (fit_time, plain_time) = measure(panel, draw(picture, screen.pixel_count))
-  title = "{screen.title} {picture.name} at {panel.peak_nits} nits"
+fn show(panel: Panel, screen: Screen, picture: Picture, cap: CapNits? = none) {
+  (fit_time, plain_time) = measure(panel, draw(picture, screen.pixel_count), cap)
+  title = "{screen.title} {picture.name} at {cap else panel.peak_nits} nits"
   Console.print("{title}: fit {fit_time}, plain curve alone {plain_time}")
 }
 
@@ -119,9 +124,13 @@ fn plane(picture: Picture, pixel_count: Size, edit rng: random.Rng) -> List<u32>
 }
 
 // Returns the median time of a fit, and the time that the plain version took to check one.
-fn measure(panel: Panel, input: Frame) -> (Duration, Duration) {
+fn measure(panel: Panel, input: Frame, cap: CapNits?) -> (Duration, Duration) {
   var mapper = Mapper.new(panel, 60), output = copy input
+  if cap is some(nits) { mapper.set_cap(nits) }
+
   curve = mapper.fit(edit output).curve
+  if cap is some(nits) and curve.ceiling != nits * nit { panic("the ceiling isn't at the cap") }
+
   plain_start = Clock.monotonic()
   check_against_plain(curve, input, output)
   plain_time = Clock.monotonic() - plain_start
