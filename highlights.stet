@@ -68,7 +68,7 @@ pub type Mapper {
 pub fn Mapper.new(panel: Panel, frames_per_second: FramesPerSecond) -> Mapper {
   claim result.panel() == panel and result.frames_per_second() == frames_per_second
   claim result.last_curve() is none and result.last_second() == [] and result.signatures() == []
-  claim result.previews() == []
+  claim result.previews() == [] and result.cap() is none
 
   Mapper {
     pacer: Pacer.new(panel, frames_per_second),
@@ -101,7 +101,7 @@ pub fn Mapper.previews_waiting(self) -> Size { @waiting.size }
 pub fn Mapper.preview(edit self, frame: Frame, scene: Scene = :unknown) fails TooManyPreviews {
   claim fails == ((old self).previews().size == 10 * @frames_per_second())
   claim if fails { identical(self, old self) }
-  claim @has_the_same_past(old self) and @blip == old @blip
+  claim @has_the_same_past(old self) and @blip == old @blip and @cap() == (old self).cap()
   claim if succeeds {
     @previews().last() is some(latest)
       and @previews() == (old self).previews() + [latest]
@@ -124,7 +124,7 @@ pub fn Mapper.preview(edit self, frame: Frame, scene: Scene = :unknown) fails To
 
 // Call this if the frames that were previewed aren't coming after all, as after a seek.
 pub fn Mapper.discard_previews(edit self) {
-  claim @previews() == [] and @has_the_same_past(old self)
+  claim @previews() == [] and @has_the_same_past(old self) and @cap() == (old self).cap()
 
   @waiting.clear()
 
@@ -138,14 +138,26 @@ pub fn Mapper.cap(self) -> CapNits? { @pacer.cap }
 // Limits the ceiling, as for a night setting. A cap below the panel's lowest possible ceiling
 // counts as that ceiling. In the middle of a scene the ceiling eases to a new cap, so that the
 // picture doesn't jump.
-pub fn Mapper.set_cap(edit self, nits: CapNits) { @pacer.cap = nits }
+pub fn Mapper.set_cap(edit self, nits: CapNits) {
+  claim @cap() == nits and @differs_only_in_its_cap(old self)
+
+  @pacer.cap = nits
+}
 
 // The ceiling recovers at its usual speed, or at the next cut.
-pub fn Mapper.lift_cap(edit self) { @pacer.cap = none }
+pub fn Mapper.lift_cap(edit self) {
+  claim @cap() is none and @differs_only_in_its_cap(old self)
+
+  @pacer.cap = none
+}
+
+spec fn Mapper.differs_only_in_its_cap(self, other: Mapper) -> Bool {
+  @has_the_same_past(other) and @previews() == other.previews() and @blip == other.blip
+}
 
 // Whether the two remember the same of the frames that have been fitted.
 pub spec fn Mapper.has_the_same_past(self, other: Mapper) -> Bool {
-  identical(@pacer, other.pacer) and @signatures() == other.signatures()
+  identical(@pacer.without_cap(), other.pacer.without_cap()) and @signatures() == other.signatures()
 }
 
 // Replaces the frame's light with what the panel should show. It uses up the oldest preview, if one
@@ -159,6 +171,7 @@ pub fn Mapper.fit(edit self, edit frame: Frame, scene: Scene = :unknown) -> Sett
     affordable_ceiling: choosing.plain_ceiling(result.curve, (old self).panel(), input),
   }
 
+  spec cap = rules.highest_level_under((old self).panel(), (old self).cap())
   spec mark = if scene is :unknown and (old self).previews().first() is some(own) {
     own.scene
   } else {
@@ -167,7 +180,7 @@ pub fn Mapper.fit(edit self, edit frame: Frame, scene: Scene = :unknown) -> Sett
 
   claim @previews() == (old self).previews()[min(1, (old self).previews().size)..]
   claim @panel() == (old self).panel() and @frames_per_second() == (old self).frames_per_second()
-  claim @last_curve() == result.curve
+  claim @last_curve() == result.curve and @cap() == (old self).cap()
   claim never panics except [over_budget]
   claim terminates
   claim result.curve.peak == @panel().peak_nits * 1000
@@ -183,21 +196,37 @@ pub fn Mapper.fit(edit self, edit frame: Frame, scene: Scene = :unknown) -> Sett
   claim if floats_are_exact(result.curve, input) {
     rules.is_plain_answer(result.curve, input, frame.pixels())
       and rules.keeps_the_peak(@panel(), frame.pixels())
+      and rules.keeps_the_ceiling(result.curve.ceiling, frame.pixels())
       and rules.keeps_grays_in_order(input, frame.pixels())
       and rules.keeps_dark_tones(@panel(), input, frame.pixels())
       and rules.keeps_colors(input, frame.pixels())
   }
 
+  // A film that starts under a cap stays under it. A ceiling can only be above a cap that came
+  // later, while it's easing down as fast as it may.
+  claim if ((old self).last_curve()?.ceiling else 0) <= cap { result.curve.ceiling <= cap }
+  claim result.curve.ceiling <= cap
+    or (result.change is :eased
+      and (old self).last_curve() is some(before)
+      and result.curve.ceiling == pacing.fastest_fall(before.ceiling, @pacer.frames_per_second))
+
+  // Whatever is done with the cap, only the budget forces a drop.
+  claim if result.change is :forced {
+    (old self).last_curve() is some(before)
+      and latest.affordable_ceiling < pacing.fastest_fall(before.ceiling, @pacer.frames_per_second)
+  }
+
   // At a cut, a picture that the panel can show as it is gets a curve that leaves it alone, if its
-  // scene's waiting frames fit too.
-  claim if result.change is :cut and fits and @plan().fits(@panel()) {
+  // scene's waiting frames fit too, and no cap dims it.
+  claim if result.change is :cut and fits and @plan().fits(@panel()) and cap == @panel().peak() {
     result.brightest_input <= result.curve.unchanged_up_to()
   }
 
-  // A ceiling jumps only as far as it has to, since any higher one would spend the whole budget, in
-  // this frame or, at a cut, in one that's waiting.
+  // A ceiling jumps only as far as it has to, since any higher one would be above the cap, or spend
+  // the whole budget, in this frame or, at a cut, in one that's waiting.
   claim if result.change is :cut | :forced {
     choosing.is_affordable_ceiling(result.curve.ceiling, result.curve, @panel(), input)
+      or (result.curve.ceiling == cap and cap < @panel().peak())
       or (result.change is :cut and @plan().needs(@panel(), result.curve))
   }
 
@@ -241,7 +270,8 @@ pub fn Mapper.fit(edit self, edit frame: Frame, scene: Scene = :unknown) -> Sett
   }
 
   // The curve keeps up with the scene's last second and its waiting frames, and so recovers from
-  // anything before them. But it's held through a lone blip, as far as the budget lets it.
+  // anything before them. But it's held through a lone blip, as far as the budget and the cap let
+  // it.
   claim choosing.is_affordable_ceiling(latest.affordable_ceiling, result.curve, @panel(), input)
   claim (old self).pacer.allows(@role(), latest, @plan(), result.curve, result.change)
     or (result.change is :eased | :forced

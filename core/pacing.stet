@@ -5,6 +5,7 @@ import ./curve { Curve, PanelLight }
 import ./panel { Panel, max_peak_nits }
 import ./picture { Frame, nit }
 import ./planning { Plan }
+import ./rules
 import ./survey { Survey }
 
 const percent_per_second = 25
@@ -59,8 +60,12 @@ pub fn Pacer.new(panel: Panel, frames_per_second: FramesPerSecond) -> Pacer {
   Pacer { panel, frames_per_second }
 }
 
+pub spec fn Pacer.without_cap(self) -> Pacer { Pacer { ..self, cap: none } }
+
 // The cap as a ceiling that the panel can have, or the peak if there's none.
 pub fn Pacer.highest_ceiling(self) -> PanelLight {
+  claim result == rules.highest_level_under(@panel, @cap)
+
   nits = @cap else return @panel.peak()
   (nits * nit).clamp(2 * dark_limit(@panel), @panel.peak())
 }
@@ -92,14 +97,21 @@ pub fn Pacer.next(edit self, survey: Survey, role: Role, plan: Plan = Plan {}) -
 
   spec wanted_knee = (old self).next_knee(survey.brightest, role, plan)
   proved require survey.is_in_range()
-  claim @panel == old @panel and @frames_per_second == old @frames_per_second
+  claim @panel == old @panel and @frames_per_second == old @frames_per_second and @cap == old @cap
   claim @previous == result.0
   claim lowest_knee(@panel) <= result.0.knee <= wanted_knee
   claim result.0.peak == @panel.peak() and result.0.dark_limit == dark_limit(@panel)
   claim (result.1 is :cut) == (role is :cut or old @previous is none)
   claim if role is not :cut and old @previous is some(before) {
     moves_slowly(before, result.0, result.1, @frames_per_second)
+      and (result.1 is :forced)
+        == (latest.affordable_ceiling < fastest_fall(before.ceiling, @frames_per_second))
   }
+
+  claim result.0.ceiling <= @highest_ceiling()
+    or (result.1 is :eased
+      and old @previous is some(before)
+      and result.0.ceiling == fastest_fall(before.ceiling, @frames_per_second))
 
   claim (old self).allows(role, latest, plan, result.0, result.1)
     or (old self).lets_the_knee_wait(
@@ -126,6 +138,7 @@ pub fn Pacer.next(edit self, survey: Survey, role: Role, plan: Plan = Plan {}) -
     @next_ceiling(affordable.ceiling, needed, role is :cut)
   }
 
+  prove 2 * dark_limit(@panel) <= ceiling <= @panel.peak()
   curve = Curve { ..affordable, ceiling }
   @previous = curve
   if change is :cut { @recent.clear() }
@@ -213,18 +226,19 @@ fn Pacer.next_ceiling(
   claim if not is_cut and @previous is some(before) {
     is_slow(before.ceiling, result.0, @frames_per_second) == (result.1 is :eased)
       and (result.1 is :eased or (result.1 is :forced and result.0 < before.ceiling))
+      and (result.1 is :forced) == (affordable < fastest_fall(before.ceiling, @frames_per_second))
   }
 
   claim result.0 <= affordable
   claim if result.1 is :eased {
     heads_for(
-      min(needed, lowest_ceiling_of(@recent.items())),
+      min(min(needed, @highest_ceiling()), lowest_ceiling_of(@recent.items())),
       @previous?.ceiling,
       result.0,
       @frames_per_second,
     )
   } else {
-    result.0 == if result.1 is :cut { needed } else { affordable }
+    result.0 == min(@highest_ceiling(), if result.1 is :cut { needed } else { affordable })
   }
 
   highest = @highest_ceiling()
@@ -275,11 +289,30 @@ pub spec fn Pacer.allows(
 ) -> Bool {
   earlier = if change is :cut { [] } else { @recent.items() }
   if role.is_held() and change is not :cut {
-    curve.knee == @previous?.knee
-      and curve.ceiling == min(@resting_ceiling, latest.affordable_ceiling)
+    target = min(@resting_ceiling, min(latest.affordable_ceiling, @highest_ceiling()))
+    before = @previous else return false
+
+    // Only a new cap can put the target further down than an eased frame may go.
+    curve.knee == before.knee
+      and curve.ceiling <= latest.affordable_ceiling
+      and curve.ceiling
+        == if change is :eased {
+          max(target, fastest_fall(before.ceiling, @frames_per_second))
+        } else {
+          target
+        }
   } else {
     change is not :restored
-      and follows(@panel, earlier + [latest], plan, @previous, curve, change, @frames_per_second)
+      and follows(
+        @panel,
+        @highest_ceiling(),
+        earlier + [latest],
+        plan,
+        @previous,
+        curve,
+        change,
+        @frames_per_second,
+      )
   }
 }
 
@@ -294,11 +327,16 @@ pub spec fn Pacer.lets_the_knee_wait(
   affordable_with_it: Int,
 ) -> Bool {
   before = @previous else return false
-  lowest = before.ceiling - max(before.ceiling / (4 * @frames_per_second), 1)
+  lowest = fastest_fall(before.ceiling, @frames_per_second)
   plan.has_previews
     and curve.knee == before.knee
     and before.knee < higher_knee <= @panel.peak()
-    and curve.ceiling == min(lowest, latest.affordable_ceiling)
+    and curve.ceiling
+      == if lowest <= latest.affordable_ceiling {
+        lowest
+      } else {
+        min(latest.affordable_ceiling, @highest_ceiling())
+      }
     and ((before.ceiling <= latest.affordable_ceiling and affordable_with_it < lowest)
       or (before.ceiling <= plan.ceiling(@panel, before.knee)
         and plan.ceiling(@panel, higher_knee) < lowest))
@@ -340,11 +378,17 @@ spec fn is_slow(before: Int, after: Int, frames_per_second: Int) -> Bool {
   distance <= 1 or 4 * frames_per_second * distance <= before
 }
 
-// The curve goes as fast as it may toward the best one that suits the planned frames and all of
-// these, the last of which is being shown. A forced ceiling lands on the one that this frame can
-// afford.
+// The lowest that a ceiling can ease to in one frame.
+pub spec fn fastest_fall(before: Int, frames_per_second: FramesPerSecond) -> Int {
+  before - max(before / (4 * frames_per_second), 1)
+}
+
+// The curve goes as fast as it may toward the best one that suits the cap, the planned frames and
+// all of these, the last of which is being shown. A forced ceiling lands on the one that this frame
+// can afford, or on the cap if that's lower.
 pub spec fn follows(
   panel: Panel,
+  cap: Int,
   demands: [Demand],
   plan: Plan,
   before: Curve?,
@@ -359,9 +403,9 @@ pub spec fn follows(
     and after.ceiling <= latest.affordable_ceiling
     and heads_for(knee, from?.knee, after.knee, frames_per_second)
     and if change is :forced {
-      after.ceiling == latest.affordable_ceiling
+      after.ceiling == min(latest.affordable_ceiling, cap)
     } else {
-      ceiling = min(lowest_ceiling_of(demands), plan.ceiling(panel, after.knee))
+      ceiling = min(cap, min(lowest_ceiling_of(demands), plan.ceiling(panel, after.knee)))
       heads_for(ceiling, from?.ceiling, after.ceiling, frames_per_second)
     }
 }

@@ -23,6 +23,15 @@ pub spec fn keeps_the_peak(panel: Panel, output: [Pixel]) -> Bool {
   }
 }
 
+// A cap counts as no less than the lowest possible ceiling, which is twice the dark tones' limit.
+pub spec fn highest_level_under(panel: Panel, cap: Int?) -> Int {
+  min(max((cap else panel.peak_nits) * 1000, panel.full_screen_white() / 4 * 2), panel.peak())
+}
+
+pub spec fn keeps_the_ceiling(ceiling: Int, output: [Pixel]) -> Bool {
+  every pixel in output { max(pixel.red, max(pixel.green, pixel.blue)) <= ceiling }
+}
+
 pub spec fn keeps_grays_in_order(input: [Pixel], output: [Pixel]) -> Bool {
   output.size == input.size and every i, darker in input {
     every j, brighter in input {
@@ -71,6 +80,7 @@ pub proof fn the_plain_answer_keeps_the_rules(
   claim panel.costs.total_load(output) == load_under(curve, panel.costs, input)
   claim keeps_the_peak(panel, output) and keeps_grays_in_order(input, output)
   claim keeps_dark_tones(panel, input, output) and keeps_colors(input, output)
+  claim keeps_the_ceiling(curve.ceiling, output)
 
   prove every pixel in input { is_same_color(pixel, curve.map(pixel)) }
 
