@@ -1,5 +1,5 @@
 # highlights
-A Stet package that fits very bright video to a television's peak brightness and power budget. It leaves darker tones alone, gently compresses the rest, keeps each color's hue, and moves its curve slowly except at scene cuts. If it's shown the frames that are coming, it plans for them and rides out flashes.
+A Stet package that fits very bright video to a television's peak brightness and power budget. It leaves darker tones alone, gently compresses the rest, keeps each color's hue, and moves its curve slowly except at scene cuts. If it's shown the frames that are coming, it plans for them and rides out flashes. A viewer can cap the highlights at night.
 
 ## Using it
 Add it with `stet add PATH/TO/THIS/FOLDER tv/highlights`. Make one `Mapper` for each stream, and give it the frames in order.
@@ -68,6 +68,45 @@ fn show_oldest(edit mapper: Mapper, edit held: Deque<Frame>) {
 - **Ten seconds of previews may wait.** One more fails with `TooManyPreviews`, and changes nothing. `previews_waiting()` counts them. After a seek, call `discard_previews()`.
 - **A preview doesn't keep or change its frame.** It takes about 2 KB, whatever the frame's size. On the television above, one that may be over the budget takes up to 11 KB if its light is PQ. If you fit a different picture, it's still kept within the panel's limits.
 
+## Capping the highlights
+For a night setting, set a cap on the ceiling. You can set, change or lift it between any two frames, and the scene's history and the waiting previews stay.
+
+```stet
+import tv/highlights { Costs, Frame, Mapper, Panel, Pixel, nit }
+
+fn main() {
+  costs = Costs { red: 350, green: 300, blue: 550 }
+  var mapper = Mapper.new(Panel { peak_nits: 1000, budget_milliwatts: 240_000, costs }, 24)
+
+  mapper.set_cap(400)
+  if mapper.cap() is some(nits) { Console.print("capped at {nits} nits") }
+  show_a_lamp(edit mapper, 1)
+
+  mapper.lift_cap()
+  show_a_lamp(edit mapper, 24)
+  show_a_lamp(edit mapper, 72)
+}
+
+// Fits this many frames of a 4,000-nit lamp in a dark room.
+fn show_a_lamp(edit mapper: Mapper, frames: Int) {
+  for number in 1..=frames {
+    var frame = Frame.of_pixels([Pixel.gray(4000 * nit)] + List.filled(99, Pixel.gray(20 * nit)))
+    _ = mapper.fit(edit frame)
+    if number == frames { Console.print("the lamp is {frame.pixel(0).red / nit} nits") }
+  }
+}
+```
+```text
+capped at 400 nits
+the lamp is 378 nits
+the lamp is 483 nits
+the lamp is 937 nits
+```
+
+- **A cap is 1 to 16,000 nits.** Check a number from outside with `CapNits.of(nits)`, which is none if it's out of range. A cap at or above the panel's peak has no effect. One below the lowest possible ceiling, which is 100 nits here, counts as that ceiling. `cap()` gives it as it was set.
+- **It dims the picture as saving power does,** so everything above the dark tones is dimmer, even in a picture that the panel could show as it is.
+- **In the middle of a scene, the ceiling eases** down to a new cap, and back up when that's lifted, so that the picture doesn't pump. Between 1,000 nits and 400, that takes 3.7 seconds, and **until it's down, pixels can be above the cap.** A cut or a forced drop takes it the rest of the way down. To have a cap at once, as when the next film starts on the same mapper, fit the next frame with `:new`.
+
 ## How it works
 1. A SIMD pass estimates each pixel's power, and marks the blocks of 64 pixels that a curve might change. It totals those by brightness, and only adds up the rest (core/survey.stet). While a scene is within the budget, only its highlights are marked.
 2. Those totals bound the power under any curve, so the brightest safe one is known before a pixel is changed (core/choosing.stet). Its *knee* is where highlights start to bend toward the peak, and its *ceiling* comes down to save power (core/curve.stet).
@@ -87,26 +126,29 @@ These are times for a frame of a made-up 4K film, from `stet build src/bench/mai
 
 A night frame takes little longer than reading it once. Besides the frame, the package uses about 3 MB.
 
+Under a cap that's below the peak, the second pass can't skip any blocks. A night or an interior then takes up to about twice as long, and the whole film 1.4 times (`tmp/bench capped`).
+
 Previewing ten seconds ahead and fitting takes 1.7 times as long as fitting that film alone, on four cores (`tmp/bench ahead`). A long night scene takes 1.9 times as long, and a long bright one 1.5. Each `fit` goes through the scene's waiting previews, which takes 0.15 ms for 600 of them, or more if they're over the budget and the knee is above half of the peak.
 
 `tmp/bench stills` times other sizes and pictures. On four cores, a 4K frame that's all highlights takes 6 ms, where the plain curve alone takes about 160 ms on one. Pixels above 16,777 nits, which no PQ film has, go through the plain code, and a 4K frame full of them takes 45 ms. The F32 code is built on fused multiply-adds, and hasn't been timed on a processor without them.
 
 ## What's proved, and what isn't
-The claims are on `Mapper.fit` and `Mapper.preview` in highlights.stet, and the longer proofs are in core/proofs. They cover every panel, frame rate and sequence of frames, whatever was previewed. *Planned* frames are the waiting ones that the mapper picks out as the rest of the scene. Without previews there are none, and no blips.
+The claims are on `Mapper`'s methods in highlights.stet, and the longer proofs are in core/proofs. They cover every panel, frame rate and sequence of frames, whatever was previewed or done with the cap. *Planned* frames are the waiting ones that the mapper picks out as the rest of the scene. Without previews there are none, and no blips.
 
 **Proved:**
 - **Power.** The chosen curve, as `curve.map` applies it, keeps the frame within the budget. That includes a ceiling that's still easing up. `milliwatts` is the power of what really came out, rounded up.
-- **No needless drop.** At a cut or a forced drop, any higher ceiling with that knee would draw at least 99% of the budget, less a white of 0.004 nits for rounding. At a cut, it may be a planned frame that would. At a cut, a picture that's within the peak and the budget gets a curve that leaves it alone, if the planned frames are within them too.
+- **No needless drop.** At a cut or a forced drop, any higher ceiling with that knee would be above the cap, or draw at least 99% of the budget, less a white of 0.004 nits for rounding. At a cut, it may be a planned frame that would. At a cut, a picture that's within the peak and the budget gets a curve that leaves it alone, if the planned frames are within them too, and there's no cap below the peak.
 - **Slow change.** Except at a cut, which may be a wrong guess, the knee and the ceiling move by at most 25% divided by the caller's frame rate, or a thousandth of a nit if that's more. The exceptions are a drop in the ceiling, which is reported as `:forced`, and a rise in a lone blip or its follower, which is reported as `:restored`.
-- **Lone blips.** A frame that the mapper takes for part of one, or for its follower, keeps the knee from before the blip. It gets the ceiling from before too, or what it can afford if that's less.
-- **Recovery and planning.** Otherwise each setting moves as fast as it may toward its target, and stops there. The ceiling's target is the lowest that the planned frames and the scene's last second, without lone blips, could afford. The knee's depends only on their brightest pixel. While previews wait, the knee puts off a rise that the ceiling couldn't keep up with.
+- **Lone blips.** A frame that the mapper takes for part of one, or for its follower, keeps the knee from before the blip. It gets the ceiling from before too, or what it can afford or the cap if that's less, though it may have to ease down to a new cap.
+- **Recovery and planning.** Otherwise each setting moves as fast as it may toward its target, and stops there. The ceiling's target is the lowest that the planned frames and the scene's last second, without lone blips, could afford, or the cap if that's less. The knee's depends only on their brightest pixel. While previews wait, the knee puts off a rise that the ceiling couldn't keep up with.
+- **The cap.** In a film that's played from its start under one cap, the ceiling is never above it. A ceiling is only above a later cap while it's easing down as fast as it may. A drop is only forced when the budget needs one. Setting or lifting a cap changes nothing else in the mapper, and previewing, discarding and fitting leave it as it was set.
 - **Cuts.** Unless the caller says, a frame is a cut just when the detector finds it unlike every frame in the last second. The exceptions are a frame in a blip, and one that it takes for part of a fade-out, which isn't a cut while any pixel is above the dark tones. A frame that isn't in or straight after an earlier blip starts one just when the previews show that it does.
 - **Previews.** One is refused just when ten seconds are waiting, and then changes nothing. For every knee, it gives the same ceiling as its frame would.
 - **The SIMD survey** gives exactly what the plain one does, and skipping blocks changes no setting.
 
 **Proved, if the floats are exact.** The second SIMD pass works out each pixel in floats, and the prover can't follow a rounding that's exact. So these claims have one condition: that the arithmetic in a single lane gives the plain answer for each of the frame's pixels (`is_exact` in core/mapping.stet). The loops, the blocks that are skipped and the sums around it are proved.
 - Each pixel comes out as `curve.map` gives it, so the frame is within the budget.
-- No channel comes out above the peak.
+- No channel comes out above the peak, or above the ceiling. So a film that's played under one cap has no pixel above it.
 - A gray stays gray, and a brighter one never comes out darker.
 - Dark tones are unchanged. Those go up to a quarter of the brightest white that the panel can show on the whole screen.
 - Each channel keeps its ratio to the strongest, to within a thousandth of a nit.
@@ -118,8 +160,8 @@ The claims are on `Mapper.fit` and `Mapper.preview` in highlights.stet, and the 
 
 **Only tested:**
 - That the floats are exact. The tests try generated curves with the hardest roundings. In the built program, with AVX-512 and without, test/sweep.sh tries every level that vectors handle on 24 curves, and test/film.sh pins every pixel of a 4K film. test/full_size.sh checks frames up to 8K.
-- Which waiting frames are planned for, where a blip ends, and whether it's lone. A slow model in tests/model.tests has to give the same settings for generated films, with wrong previews and seeks.
-- That a scene that was previewed in full has no forced drop outside a blip.
+- Which waiting frames are planned for, where a blip ends, and whether it's lone. A slow model in tests/model.tests has to give the same settings for generated films, with wrong previews, seeks and changing caps.
+- That a scene that was previewed in full has no forced drop outside a blip, whatever is done with the cap.
 - The shape of the shoulders, and just where the knee's target is. It's proved to be between half of the peak and the peak, and no lower than a picture that fits.
 - That slow settings make a steady picture: on a 1,000-nit television, a patch that stays the same moves by under 60% a second, apart from cuts and forced drops, in a film that isn't previewed. A lamp holds still through a strobe after its first flash, if the flashes are at most a second apart.
 - The detector's guesses: cuts are found, motion isn't taken for one, and a fade-out of half a second or more doesn't make the picture jump. All of the test pictures are made up.
