@@ -257,6 +257,8 @@ fn Pacer.next_ceiling(
 
 // The ceiling from before a lone blip, or as near to it as this frame's budget and the cap allow.
 fn Pacer.held_ceiling(self, before: PanelLight, affordable: PanelLight) -> (PanelLight, Change) {
+  claim (result.1 is :forced) == (affordable < fastest_fall(before, @frames_per_second))
+
   target = min(@resting_ceiling, min(affordable, @highest_ceiling()))
   eased = step_toward(target, before, @frames_per_second)
   if eased < target { return (target, :restored) }
@@ -272,6 +274,9 @@ fn step_toward(
 ) -> PanelLight {
   claim if previous is some(before) { is_slow(before, result, frames_per_second) }
   claim heads_for(target, previous, result, frames_per_second)
+  claim if previous is some(before) and target <= before {
+    result == max(target, fastest_fall(before, frames_per_second))
+  }
 
   from = previous else return target
   step = max(from * percent_per_second / (100 * Int(frames_per_second)), 1)
