@@ -306,7 +306,10 @@ pub fn Mapper.fit(edit self, edit frame: Frame, scene: Scene = :unknown) -> Sett
   }
 
   proof if change is :cut and fits and plan.fits(@panel()) {
+    // Nothing but a cap can then keep the ceiling from the peak.
     choosing.a_frame_that_fits_affords_the_peak(@panel(), chosen, input)
+    prove plan.ceiling(@panel(), chosen.knee) == @panel().peak()
+    prove chosen.ceiling == cap
   }
 
   load = mapping.map_frame(chosen, @panel().costs, survey, edit frame)

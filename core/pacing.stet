@@ -114,13 +114,14 @@ pub fn Pacer.next(edit self, survey: Survey, role: Role, plan: Plan = Plan {}) -
       and result.0.ceiling == fastest_fall(before.ceiling, @frames_per_second))
 
   claim (old self).allows(role, latest, plan, result.0, result.1)
-    or (old self).lets_the_knee_wait(
-      latest,
-      plan,
-      result.0,
-      wanted_knee,
-      choosing.surveyed_ceiling(@panel, wanted_knee, survey),
-    )
+    or (result.1 is :eased | :forced
+      and (old self).lets_the_knee_wait(
+        latest,
+        plan,
+        result.0,
+        wanted_knee,
+        choosing.surveyed_ceiling(@panel, wanted_knee, survey),
+      ))
   claim @remembers(old self, role, latest, result.0, result.1)
 
   wanted = affordable_curve(@panel, @next_knee(survey.brightest, role, plan), survey)
