@@ -133,22 +133,28 @@ Previewing ten seconds ahead and fitting takes 1.7 times as long as fitting that
 `tmp/bench stills` times other sizes and pictures. On four cores, a 4K frame that's all highlights takes 6 ms, where the plain curve alone takes about 160 ms on one. Pixels above 16,777 nits, which no PQ film has, go through the plain code, and a 4K frame full of them takes 45 ms. The F32 code is built on fused multiply-adds, and hasn't been timed on a processor without them.
 
 ## What's proved, and what isn't
-The claims are on `Mapper`'s methods in highlights.stet, and the longer proofs are in core/proofs. They cover every panel, frame rate and sequence of frames, whatever was previewed or done with the cap. *Planned* frames are the waiting ones that the mapper picks out as the rest of the scene. Without previews there are none, and no blips.
+The claims are on `Mapper`'s methods in highlights.stet, and the longer proofs are in core/proofs. They cover every panel, frame rate and sequence of frames, whatever was previewed or done with the cap.
+
+Several rules rest on the mapper's own judgment: which frames look alike, which are a fade-out or a lone blip, and which waiting frames are the rest of the scene, or *planned*. What it does with those judgments is proved. **That they're right is only tested,** and a wrong one can make the picture jump or stay dim. Without previews, there are no planned frames and no blips.
+
+Below, a cap counts as no less than the lowest possible ceiling. That's half of the brightest white that the panel can show on the whole screen, so **a lower cap doesn't hold.** It's 100 nits on the television above, and 500 on one that can fill its screen at 1,000.
 
 **Proved:**
-- **Power.** The chosen curve, as `curve.map` applies it, keeps the frame within the budget. That includes a ceiling that's still easing up. `milliwatts` is the power of what really came out, rounded up.
-- **No needless drop.** At a cut or a forced drop, any higher ceiling with that knee would be above the cap, or draw at least 99% of the budget, less a white of 0.004 nits for rounding. At a cut, it may be a planned frame that would. At a cut, a picture that's within the peak and the budget gets a curve that leaves it alone, if the planned frames are within them too, and there's no cap below the peak.
-- **Slow change.** Except at a cut, which may be a wrong guess, the knee and the ceiling move by at most 25% divided by the caller's frame rate, or a thousandth of a nit if that's more. The exceptions are a drop in the ceiling, which is reported as `:forced`, and a rise in a lone blip or its follower, which is reported as `:restored`.
-- **Lone blips.** A frame that the mapper takes for part of one, or for its follower, keeps the knee from before the blip. It gets the ceiling from before too, or what it can afford or the cap if that's less, though it may have to ease down to a new cap.
-- **Recovery and planning.** Otherwise each setting moves as fast as it may toward its target, and stops there. The ceiling's target is the lowest that the planned frames and the scene's last second, without lone blips, could afford, or the cap if that's less. The knee's depends only on their brightest pixel. While previews wait, the knee puts off a rise that the ceiling couldn't keep up with.
-- **The cap.** In a film that's played from its start under one cap, the ceiling is never above it. A ceiling is only above a later cap while it's easing down as fast as it may. A drop is only forced when the budget needs one. Setting or lifting a cap changes nothing else in the mapper, and previewing, discarding and fitting leave it as it was set.
-- **Cuts.** Unless the caller says, a frame is a cut just when the detector finds it unlike every frame in the last second. The exceptions are a frame in a blip, and one that it takes for part of a fade-out, which isn't a cut while any pixel is above the dark tones. A frame that isn't in or straight after an earlier blip starts one just when the previews show that it does.
-- **Previews.** One is refused just when ten seconds are waiting, and then changes nothing. For every knee, it gives the same ceiling as its frame would.
+- **Power.** The chosen curve, as `curve.map` applies it, keeps the frame within the budget. `milliwatts` is the modeled power of what really came out, rounded up.
+- **No needless drop.** A drop is only forced when the budget needs one. At a cut or a forced drop, any higher ceiling with that knee would be above the cap, or draw at least 99% of the budget, apart from rounding. At a cut, it may be a planned frame that would draw that much.
+- **A picture that fits.** At a cut, the curve leaves a picture alone if it and the planned frames are within the peak and the budget, and there's no cap below the peak.
+- **Slow change.** From one frame to the next, the knee and the ceiling move by at most 25% divided by the frame rate, or a thousandth of a nit if that's more. Both may jump at a `:cut`. The ceiling may also be `:forced` down, or `:restored` in a lone blip or the frame after it.
+- **Lone blips.** A lone blip, and the frame after it, keep the knee from before the blip. They get the ceiling from before too, unless the budget or the cap needs a lower one.
+- **Recovery and planning.** Otherwise the knee and the ceiling each move as fast as they may toward a target, and stop there. The targets come from the planned frames and the scene's last second, without its lone blips. The ceiling's is the highest that all of those frames can afford and the cap allows. The knee's depends only on their brightest pixel, but while previews wait, the knee puts off a rise that the ceiling couldn't keep up with.
+- **The cap.** If it's set before the mapper's first frame, the ceiling is never above it. If it's set later, even between two films, the ceiling may be above it for some seconds, while it eases down as fast as it may. A cut or a forced drop takes it the rest of the way, and it then stays within the cap. Setting or lifting a cap changes nothing else in the mapper, and no other call changes the cap.
+- **Cuts.** A mapper's first frame is a cut. After that, unless the caller says, a frame is a cut just when it looks unlike every frame in the last second. But a frame in a blip isn't one, and nor is a step in a fade-out that leaves any pixel above the dark tones.
+- **Where blips start.** A blip starts just where the previews show one, unless that frame is in an earlier blip or straight after it.
+- **Previews.** A preview is refused just when ten seconds are waiting, and then changes nothing. For every knee, it gives the same ceiling as its frame would.
 - **The SIMD survey** gives exactly what the plain one does, and skipping blocks changes no setting.
 
 **Proved, if the floats are exact.** The second SIMD pass works out each pixel in floats, and the prover can't follow a rounding that's exact. So these claims have one condition: that the arithmetic in a single lane gives the plain answer for each of the frame's pixels (`is_exact` in core/mapping.stet). The loops, the blocks that are skipped and the sums around it are proved.
 - Each pixel comes out as `curve.map` gives it, so the frame is within the budget.
-- No channel comes out above the peak, or above the ceiling. So a film that's played under one cap has no pixel above it.
+- No channel comes out above the peak, or above the ceiling. So no pixel is above a cap that was set before the mapper's first frame.
 - A gray stays gray, and a brighter one never comes out darker.
 - Dark tones are unchanged. Those go up to a quarter of the brightest white that the panel can show on the whole screen.
 - Each channel keeps its ratio to the strongest, to within a thousandth of a nit.
@@ -162,6 +168,7 @@ The claims are on `Mapper`'s methods in highlights.stet, and the longer proofs a
 - That the floats are exact. The tests try generated curves with the hardest roundings. In the built program, with AVX-512 and without, test/sweep.sh tries every level that vectors handle on 24 curves, and test/film.sh pins every pixel of a 4K film. test/full_size.sh checks frames up to 8K.
 - Which waiting frames are planned for, where a blip ends, and whether it's lone. A slow model in tests/model.tests has to give the same settings for generated films, with wrong previews, seeks and changing caps.
 - That a scene that was previewed in full has no forced drop outside a blip, whatever is done with the cap.
-- The shape of the shoulders, and just where the knee's target is. It's proved to be between half of the peak and the peak, and no lower than a picture that fits.
-- That slow settings make a steady picture: on a 1,000-nit television, a patch that stays the same moves by under 60% a second, apart from cuts and forced drops, in a film that isn't previewed. A lamp holds still through a strobe after its first flash, if the flashes are at most a second apart.
+- That `preview` doesn't panic.
+- The shape of the shoulders, and just where the knee's target is. That target is proved to be between half of the peak and the peak, and no lower than a picture that fits.
+- That slow settings make a steady picture, on a 1,000-nit television with no previews or cap. A patch that stays the same moves by under 60% a second, apart from cuts and forced drops. A lamp holds still through a strobe after its first flash, if the flashes are at most a second apart.
 - The detector's guesses: cuts are found, motion isn't taken for one, and a fade-out of half a second or more doesn't make the picture jump. All of the test pictures are made up.
