@@ -37,3 +37,44 @@ All of this ran from a separate package.
 - The cost of planning. The worst that I found was 4 ms a frame on one core, or 1.1 ms on four, for 1,200 previews over the budget while the knee eases down.
 
 Not tried: real film, frames of full size, or a processor without fused multiply-adds.
+
+## 2027-01-08, at 3bc7c69
+This one looks where the review above didn't: uneven flashes, other fades, full-size frames and other builds. I found two more bugs. Both are jumps in the picture, and neither breaks the budget or the peak. The code hasn't changed, so the two above are still open. The cases are written in the same way.
+
+### Bugs
+1. **Without previews, a lamp pumps all through a strobe whose flashes aren't equally bright.**
+   - Input: 30 frames of wall 5, and then six rounds of one frame of wall 800, 15 of wall 5, one of wall 150, and 15 of wall 5. Nothing is previewed.
+   - Right answer: the lamp stays near 244 from frame 31 on. README.md says that it holds still after the first flash, if the flashes are at most a second apart, and these are two thirds of one. It stays at 244.341 if every flash is wall 800, and goes no higher than 262.25 if the frames are marked same. NOTES.md's rule on guessing cuts allows the jumps, so the two clash.
+   - What it did: all 12 flashes are cuts. The lamp jumps to 937.5 at each weak one and back to 244.341 at each strong one, and stays there until the next. With 350 in place of 150, it jumps between 244.341 and 439.731.
+   - Equal flashes with an afterglow do it once. In rounds of one frame of wall 800, one of wall 100 and four of wall 5, the lamp flares to 937.5 at frame 32, and is forced back at frame 37.
+2. **A lamp triples in brightness as a quick fade-out starts.**
+   - Input: 30 frames of wall 500, and then the whole picture fades out in half a second, evenly in the PQ signal, at 12 pictures a second. That's two frames each of a lamp and a wall of 1,003 and 173, 248 and 56, 56 and 16, 10 and 4, and 1 and 0, and then black. It's the same with no previews and with all of them.
+   - Right answer: frame 31 is eased, and the lamp dims from 314.164 to 264.914, as it does with the frames marked same. README.md says that a fade-out of half a second or more doesn't make the picture jump. NOTES.md's narrower rule lets this through. Unlike the first review's bug 1, it's at the fade's first step, and needs no light left on.
+   - What it did: frame 31 is a cut, and the lamp goes up from 314.164 to 999, while its input falls to a quarter. The same fade over three quarters of a second takes it to 599.
+   - At 24 pictures a second or more it's rare. Of 2,500 generated fades with a lamp left on, seven jumped. All seven started fast and slowed down, in PQ or on a log scale.
+
+### For the owner to decide
+These follow the rules as they're written, but a viewer could mind them. Previews make 1, 2 and 4 worse.
+1. **Should a burst of flashes count as one lone blip?** It does if the gaps between them are unlike the scene too, as with lightning, or a club whose lights go down for the strobe. Play 30 frames of wall 20, 11 pairs of wall 800 and wall 5, and 48 of wall 20, with two seconds previewed. The lamp is forced to 244 and restored to 937.5 in turn, 22 jumps in 22 frames, even with the frames marked same. Without previews it holds from the second flash, and with gaps of wall 20 it holds from the first. Of all that I saw, this is the most like the pumping that SPEC.md asks to avoid.
+2. **Should a fade through black count as a blip?** It does if the next scene, or a step of its fade-in, looks like one of the fade-out's last steps. There's then no cut, and no fresh curve.
+   - Play 30 frames of wall 800, fade the whole picture evenly to black over 20, and then play six more of black and 200 of wall 40. With two seconds previewed, the night's lamp starts at 244, and takes five and a half seconds to reach 937.5. Without previews it starts at 937.5.
+   - Play 200 frames of wall 20, fade out over a second, and fade in to wall 800 over a second. With ten seconds previewed, the night's lamp is down to 244 before the fade begins. Without previews it stays at 937.5.
+3. **Should a flash that builds up be a blip?** README.md calls a blip a change that's over in under a second, but it also has to start with a step of more than a stop.
+   - Play 100 frames of wall 5, one each of walls 9, 17 and 800, and 200 of wall 5, all previewed. The flash is a cut, and the lamp is dim for six and a half seconds. Without the wall 17, it's dim for one frame.
+   - So the frame rate matters. Take a flash that climbs from wall 5 to 800 and back in a quarter of a second, evenly in stops, with ten seconds previewed. At 24 frames a second it dims the lamp for one frame. At 60 or 120 it dims it for over 14 seconds, eight of them before the flash.
+4. **Should a previewed blip be clipped?** A lone blip keeps the knee from before it, even one that's at the peak. Play 30 frames of wall 20 with a lamp of 1,000, then 12 of wall 60 with lamps of 4,000 and 1,100, and then the first picture again. With previews, both lamps come out at 1,000. Without, they're 937.5 and 773. NOTES.md only warns of clipping for a highlight that wasn't previewed in time.
+
+Two smaller things:
+- README.md's two seconds of previews aren't always enough to see a strobe's second flash, as the review above says they are. With flashes of 16 frames and gaps of 20, the lamp is restored once before it holds.
+- README.md says to reuse a frame by writing into its planes. Assigning planes of a new size, as when a stream changes its resolution, panics at the first one. A new size needs `Frame.new`.
+
+### Tried, with no fault
+All of this ran from a separate package.
+- 2,400 random frames of 0.3 to 8.3 million pixels, on random panels, some capped and some previewed. Of those, 900 were without AVX-512. All 5.2 billion pixels matched `curve.map` and kept the ceiling. The power matched a sum of my own, and kept the budget.
+- 60 smaller frames in a `--dev` build, in JavaScript, and in Wasm without fused multiply-adds. Each gave the native build's answers. Wasm took 55 ns a pixel on its one core, or about 20 times as long as the native build on four.
+- 1,500 previewed films with marks and caps, against a model of my own that found their 4,625 blips. No drop was forced outside a blip, no frame of one was a cut, and nothing was restored but a blip or its follower.
+- Eight tasks that each played a copy of one mapper, with frames of changing size. They gave the same answers as when run one at a time.
+- A caller's own `stet test` with a 4K frame, which the package's claims didn't slow down.
+- 200,000 frames with 1,200 previews waiting, in under 20 MB. At its highest, memory grew by about 4 KB for each preview, or 18 KB for one over the budget, where README.md says 2 and 11.
+
+Not tried: real film, an Arm processor, or native code on an x86 without fused multiply-adds.
