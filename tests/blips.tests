@@ -18,6 +18,15 @@ test "each frame of a flash is restored as far as it can afford" {
   expect shown[32].settings.curve.ceiling == 1000 * nit
 }
 
+test "a lamp drops once and comes back once in a burst of lightning" {
+  burst = List.filled_by(22, i => (1, if i % 2 == 0 { 800 } else { 5 }))
+  shown = play(walls([(30, 20)] + burst + [(48, 20)], each(Scene.unknown, Scene.same)), 48)
+  expect jumps(shown) == [(1, :cut), (31, :forced), (53, :restored)]
+  for i, each in shown {
+    expect each.lamp() == if 30 <= i < 52 { 244_341 } else { 937_500 }
+  }
+}
+
 test "the longest blip is a frame short of a second" {
   shown = play(walls([(30, 5), (23, 800), (30, 5)]))
   expect jumps(shown) == [(1, :cut), (31, :forced), (54, :restored)]
