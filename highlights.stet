@@ -269,6 +269,11 @@ pub fn Mapper.fit(edit self, edit frame: Frame, scene: Scene = :unknown) -> Sett
     @role().is_held() and result.curve.ceiling <= (old self).pacer.resting_ceiling
   }
 
+  // However a blip's light comes and goes, the ceiling never jumps up within it.
+  claim if @is_in_blip() and (old self).last_curve() is some(before) {
+    result.curve.ceiling <= pacing.fastest_rise(before.ceiling, @pacer.frames_per_second)
+  }
+
   // The curve keeps up with the scene's last second and its waiting frames, and so recovers from
   // anything before them. But it's held through a lone blip, as far as the budget and the cap let
   // it.

@@ -389,6 +389,11 @@ pub spec fn fastest_fall(before: Int, frames_per_second: FramesPerSecond) -> Int
   before - max(before / (4 * frames_per_second), 1)
 }
 
+// The highest that a ceiling can ease to in one frame.
+pub spec fn fastest_rise(before: Int, frames_per_second: FramesPerSecond) -> Int {
+  before + max(before / (4 * frames_per_second), 1)
+}
+
 // The curve goes as fast as it may toward the best one that suits the cap, the planned frames and
 // all of these, the last of which is being shown. A forced ceiling lands on the one that this frame
 // can afford, or on the cap if that's lower.
