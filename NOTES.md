@@ -14,6 +14,7 @@ Rules 1 to 5 hold whatever was previewed, rightly or wrongly.
 7. The SIMD code gives exactly what the plain fixed-point code gives.
 8. If a whole scene and the second after it are truly previewed before its first frame is fitted, it has no forced drop, except in a blip.
 9. A film that's played from start to end under one cap has no pixel above it, whatever was previewed. A cap below the lowest possible ceiling counts as that ceiling.
+10. The ceiling never jumps up within a blip.
 
 ## Other rules
 - Power is proportional to each channel's light, at the caller's costs. That leaves out a white subpixel, backlight zones, heat, and whatever the set draws on a black screen.
@@ -41,7 +42,9 @@ Rules 1 to 5 hold whatever was previewed, rightly or wrongly.
 - Discarding the previews ends a blip that's under way, with no restore.
 - Planning ignores a waiting blip, and a waiting run that may yet prove to be one.
 - A blip is lone unless less than a second separates it from another known blip in its scene.
-- Each frame of a lone blip, and its follower, gets the curve from before the blip, with the ceiling lowered only as far as that frame's budget and any cap need. A rise that's faster than easing is reported as restored.
+- A lone blip and its follower keep the knee from before the blip.
+- In a lone blip, the ceiling heads for the lowest of the ceiling from before it, the cap, and what all of its frames so far can afford. The budget can force it down, but it rises no faster than easing.
+- The follower gets the ceiling from before the blip, lowered only as far as its own budget and any cap need. A rise that's faster than easing is reported as restored.
 - A lone blip doesn't count in the last second's demands, though its time passes as usual.
 - Other blips are a strobe, and their frames are fitted like ordinary ones.
 

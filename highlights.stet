@@ -266,7 +266,7 @@ pub fn Mapper.fit(edit self, edit frame: Frame, scene: Scene = :unknown) -> Sett
   }
 
   claim if result.change is :restored {
-    @role().is_held() and result.curve.ceiling <= (old self).pacer.resting_ceiling
+    @role() is :after_lone_blip and result.curve.ceiling <= (old self).pacer.resting_ceiling
   }
 
   // However a blip's light comes and goes, the ceiling never jumps up within it.

@@ -22,7 +22,7 @@ pub type Change =
   | eased
   // Its ceiling had to drop faster than that, to keep within the budget.
   | forced
-  // Its ceiling rose faster than that, toward the one from before a lone blip.
+  // Its ceiling rose faster than that, toward the one from before a lone blip that just ended.
   | restored
 
 // A frame's part in the film. A strobe's frames are ordinary. A pacer's first frame is a cut,
@@ -43,6 +43,8 @@ pub type Pacer {
   pub readonly previous: Curve? = none,
   // The ceiling of the latest frame that wasn't in a lone blip.
   pub readonly resting_ceiling: PanelLight = 0,
+  // As much of that ceiling as every frame since then could afford.
+  pub readonly blip_ceiling: PanelLight = 0,
   // The scene's last second. The curve heads for what would suit all of those frames, so that it
   // holds still through a flicker or a strobe.
   pub readonly recent: Deque<Demand> = Deque(),
@@ -133,7 +135,7 @@ pub fn Pacer.next(edit self, survey: Survey, role: Role, plan: Plan = Plan {}) -
   }
 
   (ceiling, change) = if role.is_held() and @previous is some(before) {
-    @held_ceiling(before.ceiling, affordable.ceiling)
+    @held_ceiling(role, before.ceiling, affordable.ceiling)
   } else {
     needed = min(affordable.ceiling, min(wanted.ceiling, planned))
     @next_ceiling(affordable.ceiling, needed, role is :cut)
@@ -144,10 +146,13 @@ pub fn Pacer.next(edit self, survey: Survey, role: Role, plan: Plan = Plan {}) -
   @previous = curve
   if change is :cut { @recent.clear() }
   if role is :in_lone_blip and change is not :cut {
+    @blip_ceiling = min(@blip_ceiling, affordable.ceiling)
+
     // It asks for nothing, but takes its turn, so that no other frame counts for over a second.
     @recent.push_back(Demand { brightest: 0, affordable_ceiling: @panel.peak() })
   } else {
     @resting_ceiling = ceiling
+    @blip_ceiling = ceiling
     @recent.push_back(Demand {
       brightest: survey.brightest,
       affordable_ceiling: affordable.ceiling,
@@ -256,13 +261,20 @@ fn Pacer.next_ceiling(
   if eased > affordable { (min(affordable, highest), :forced) } else { (eased, :eased) }
 }
 
-// The ceiling from before a lone blip, or as near to it as this frame's budget and the cap allow.
-fn Pacer.held_ceiling(self, before: PanelLight, affordable: PanelLight) -> (PanelLight, Change) {
+// Heads for the ceiling from before a lone blip, as far as the budget and the cap allow. A drop for
+// the budget lasts until the follower, so that a burst of flashes doesn't pump.
+fn Pacer.held_ceiling(
+  self,
+  role: Role,
+  before: PanelLight,
+  affordable: PanelLight,
+) -> (PanelLight, Change) {
   claim (result.1 is :forced) == (affordable < fastest_fall(before, @frames_per_second))
 
-  target = min(@resting_ceiling, min(affordable, @highest_ceiling()))
+  held = if role is :in_lone_blip { @blip_ceiling } else { @resting_ceiling }
+  target = min(held, min(affordable, @highest_ceiling()))
   eased = step_toward(target, before, @frames_per_second)
-  if eased < target { return (target, :restored) }
+  if role is :after_lone_blip and eased < target { return (target, :restored) }
 
   if eased > affordable { (target, :forced) } else { (eased, :eased) }
 }
@@ -295,17 +307,20 @@ pub spec fn Pacer.allows(
 ) -> Bool {
   earlier = if change is :cut { [] } else { @recent.items() }
   if role.is_held() and change is not :cut {
-    target = min(@resting_ceiling, min(latest.affordable_ceiling, @highest_ceiling()))
+    held = if role is :in_lone_blip { @blip_ceiling } else { @resting_ceiling }
+    target = min(held, min(latest.affordable_ceiling, @highest_ceiling()))
     before = @previous else return false
+    eased_up = fastest_rise(before.ceiling, @frames_per_second)
+    reached = if role is :in_lone_blip { min(target, eased_up) } else { target }
 
     // Only a new cap can put the target further down than an eased frame may go.
     curve.knee == before.knee
       and curve.ceiling <= latest.affordable_ceiling
       and curve.ceiling
         == if change is :eased {
-          max(target, fastest_fall(before.ceiling, @frames_per_second))
+          max(reached, fastest_fall(before.ceiling, @frames_per_second))
         } else {
-          target
+          reached
         }
   } else {
     change is not :restored
@@ -362,6 +377,8 @@ pub spec fn Pacer.remembers(
   counted = if counts { latest } else { Demand { brightest: 0, affordable_ceiling: @panel.peak() } }
   @recent.items() == (earlier + [counted]).last_items(@frames_per_second)
     and @resting_ceiling == if counts { curve.ceiling } else { before.resting_ceiling }
+    and @blip_ceiling
+      == if counts { curve.ceiling } else { min(before.blip_ceiling, latest.affordable_ceiling) }
 }
 
 // Neither setting moves quickly, apart from a drop in the ceiling that's reported as `:forced`, or

@@ -11,10 +11,10 @@ test "the curve is restored straight after a flash" {
   }
 }
 
-test "each frame of a flash is restored as far as it can afford" {
+test "a flash that dies away isn't restored until it's over" {
   shown = play(walls([(30, 5), (1, 800), (1, 350), (30, 5)]))
-  expect jumps(shown) == [(1, :cut), (31, :forced), (32, :restored), (33, :restored)]
-  expect shown[31].settings.curve.ceiling == 465_484
+  expect jumps(shown) == [(1, :cut), (31, :forced), (33, :restored)]
+  expect shown[30..32].all(each => each.settings.curve.ceiling == 255_669)
   expect shown[32].settings.curve.ceiling == 1000 * nit
 }
 

@@ -132,13 +132,7 @@ fn Model.fit(edit self, picture: Frozen<Picture>, scene: Scene) -> (Curve, Chang
   @judge(now)
 
   lone = @blips.filter(blip => blip.is_lone and now <= blip.end).first().map(blip => copy blip)
-  (knee, ceiling) = if lone is some(blip) {
-    before = @fitted[blip.start - 1].curve
-    (before.knee, before.ceiling)
-  } else {
-    @aim(now)
-  }
-
+  (knee, ceiling) = if lone is some(blip) { @hold(blip, now) } else { @aim(now) }
   affordable = @affordable(now, knee)
   curve = Curve {
     dark_limit: dark_limit(television),
@@ -181,6 +175,16 @@ fn Model.aim(self, now: Int) -> (Int, Int) {
   demands = past.map(i => @fitted[i].affordable) + coming.map(i => @affordable(i, knee))
   ceiling = demands.min() else panic("this frame is among them")
   (knee, if before is some(curve) { @ease(curve.ceiling, ceiling) } else { ceiling })
+}
+
+// The same, for a frame of a lone blip or its follower.
+fn Model.hold(self, blip: Span, now: Int) -> (Int, Int) {
+  before = @fitted[blip.start - 1].curve
+  if now == blip.end { return (before.knee, before.ceiling) }
+
+  var ceiling = min(before.ceiling, @ease(@fitted[now - 1].curve.ceiling, television.peak()))
+  for earlier in @fitted[blip.start..] { ceiling = min(ceiling, earlier.affordable) }
+  (before.knee, ceiling)
 }
 
 fn any_mark(edit rng: random.Rng) -> Scene {
