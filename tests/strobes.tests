@@ -1,5 +1,8 @@
 // For a second after a return, no cut is guessed for what may be one more flash.
 
+import highlights { FramesPerSecond }
+import random
+
 import ./player { jumps, play, walls }
 
 test "a lamp stays down through an uneven strobe that wasn't previewed" {
@@ -13,4 +16,34 @@ test "a lamp stays down through an uneven strobe that wasn't previewed" {
   }
 
   expect shown[30..].all(each => 244_341 <= each.lamp() <= 262_250)
+}
+
+test "without previews, no strobe has a cut after its first return, however uneven its flashes" (
+  seed: Int,
+) {
+  var rng = random.new(seed)
+  rate = 2 + rng.below(23)
+  room = 5 << rng.below(6)
+
+  // A flash is any run of frames that are much brighter or darker than the room, so it may have an
+  // afterglow. The room returns at least once a second.
+  var runs: List<(Int, Int)> = [(rate, room)], returns = List<Int>()
+  for _ in 0..5 {
+    period = [rate, 2 + rng.below(rate - 1)][rng.below(2)]
+    length = 1 + rng.below(period - 1)
+    runs.push((period - length, room))
+    for _ in 0..length {
+      runs.push((1, if rng.below(5) == 0 { 0 } else { (3 * room) << rng.below(7) }))
+    }
+
+    returns.push(runs.sum(((count, _)) => count))
+  }
+
+  shown = play(walls(runs + [(1, room)]), 0, rate: FramesPerSecond(rate))
+  for i in returns[0]..shown.size {
+    expect shown[i].settings.change is :eased | :forced
+
+    was = Int(shown[i - 1].lamp())
+    expect shown[i].lamp() - was <= was / (4 * rate)
+  }
 }
