@@ -15,6 +15,7 @@ Rules 1 to 5 hold whatever was previewed, rightly or wrongly.
 8. If a whole scene and the second after it are truly previewed before its first frame is fitted, it has no forced drop, except in a blip.
 9. A film that's played from start to end under one cap has no pixel above it, whatever was previewed. A cap below the lowest possible ceiling counts as that ceiling.
 10. The ceiling never jumps up within a blip.
+11. Without previews, a strobe that has a return at least once a second has no guessed cut after its first return, however uneven its flashes.
 
 ## Other rules
 - Power is proportional to each channel's light, at the caller's costs. That leaves out a white subpixel, backlight zones, heat, and whatever the set draws on a black screen.
@@ -22,6 +23,7 @@ Rules 1 to 5 hold whatever was previewed, rightly or wrongly.
 - A mapper's first frame always counts as a cut.
 - Two frames are alike if their spreads of light are within a stop of each other.
 - A frame that isn't in a blip is guessed to be a cut if it's unlike every frame in the last second, including a blip's. So a first flash that wasn't previewed counts as a cut, and a return to a scene within a second doesn't.
+- A return is a frame that's unlike the frame before it, but like another in the second before it, whatever their marks. For one second after a return, even across a cut or a seek, no cut is guessed at the start of a run that may yet prove to be a blip. It can't if the previews show it lasting a second, or reaching a frame that's marked new. A frame that's marked new is always a cut.
 - A frame isn't guessed to be a cut if it only carries on a fade-out, by losing no more light than the picture did in the sixth of a second before. So a cut to a darker scene that soon after a flash can be missed. Once nothing is left above the dark tones, a fade's step can count as a cut, which can't be seen and gives the next scene a fresh curve.
 - At a cut, a picture that's within both the peak and the budget comes out unchanged, if its scene's waiting frames are within them too, and there's no cap below the peak.
 - The knee is never below half of the peak, and the ceiling never below twice the limit of the dark tones.

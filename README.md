@@ -31,6 +31,7 @@ Pixel { red: 911262, green: 455631, blue: 0 }
 - **Light** is linear, in thousandths of a nit, and any u32 is accepted. A panel's peak can be 1 to 16,000 nits and each cost 1 to 5,000, which keeps the arithmetic exact.
 - **`fit` changes the frame in place.** To reuse a frame's memory, write the next picture into `frame.red`, `frame.green` and `frame.blue`.
 - **If you know where the cuts are,** call `fit(edit frame, :new)` or `fit(edit frame, :same)`. Otherwise the mapper guesses, and it can take the start of a fade-in, or a flash that wasn't previewed, for a cut.
+- **In a strobe, the mapper stops guessing cuts** for a second after each *return*. That's a frame that's unlike the one before it, but like another in the last second, as when a flash ends. So with under a second previewed, a real cut that soon after a return is missed. The picture can still jump before a strobe's first return, as in a flash's afterglow.
 - **The settings** have the `curve`, the modeled `milliwatts`, the `brightest_input`, and the `change` since the last frame: `:cut`, `:eased`, `:forced` down by the budget, or `:restored` after a flash. `curve.map(pixel)` is the plain fixed-point version of what was done.
 
 To see the settings follow a short film, run `stet build demo/main.stet -o tmp/demo && tmp/demo`.
@@ -147,7 +148,7 @@ Below, a cap counts as no less than the lowest possible ceiling. That's half of 
 - **Lone blips.** A lone blip, and the frame after it, keep the knee from before the blip. In the blip, the ceiling heads for the lowest of the one from before, the cap, and what all of the blip's frames so far can afford. The frame after it gets the ceiling from before, unless its own budget or the cap needs a lower one.
 - **Recovery and planning.** Otherwise the knee and the ceiling each move as fast as they may toward a target, and stop there. The targets come from the planned frames and the scene's last second, without its lone blips. The ceiling's is the highest that all of those frames can afford and the cap allows. The knee's depends only on their brightest pixel, but while previews wait, the knee puts off a rise that the ceiling couldn't keep up with.
 - **The cap.** If it's set before the mapper's first frame, the ceiling is never above it. If it's set later, even between two films, the ceiling may be above it for some seconds, while it eases down as fast as it may. A cut or a forced drop takes it the rest of the way, and it then stays within the cap. Setting or lifting a cap changes nothing else in the mapper, and no other call changes the cap.
-- **Cuts.** A mapper's first frame is a cut. After that, unless the caller says, a frame is a cut just when it looks unlike every frame in the last second. But a frame in a blip isn't one, and nor is a step in a fade-out that leaves any pixel above the dark tones.
+- **Cuts.** A mapper's first frame is a cut. After that, unless the caller says, a frame is a cut just when it looks unlike every frame in the last second. But a frame in a blip isn't one, and nor is a step in a fade-out that leaves any pixel above the dark tones. Nor, for a second after a return, is the start of a run that may yet prove to be a blip.
 - **Where blips start.** A blip starts just where the previews show one, unless that frame is in an earlier blip or straight after it.
 - **Previews.** A preview is refused just when ten seconds are waiting, and then changes nothing. For every knee, it gives the same ceiling as its frame would.
 - **The SIMD survey** gives exactly what the plain one does, and skipping blocks changes no setting.
@@ -170,5 +171,5 @@ Below, a cap counts as no less than the lowest possible ceiling. That's half of 
 - That a scene that was previewed in full has no forced drop outside a blip, whatever is done with the cap.
 - That `preview` doesn't panic.
 - The shape of the shoulders, and just where the knee's target is. That target is proved to be between half of the peak and the peak, and no lower than a picture that fits.
-- That slow settings make a steady picture, on a 1,000-nit television with no previews or cap. A patch that stays the same moves by under 60% a second, apart from cuts and forced drops. A lamp holds still through a strobe after its first flash, if the flashes are at most a second apart.
+- That slow settings make a steady picture, on a 1,000-nit television with no previews or cap. A patch that stays the same moves by under 60% a second, apart from cuts and forced drops. A lamp holds still through a strobe after its first flash, if the flashes are equal and at most a second apart. However uneven they are, it doesn't jump up after the first return, if there's a return at least once a second.
 - The detector's guesses: cuts are found, motion isn't taken for one, and a fade-out of half a second or more doesn't make the picture jump. All of the test pictures are made up.

@@ -68,7 +68,7 @@ pub type Mapper {
 pub fn Mapper.new(panel: Panel, frames_per_second: FramesPerSecond) -> Mapper {
   claim result.panel() == panel and result.frames_per_second() == frames_per_second
   claim result.last_curve() is none and result.last_second() == [] and result.signatures() == []
-  claim result.previews() == [] and result.cap() is none
+  claim result.previews() == [] and result.cap() is none and result.frames_since_return() is none
 
   Mapper {
     pacer: Pacer.new(panel, frames_per_second),
@@ -87,6 +87,9 @@ pub spec fn Mapper.last_second(self) -> [pacing.Demand] { @pacer.recent.items() 
 
 // How the light was spread in the latest frames, whatever their scenes, newest first.
 pub spec fn Mapper.signatures(self) -> [cuts.Signature] { @detector.recent.items() }
+
+// From the latest return to the latest frame that was fitted, if that's no more than a second.
+pub spec fn Mapper.frames_since_return(self) -> Size? { @detector.frames_since_return }
 
 // The previews that are waiting, oldest first.
 internal spec fn Mapper.previews(self) -> [Preview] { @waiting.items() }
@@ -157,7 +160,9 @@ spec fn Mapper.differs_only_in_its_cap(self, other: Mapper) -> Bool {
 
 // Whether the two remember the same of the frames that have been fitted.
 pub spec fn Mapper.has_the_same_past(self, other: Mapper) -> Bool {
-  identical(@pacer.without_cap(), other.pacer.without_cap()) and @signatures() == other.signatures()
+  identical(@pacer.without_cap(), other.pacer.without_cap())
+    and @signatures() == other.signatures()
+    and @frames_since_return() == other.frames_since_return()
 }
 
 // Replaces the frame's light with what the panel should show. It uses up the oldest preview, if one
@@ -231,16 +236,24 @@ pub fn Mapper.fit(edit self, edit frame: Frame, scene: Scene = :unknown) -> Sett
   }
 
   // Unless the caller says, a cut is a frame that's unlike every one in the last second, apart from
-  // a blip's frames, and a step in a fade-out that leaves something above the dark tones.
+  // a blip's frames, what may be a strobe's next flash, and a step in a fade-out that leaves
+  // something above the dark tones.
   claim (result.change is :cut)
     == ((old self).last_curve() is none
       or mark is :new
       or (mark is :unknown
         and not @is_in_blip()
         and cuts.is_unlike_all(old frame, (old self).signatures())
+        and not @may_be_another_flash()
         and not (@could_be_fading_out() and result.brightest_input > result.curve.dark_limit)))
   claim @signatures()
     == ([cuts.signature_of(old frame)] + (old self).signatures()).first_items(@frames_per_second())
+  claim @frames_since_return()
+    == if cuts.is_return(old frame, (old self).signatures()) {
+      0
+    } else {
+      (old @detector).aged_return()
+    }
 
   // Unless it belongs to an earlier blip or follows one, a frame starts a blip just when the
   // previews show that it does.
@@ -293,6 +306,7 @@ pub fn Mapper.fit(edit self, edit frame: Frame, scene: Scene = :unknown) -> Sett
     or (told is :unknown
       and seems_new
       and frames_to_follower(@blip) == 0
+      and not @may_be_another_flash()
       and not @is_fading_with_lights_on(frame))
   if is_cut { @blip = none }
 
@@ -355,6 +369,13 @@ fn Mapper.role(self) -> Role {
 // The waiting frames that the latest frame's curve is meant to suit.
 fn Mapper.plan(self) -> Plan {
   Plan.new(@waiting, @detector, frames_to_follower(@blip), @panel(), @pacer.frames_per_second)
+}
+
+// A flash can't be told from a cut as it starts. Within a second of a return it's taken for a
+// flash, unless the previews show that it isn't.
+fn Mapper.may_be_another_flash(self) -> Bool {
+  @detector.frames_since_return is not none
+    and blips.may_be_starting(@detector.recent, @waiting, @pacer.frames_per_second)
 }
 
 // A jump in the curve would show on whatever stays lit through a fade-out. But once only dark tones

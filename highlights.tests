@@ -183,11 +183,19 @@ test "a lamp doesn't pump with a strobe behind it" {
   }
 }
 
-test "a flash is a cut only if there was none in the last second, at any frame rate" {
+test "a flash is a cut only if the last second had no flash or return, at any frame rate" {
   rate = FramesPerSecond(each(24, 60, 120))
+
+  // The frame after each flash is a return, unless that flash opens the film.
+  flashes: List<(Int, Change)> = if each(false, true) {
+    [(rate + 1, :cut)]
+  } else {
+    [(rate, :eased), (rate + 1, :eased), (rate + 2, :cut)]
+  }
+
   var mapper = Mapper.new(television, rate)
   _ = mapper.show(room(900), :unknown)
-  for (period, change) in [(rate, Change.eased), (rate + 1, Change.cut)] {
+  for (period, change) in flashes {
     for _ in 1..period { _ = mapper.show(room(5), :same) }
     expect mapper.show(room(900), :unknown).1.change == change
   }

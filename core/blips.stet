@@ -83,3 +83,17 @@ pub fn starting_now(
   :blip(follower) = judge_run(recent[1], waiting, 0, frames_per_second) else return none
   follower + 1
 }
+
+// Whether a run that starts with the newest of the recent frames may yet prove to be a blip.
+pub fn may_be_starting(
+  recent: Deque<Signature>,
+  waiting: Deque<Preview>,
+  frames_per_second: u16,
+) -> Bool {
+  claim result
+    == (recent.size >= 2
+      and 1 + waiting.size < frames_per_second
+      and every preview in waiting { carries_on(recent[1], preview) })
+
+  recent.size >= 2 and judge_run(recent[1], waiting, 0, frames_per_second) is :undecided
+}

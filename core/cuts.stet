@@ -17,6 +17,9 @@ pub type CutDetector {
   pub readonly frames_remembered: Size,
   // The newest is first, since it's the likeliest to match.
   pub readonly recent: Deque<Signature> = Deque(),
+  // It's 0 if the newest frame is a return, and none if the latest was over `frames_remembered`
+  // ago.
+  pub readonly frames_since_return: Size? = none,
   // Which pixels are sampled, in a frame of `pixel_count`.
   pixel_count: Size = 0,
   positions: List<Size> = [],
@@ -35,11 +38,21 @@ pub fn CutDetector.observe(edit self, frame: Frame) -> Bool {
   claim @frames_remembered == old @frames_remembered
   claim @recent.items()
     == ([signature_of(frame)] + (old @recent).items()).first_items(@frames_remembered)
+  claim @frames_since_return
+    == if is_return(frame, (old @recent).items()) { 0 } else { (old self).aged_return() }
 
   current = @sample(frame)
-  is_cut = @seems_new(current)
+  is_steady = @recent.first() is some(last) and not are_unlike(last, current)
+  is_cut = not is_steady and @seems_new(current)
+  @frames_since_return = if is_steady or is_cut { @aged_return() } else { 0 }
   @remember(current)
   is_cut
+}
+
+// What `frames_since_return` becomes after a frame that isn't a return.
+pub fn CutDetector.aged_return(self) -> Size? {
+  frames = try @frames_since_return
+  if frames < @frames_remembered { frames + 1 } else { none }
 }
 
 pub fn CutDetector.seems_new(self, current: Signature) -> Bool {
@@ -59,6 +72,7 @@ pub fn CutDetector.sample(edit self, frame: Frame) -> Signature {
   claim result == signature_of(frame)
   claim never panics
   claim @frames_remembered == old @frames_remembered and @recent == old @recent
+  claim @frames_since_return == old @frames_since_return
 
   if frame.pixel_count() != @pixel_count {
     @pixel_count = frame.pixel_count()
@@ -70,6 +84,14 @@ pub fn CutDetector.sample(edit self, frame: Frame) -> Signature {
 
 pub spec fn is_unlike_all(frame: Frame, signatures: [Signature]) -> Bool {
   every earlier in signatures { are_unlike(earlier, signature_of(frame)) }
+}
+
+// A *return*, such as the end of a flash, is unlike the frame before it but like another recent
+// one.
+pub spec fn is_return(frame: Frame, signatures: [Signature]) -> Bool {
+  signatures.first() is some(last)
+    and are_unlike(last, signature_of(frame))
+    and not is_unlike_all(frame, signatures)
 }
 
 pub spec fn signature_of(frame: Frame) -> Signature {

@@ -63,14 +63,27 @@ fn Model.blip_at(self, start: Int) -> Span? {
   none
 }
 
+fn Model.is_like_a_recent_frame(self, number: Int) -> Bool {
+  for earlier in max(number - @rate, 0)..number {
+    if @is_like(earlier, number) { return true }
+  }
+
+  false
+}
+
+fn Model.follows_a_return(self, number: Int) -> Bool {
+  for earlier in max(number - @rate, 1)..number {
+    if not @is_like(earlier - 1, earlier) and @is_like_a_recent_frame(earlier) { return true }
+  }
+
+  false
+}
+
 // For a frame that isn't in a blip.
 fn Model.is_cut(self, number: Int) -> Bool {
   if number == 0 or @film[number].scene is :new { return true }
-  if @film[number].scene is :same { return false }
-
-  for earlier in max(number - @rate, 0)..number {
-    if @is_like(earlier, number) { return false }
-  }
+  if @film[number].scene is :same or @is_like_a_recent_frame(number) { return false }
+  if @follows_a_return(number) and @is_short_run(number, @film.size) { return false }
 
   recent = @film[..number + 1].last_items(@rate).reversed().map(entry => entry.picture.signature)
   not cuts.could_be_fading_out(Deque.of(recent), @rate)

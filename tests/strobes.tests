@@ -1,6 +1,6 @@
 // For a second after a return, no cut is guessed for what may be one more flash.
 
-import highlights { FramesPerSecond }
+import highlights { FramesPerSecond, Scene }
 import random
 
 import ./player { jumps, play, walls }
@@ -46,4 +46,30 @@ test "without previews, no strobe has a cut after its first return, however unev
     was = Int(shown[i - 1].lamp())
     expect shown[i].lamp() - was <= was / (4 * rate)
   }
+}
+
+test "without previews, a real cut is missed for just a second after a return" {
+  later = play(walls([(30, 5), (1, 800), (25, 5), (48, 60)]), 0)
+  expect jumps(later) == [(1, :cut), (31, :cut), (57, :cut)]
+
+  sooner = play(walls([(30, 5), (1, 800), (24, 5), (48, 60)]), 0)
+  expect jumps(sooner) == [(1, :cut), (31, :cut)] and sooner[55].lamp() == 246_821
+}
+
+test "a cut soon after a return is found if the previews show that it's no blip" {
+  var film = walls([(30, 5), (1, 800), (24, 5), (48, 60)])
+  expect jumps(play(film, 24)) == [(1, :cut), (31, :forced), (32, :restored), (56, :cut)]
+  expect jumps(play(film, 23)) == [(1, :cut), (31, :forced), (32, :restored)]
+
+  film[56].scene = :new
+  expect jumps(play(film, 2)) == [(1, :cut), (31, :forced), (32, :restored), (56, :cut), (57, :cut)]
+}
+
+test "a return counts whatever its mark, and a frame that's marked new is still a cut" {
+  var film = walls([(30, 5), (1, 800), (10, 5), (10, 60), (10, 190)])
+  mark = each(Scene.new, Scene.same)
+  film[31].scene = mark
+  film[51].scene = :new
+  cuts = jumps(play(film, 0)).filter(((_, change)) => change is :cut).map(((number, _)) => number)
+  expect cuts == if mark is :new { [1, 31, 32, 52] } else { [1, 31, 52] }
 }
