@@ -211,8 +211,8 @@ test "a lamp doesn't jump when the room around it fades to black" {
 
 // The pictures of a fade-out that takes this many steps. A wall of any light, perhaps with grain
 // and black bars, fades evenly in light or in a video signal. It ends in black or in a dim scene,
-// and lamps may stay lit in front of it.
-fn any_fade_out(edit rng: random.Rng, steps: Size) -> List<List<Pixel>> {
+// and lamps may stay lit in front of it. With a pace above 1, it starts slowly and speeds up.
+fn any_fade_out(edit rng: random.Rng, steps: Size, pace: F64) -> List<List<Pixel>> {
   gamma = [1.0, 2.4][rng.below(2)]
   grain = [0.0, 0.08][rng.below(2)]
   brightest = (250 * nit) << rng.below(5)
@@ -226,7 +226,7 @@ fn any_fade_out(edit rng: random.Rng, steps: Size) -> List<List<Pixel>> {
 
   var pictures = List<List<Pixel>>()
   for step in reverse 0..=steps {
-    share = (F64(step) / F64(steps)).pow(gamma)
+    share = (1.0 - (F64(steps - step) / F64(steps)).pow(pace)).pow(gamma)
     var pixels = copy steady
     for (from, to) in wall {
       light = to + (from - to) * share * (1.0 - grain * rng.float())
@@ -245,8 +245,11 @@ test "a viewer sees the same fade-out, whether or not the caller says that it is
   var rng = random.new(seed)
 
   // A film's pictures are repeated if the screen is faster. The fade takes 0.5 to 2 seconds.
-  (rate, film_rate) = [(24, 12), (24, 24), (25, 25), (60, 24), (60, 60), (120, 24)][rng.below(6)]
-  pictures = any_fade_out(edit rng, film_rate.ceil_div(2) + rng.below(3 * film_rate / 2))
+  films = [(24, 12), (24, 24), (25, 25), (60, 24), (60, 60), (120, 24)]
+  cartoons = [(24, 8), (24, 10), (25, 8), (30, 8), (50, 8), (60, 10)]
+  (rate, film_rate) = each(films, cartoons)[rng.below(6)]
+  steps = film_rate.ceil_div(2) + rng.below(3 * film_rate / 2)
+  pictures = any_fade_out(edit rng, steps, each(1.0, 2.0))
 
   var guessing = Mapper.new(television, FramesPerSecond(rate)), told = copy guessing
   for number in 0..pictures.size * rate / film_rate {
