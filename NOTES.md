@@ -1,7 +1,7 @@
 # Notes
 
 ## Open questions
-- **Should a cap that's lowered in the middle of a scene take hold at once?** The ticket says that a cap is the highest that the ceiling may be, but jumping to it would break rule 6, and calling that a forced drop would break rule 8. So the ceiling eases down, and is above the cap until it gets there. From 1,000 nits to 400, that's 3.7 seconds. A caller that wants it at once can mark the next frame new.
+- **Should a lamp stay dim after the room around it has faded out?** Case 5 of the ticket "Five ways that a lamp still flares" says that the lamp is 244.341 nits in every frame. It is through frame 54, past the fade's last step. But the brightest frames are then a second old, so the ceiling recovers as usual, and the lamp eases up to 385.770 by frame 99, just as it does with the frames marked same. Holding it would take a rule that the ticket doesn't give, and would change answers that it says to keep.
 
 ## Rules that must always hold
 Rules 1 to 5 hold whatever was previewed, rightly or wrongly.
@@ -24,7 +24,7 @@ Rules 1 to 5 hold whatever was previewed, rightly or wrongly.
 - Two frames are alike if their spreads of light are within a stop of each other.
 - A frame that isn't in a blip is guessed to be a cut if it's unlike every frame in the last second, including a blip's. So a first flash that wasn't previewed counts as a cut, and a return to a scene within a second doesn't.
 - A return is a frame that's unlike the frame before it, but like another in the second before it, whatever their marks. For one second after a return, even across a cut or a seek, no cut is guessed at the start of a run that may yet prove to be a blip. It can't if the previews show it lasting a second, or reaching a frame that's marked new. A frame that's marked new is always a cut.
-- A frame isn't guessed to be a cut if it only carries on a fade-out, by losing no more light than the picture did in the sixth of a second before. So a cut to a darker scene that soon after a flash can be missed. Once nothing is left above the dark tones, a fade's step can count as a cut, which can't be seen and gives the next scene a fresh curve.
+- A frame isn't guessed to be a cut if it only carries on a fade-out, by losing no more light than the picture did in the quarter of a second before, rounded up to whole frames. So a cut to a darker scene that soon after a flash can be missed. At one or two frames a second, no frame counts as a fade's. Once nothing is left above the dark tones, a fade's step can count as a cut, which can't be seen and gives the next scene a fresh curve.
 - At a cut, a picture that's within both the peak and the budget comes out unchanged, if its scene's waiting frames are within them too, and there's no cap below the peak.
 - The knee is never below half of the peak, and the ceiling never below twice the limit of the dark tones.
 - If a scene's brightest pixel is right at the peak, a brighter highlight that wasn't previewed in time is clipped, with its hue kept, until the knee eases down.

@@ -32,6 +32,7 @@ Pixel { red: 911262, green: 455631, blue: 0 }
 - **`fit` changes the frame in place.** To reuse a frame's memory, write the next picture into `frame.red`, `frame.green` and `frame.blue`.
 - **If you know where the cuts are,** call `fit(edit frame, :new)` or `fit(edit frame, :same)`. Otherwise the mapper guesses, and it can take the start of a fade-in, or a flash that wasn't previewed, for a cut.
 - **In a strobe, the mapper stops guessing cuts** for a second after each *return*. That's a frame that's unlike the one before it, but like another in the last second, as when a flash ends. So with under a second previewed, a real cut that soon after a return is missed. The picture can still jump before a strobe's first return, as in a flash's afterglow.
+- **A fade of under eight pictures a second can still jump,** since one of its steps can be taken for a cut.
 - **The settings** have the `curve`, the modeled `milliwatts`, the `brightest_input`, and the `change` since the last frame: `:cut`, `:eased`, `:forced` down by the budget, or `:restored` after a flash. `curve.map(pixel)` is the plain fixed-point version of what was done.
 
 To see the settings follow a short film, run `stet build demo/main.stet -o tmp/demo && tmp/demo`.

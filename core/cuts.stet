@@ -100,14 +100,14 @@ pub spec fn signature_of(frame: Frame) -> Signature {
 
 // Near the bottom of a fade, even a small step is more than a stop. So this asks whether the newest
 // frame is like the one before it, once each rank is allowed to lose as much light again as it did
-// in the sixth of a second before. That's two steps, even in a cartoon that repeats its pictures.
+// in the quarter of a second before. That's two steps, even at eight pictures a second.
 pub fn could_be_fading_out(recent: Deque<Signature>, frames_per_second: Size) -> Bool {
   claim never panics
 
   if recent.size < 2 { return false }
 
   (current, last) = (recent[0], recent[1])
-  earlier = recent[min(1 + frames_per_second.ceil_div(6), recent.size - 1)]
+  earlier = recent[min(1 + frames_per_second.ceil_div(4), recent.size - 1)]
   var faded = copy last
   for rank in 0..sample_count {
     lost = light_of(earlier[rank]) - light_of(last[rank])
