@@ -32,7 +32,7 @@ Pixel { red: 911262, green: 455631, blue: 0 }
 - **`fit` changes the frame in place.** To reuse a frame's memory, write the next picture into `frame.red`, `frame.green` and `frame.blue`.
 - **If you know where the cuts are,** call `fit(edit frame, :new)` or `fit(edit frame, :same)`. Otherwise the mapper guesses, and it can take the start of a fade-in, or a flash that wasn't previewed, for a cut.
 - **In a strobe, the mapper stops guessing cuts** for a second after each *return*. That's a frame that's unlike the one before it, but like another in the last second, as when a flash ends. So with under a second previewed, a real cut that soon after a return is missed. The picture can still jump before a strobe's first return, as in a flash's afterglow.
-- **A fade of under eight pictures a second can still jump,** since one of its steps can be taken for a cut.
+- **Some fades can still jump.** One of under eight pictures a second can be taken for a cut, and so can one that starts with a step of over a stop, even with previews. Marking its frames `:same` prevents that.
 - **The settings** have the `curve`, the modeled `milliwatts`, the `brightest_input`, and the `change` since the last frame: `:cut`, `:eased`, `:forced` down by the budget, or `:restored` after a flash. `curve.map(pixel)` is the plain fixed-point version of what was done.
 
 To see the settings follow a short film, run `stet build demo/main.stet -o tmp/demo && tmp/demo`.
@@ -173,4 +173,4 @@ Below, a cap counts as no less than the lowest possible ceiling. That's half of 
 - That `preview` doesn't panic.
 - The shape of the shoulders, and just where the knee's target is. That target is proved to be between half of the peak and the peak, and no lower than a picture that fits.
 - That slow settings make a steady picture, on a 1,000-nit television with no previews or cap. A patch that stays the same moves by under 60% a second, apart from cuts and forced drops. A lamp holds still through a strobe after its first flash, if the flashes are equal and at most a second apart. However uneven they are, it doesn't jump up after the first return, if there's a return at least once a second.
-- The detector's guesses: cuts are found, motion isn't taken for one, and a fade-out of half a second or more doesn't make the picture jump. All of the test pictures are made up.
+- The detector's guesses: cuts are found, motion isn't taken for one, and a fade-out of half a second or more doesn't make the picture jump, if it has at least eight pictures a second and its first step is within a stop. The fades that are tried are even or speed up steadily, in light or in a video signal. All of the test pictures are made up.

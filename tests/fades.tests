@@ -1,6 +1,6 @@
-import highlights { FramesPerSecond }
+import highlights { FramesPerSecond, Scene, nit }
 
-import ./player { jumps, play, walls }
+import ./player { Marked, jumps, play, wall, walls }
 
 test "a lamp doesn't flare in a fade-out whose pictures are each held for three frames" {
   steps = [700, 600, 500, 400, 300, 200, 102].map(nits => (3, nits))
@@ -19,4 +19,27 @@ test "a step carries on a fade for a quarter of a second, rounded up to whole fr
   held = each(quarter, quarter + 1)
   shown = play(walls([(rate, 800), (held, 500), (1, 200)]), 0, rate: FramesPerSecond(rate))
   expect shown[rate + held].settings.change == if held == quarter { :eased } else { :cut }
+}
+
+// It takes half a second, evenly in the PQ signal, so its first step is over a stop.
+fn quick_fade_out(scene: Scene) -> List<Marked> {
+  var film = walls([(30, 500)], scene)
+  for (lamp_nits, nits) in [(1003, 173), (248, 56), (56, 16), (10, 4), (1, 0)] {
+    film.grow_by(2, Marked { frame: wall(nits, lamp_nits), scene })
+  }
+
+  film + List.filled(10, Marked { frame: wall(0, 0), scene })
+}
+
+test "a fade that starts with a step of over a stop is taken for a cut, even with previews" {
+  shown = play(quick_fade_out(:unknown), each(0, 240))
+  expect jumps(shown) == [(1, :cut), (31, :cut), (37, :cut), (39, :cut)]
+  expect shown[30].lamp() == 999 * nit
+}
+
+test "a lamp only dims in a quick fade-out that's marked the same scene" {
+  shown = play(quick_fade_out(:same), each(0, 240))
+  expect jumps(shown) == [(1, :cut)]
+  expect shown[29].lamp() == 314_164 and shown[30].lamp() == 264_914
+  expect shown.map(each => each.lamp()).reversed().is_sorted()
 }
