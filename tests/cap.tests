@@ -150,3 +150,20 @@ test "a restore passes neither a cap that's set in its flash, nor one that's lif
   expect jumps(shown) == [(1, :cut), (31, :forced), (33, :restored)]
   expect ceilings(shown)[32] == 400 * nit
 }
+
+test "the ceiling eases back up when a cap is lifted in a dark blip" {
+  caps = [CapChange { frame: 31, nits: 400 }, CapChange { frame: 53, nits: none }]
+  shown = play(walls([(30, 100), (23, 0), (30, 100)]), caps: caps)
+  expect jumps(shown) == [(1, :cut)]
+
+  levels = ceilings(shown)
+  expect levels[51..54] == [794_250, 802_523, 810_882]
+  expect levels[73] < 1000 * nit and levels[74..].all(level => level == 1000 * nit)
+}
+
+test "a restore stops at a cap that came and went in its flash" {
+  caps = [CapChange { frame: 32, nits: 400 }, CapChange { frame: 33, nits: none }]
+  shown = play(walls([(30, 5), (3, 800), (30, 5)]), caps: caps)
+  expect jumps(shown) == [(1, :cut), (31, :forced), (34, :restored)]
+  expect ceilings(shown)[30..35] == [255_669, 255_669, 255_669, 400 * nit, 404_166]
+}
