@@ -1,4 +1,5 @@
-import highlights { CapNits, Change, Mapper, Scene, nit }
+import highlights { CapNits, Change, FramesPerSecond, Mapper, Scene, nit }
+import random
 
 import ./player { CapChange, Marked, Shown, jumps, play, television, wall, walls }
 
@@ -166,4 +167,30 @@ test "a restore stops at a cap that came and went in its flash" {
   shown = play(walls([(30, 5), (3, 800), (30, 5)]), caps: caps)
   expect jumps(shown) == [(1, :cut), (31, :forced), (34, :restored)]
   expect ceilings(shown)[30..35] == [255_669, 255_669, 255_669, 400 * nit, 404_166]
+}
+
+test "however caps come and go, the ceiling never jumps above one that its blip was fitted under" (
+  seed: Int,
+) {
+  var rng = random.new(seed)
+  rate = 2 + rng.below(11)
+  blip = List.filled_by(1 + rng.below(rate - 1), _ => (1, [0, 20, 350, 800][rng.below(4)]))
+  film = walls([(3, 100)] + blip + [(3, 100)])
+  var cap: CapNits? = none, caps = List<CapChange>()
+  for frame in 1..=film.size {
+    if rng.below(3) == 0 {
+      cap = if rng.below(2) == 0 { none } else { CapNits(1 + rng.below(1100)) }
+    }
+
+    caps.push(CapChange { frame, nits: cap })
+  }
+
+  levels = ceilings(play(film, film.size, rate: FramesPerSecond(rate), caps: caps))
+  follower = 3 + blip.size
+  for i in 1..film.size {
+    if levels[i] - levels[i - 1] > levels[i - 1] / (4 * rate) {
+      expect i == follower
+      expect caps[3..=follower].filter_map(each => each.nits).all(nits => levels[i] <= nits * nit)
+    }
+  }
 }
