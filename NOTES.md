@@ -16,6 +16,7 @@ Rules 1 to 5 hold whatever was previewed, rightly or wrongly.
 9. A film that's played from start to end under one cap has no pixel above it, whatever was previewed. A cap below the lowest possible ceiling counts as that ceiling.
 10. The ceiling never jumps up within a blip.
 11. Without previews, a strobe that has a return at least once a second has no guessed cut after its first return, however uneven its flashes.
+12. A restore never goes above a cap that any of its blip was fitted under.
 
 ## Other rules
 - Power is proportional to each channel's light, at the caller's costs. That leaves out a white subpixel, backlight zones, heat, and whatever the set draws on a black screen.
@@ -47,6 +48,7 @@ Rules 1 to 5 hold whatever was previewed, rightly or wrongly.
 - A lone blip and its follower keep the knee from before the blip.
 - In a lone blip, the ceiling heads for the lowest of the ceiling from before it, the cap, and what all of its frames so far can afford. The budget can force it down, but it rises no faster than easing.
 - The follower gets the ceiling from before the blip, lowered only as far as its own budget and any cap need. A rise that's faster than easing is reported as restored.
+- A restore stops at the lowest cap under which any frame of its blip, or the follower, was fitted. If easing would take the follower higher than that, it's eased. From there the ceiling recovers at its usual speed.
 - A lone blip doesn't count in the last second's demands, though its time passes as usual.
 - Other blips are a strobe, and their frames are fitted like ordinary ones.
 

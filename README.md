@@ -107,7 +107,7 @@ the lamp is 937 nits
 
 - **A cap is 1 to 16,000 nits.** Check a number from outside with `CapNits.of(nits)`, which is none if it's out of range. A cap at or above the panel's peak has no effect. One below the lowest possible ceiling, which is 100 nits here, counts as that ceiling. `cap()` gives it as it was set.
 - **It dims the picture as saving power does,** so everything above the dark tones is dimmer, even in a picture that the panel could show as it is.
-- **In the middle of a scene, the ceiling eases** down to a new cap, and back up when that's lifted, so that the picture doesn't pump. Between 1,000 nits and 400, that takes 3.7 seconds, and **until it's down, pixels can be above the cap.** A cut or a forced drop takes it the rest of the way down. To have a cap at once, as when the next film starts on the same mapper, fit the next frame with `:new`.
+- **In the middle of a scene, the ceiling eases** down to a new cap, and back up when that's lifted, so that the picture doesn't pump. Between 1,000 nits and 400, that takes 3.7 seconds, and **until it's down, pixels can be above the cap.** A cut or a forced drop takes it the rest of the way down. A restore stops at any cap that its blip was fitted under, even one that's since been lifted. To have a cap at once, as when the next film starts on the same mapper, fit the next frame with `:new`.
 
 ## How it works
 1. A SIMD pass estimates each pixel's power, and marks the blocks of 64 pixels that a curve might change. It totals those by brightness, and only adds up the rest (core/survey.stet). While a scene is within the budget, only its highlights are marked.
@@ -146,7 +146,7 @@ Below, a cap counts as no less than the lowest possible ceiling. That's half of 
 - **No needless drop.** A drop is only forced when the budget needs one. At a cut or a forced drop, any higher ceiling with that knee would be above the cap, or draw at least 99% of the budget, apart from rounding. At a cut, it may be a planned frame that would draw that much.
 - **A picture that fits.** At a cut, the curve leaves a picture alone if it and the planned frames are within the peak and the budget, and there's no cap below the peak.
 - **Slow change.** From one frame to the next, the knee and the ceiling move by at most 25% divided by the frame rate, or a thousandth of a nit if that's more. Both may jump at a `:cut`. The ceiling may also be `:forced` down, or `:restored` in the frame after a lone blip. It never jumps up within a blip.
-- **Lone blips.** A lone blip, and the frame after it, keep the knee from before the blip. In the blip, the ceiling heads for the lowest of the one from before, the cap, and what all of the blip's frames so far can afford. The frame after it gets the ceiling from before, unless its own budget or the cap needs a lower one.
+- **Lone blips.** A lone blip, and the frame after it, keep the knee from before the blip. In the blip, the ceiling heads for the lowest of the one from before, the cap, and what all of the blip's frames so far can afford. The frame after it gets the ceiling from before, unless its own budget or the cap needs a lower one. But it can only ease above a cap that any of the blip was fitted under.
 - **Recovery and planning.** Otherwise the knee and the ceiling each move as fast as they may toward a target, and stop there. The targets come from the planned frames and the scene's last second, without its lone blips. The ceiling's is the highest that all of those frames can afford and the cap allows. The knee's depends only on their brightest pixel, but while previews wait, the knee puts off a rise that the ceiling couldn't keep up with.
 - **The cap.** If it's set before the mapper's first frame, the ceiling is never above it. If it's set later, even between two films, the ceiling may be above it for some seconds, while it eases down as fast as it may. A cut or a forced drop takes it the rest of the way, and it then stays within the cap. Setting or lifting a cap changes nothing else in the mapper, and no other call changes the cap.
 - **Cuts.** A mapper's first frame is a cut. After that, unless the caller says, a frame is a cut just when it looks unlike every frame in the last second. But a frame in a blip isn't one, and nor is a step in a fade-out that leaves any pixel above the dark tones. Nor, for a second after a return, is the start of a run that may yet prove to be a blip.

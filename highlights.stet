@@ -282,6 +282,13 @@ pub fn Mapper.fit(edit self, edit frame: Frame, scene: Scene = :unknown) -> Sett
     @role() is :after_lone_blip and result.curve.ceiling <= (old self).pacer.resting_ceiling
   }
 
+  // Nor does it go above a cap that any of its blip was fitted under.
+  claim if @role() is :in_lone_blip and result.change is not :cut {
+    @pacer.restore_limit <= min((old self).pacer.restore_limit, cap)
+  }
+
+  claim if result.change is :restored { result.curve.ceiling <= (old self).pacer.restore_limit }
+
   // However a blip's light comes and goes, the ceiling never jumps up within it.
   claim if @is_in_blip() and (old self).last_curve() is some(before) {
     result.curve.ceiling <= pacing.fastest_rise(before.ceiling, @pacer.frames_per_second)

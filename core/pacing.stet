@@ -38,13 +38,15 @@ pub data Demand { brightest: u32, affordable_ceiling: PanelLight }
 pub type Pacer {
   pub readonly panel: Panel,
   pub readonly frames_per_second: FramesPerSecond,
-  // It's kept as it was set, and out of `recent`, so that nothing is left of it once it's lifted.
+  // It's kept as it was set, and out of `recent`, so that it leaves no wait once it's lifted.
   pub cap: CapNits? = none,
   pub readonly previous: Curve? = none,
   // The ceiling of the latest frame that wasn't in a lone blip.
   pub readonly resting_ceiling: PanelLight = 0,
   // As much of that ceiling as every frame since then could afford.
   pub readonly blip_ceiling: PanelLight = 0,
+  // As much of the resting ceiling as the caps on those frames allowed.
+  pub readonly restore_limit: PanelLight = 0,
   // The scene's last second. The curve heads for what would suit all of those frames, so that it
   // holds still through a flicker or a strobe.
   pub readonly recent: Deque<Demand> = Deque(),
@@ -147,12 +149,14 @@ pub fn Pacer.next(edit self, survey: Survey, role: Role, plan: Plan = Plan {}) -
   if change is :cut { @recent.clear() }
   if role is :in_lone_blip and change is not :cut {
     @blip_ceiling = min(@blip_ceiling, affordable.ceiling)
+    @restore_limit = min(@restore_limit, @highest_ceiling())
 
     // It asks for nothing, but takes its turn, so that no other frame counts for over a second.
     @recent.push_back(Demand { brightest: 0, affordable_ceiling: @panel.peak() })
   } else {
     @resting_ceiling = ceiling
     @blip_ceiling = ceiling
+    @restore_limit = ceiling
     @recent.push_back(Demand {
       brightest: survey.brightest,
       affordable_ceiling: affordable.ceiling,
@@ -274,7 +278,8 @@ fn Pacer.held_ceiling(
   held = if role is :in_lone_blip { @blip_ceiling } else { @resting_ceiling }
   target = min(held, min(affordable, @highest_ceiling()))
   eased = step_toward(target, before, @frames_per_second)
-  if role is :after_lone_blip and eased < target { return (target, :restored) }
+  restored = min(target, @restore_limit)
+  if role is :after_lone_blip and eased < restored { return (restored, :restored) }
 
   if eased > affordable { (target, :forced) } else { (eased, :eased) }
 }
@@ -311,7 +316,8 @@ pub spec fn Pacer.allows(
     target = min(held, min(latest.affordable_ceiling, @highest_ceiling()))
     before = @previous else return false
     eased_up = fastest_rise(before.ceiling, @frames_per_second)
-    reached = if role is :in_lone_blip { min(target, eased_up) } else { target }
+    reached =
+      min(target, if role is :in_lone_blip { eased_up } else { max(eased_up, @restore_limit) })
 
     // Only a new cap can put the target further down than an eased frame may go.
     curve.knee == before.knee
@@ -379,6 +385,8 @@ pub spec fn Pacer.remembers(
     and @resting_ceiling == if counts { curve.ceiling } else { before.resting_ceiling }
     and @blip_ceiling
       == if counts { curve.ceiling } else { min(before.blip_ceiling, latest.affordable_ceiling) }
+    and @restore_limit
+      == if counts { curve.ceiling } else { min(before.restore_limit, before.highest_ceiling()) }
 }
 
 // Neither setting moves quickly, apart from a drop in the ceiling that's reported as `:forced`, or

@@ -26,7 +26,7 @@ data Entry { picture: Frozen<Picture>, scene: Scene }
 // Frames are counted from the start of the film. `end` is the follower.
 data Span { start: Int, end: Int, is_lone: Bool = false }
 
-data Fitted { curve: Curve, affordable: Int, is_in_lone_blip: Bool }
+data Fitted { curve: Curve, affordable: Int, cap: CapNits?, is_in_lone_blip: Bool }
 
 type Model {
   rate: Int,
@@ -154,7 +154,13 @@ fn Model.fit(edit self, picture: Frozen<Picture>, scene: Scene) -> (Curve, Chang
     peak: television.peak(),
   }
 
-  @fitted.push(Fitted { curve, affordable, is_in_lone_blip: lone is some(blip) and now < blip.end })
+  @fitted.push(Fitted {
+    curve,
+    affordable,
+    cap: @cap,
+    is_in_lone_blip: lone is some(blip) and now < blip.end,
+  })
+
   if now == @scene_start { return (curve, :cut) }
 
   was = @fitted[now - 1].curve.ceiling
@@ -193,11 +199,15 @@ fn Model.aim(self, now: Int) -> (Int, Int) {
 // The same, for a frame of a lone blip or its follower.
 fn Model.hold(self, blip: Span, now: Int) -> (Int, Int) {
   before = @fitted[blip.start - 1].curve
-  if now == blip.end { return (before.knee, before.ceiling) }
+  eased_up = @ease(@fitted[now - 1].curve.ceiling, television.peak())
+  var affordable = Int(television.peak()), lowest_cap = Int(television.peak())
+  for earlier in @fitted[blip.start..] {
+    affordable = min(affordable, earlier.affordable)
+    if earlier.cap is some(nits) { lowest_cap = min(lowest_cap, nits * nit) }
+  }
 
-  var ceiling = min(before.ceiling, @ease(@fitted[now - 1].curve.ceiling, television.peak()))
-  for earlier in @fitted[blip.start..] { ceiling = min(ceiling, earlier.affordable) }
-  (before.knee, ceiling)
+  limit = if now == blip.end { max(eased_up, lowest_cap) } else { min(eased_up, affordable) }
+  (before.knee, min(before.ceiling, limit))
 }
 
 fn any_mark(edit rng: random.Rng) -> Scene {
