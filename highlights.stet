@@ -308,6 +308,7 @@ pub fn Mapper.fit(edit self, edit frame: Frame, scene: Scene = :unknown) -> Sett
 
   // The detector sees every frame, so that it can take over if the caller stops saying.
   seems_new = @detector.observe(frame)
+  prove not @detector.recent.is_empty()
   @blip = planning.latest_blip(@blip, @waiting, @detector, @pacer.panel, @pacer.frames_per_second)
   is_cut = told is :new
     or (told is :unknown

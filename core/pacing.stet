@@ -56,7 +56,7 @@ pub type Pacer {
     curve.peak == @panel.peak()
       and curve.dark_limit == dark_limit(@panel)
       and curve.knee >= lowest_knee(@panel)
-      and curve.ceiling <= @resting_ceiling
+      and curve.ceiling <= @blip_ceiling <= @resting_ceiling
   }
   claim every demand in @recent { demand.affordable_ceiling >= 2 * dark_limit(@panel) }
 
@@ -145,6 +145,18 @@ pub fn Pacer.next(edit self, survey: Survey, role: Role, plan: Plan = Plan {}) -
 
   prove 2 * dark_limit(@panel) <= ceiling <= @panel.peak()
   curve = Curve { ..affordable, ceiling }
+
+  // The prover needs the rule and its exception one at a time.
+  spec demand = Demand { brightest: survey.brightest, affordable_ceiling: affordable.ceiling }
+  prove if curve.knee == wanted.knee { @allows(role, demand, plan, curve, change) } by {
+    cases role
+  }
+
+  prove if curve.knee != wanted.knee {
+    change is :eased | :forced
+      and @lets_the_knee_wait(demand, plan, curve, wanted.knee, wanted.ceiling)
+  }
+
   @previous = curve
   if change is :cut { @recent.clear() }
   if role is :in_lone_blip and change is not :cut {
@@ -294,6 +306,10 @@ fn step_toward(
   claim heads_for(target, previous, result, frames_per_second)
   claim if previous is some(before) and target <= before {
     result == max(target, fastest_fall(before, frames_per_second))
+  }
+
+  claim if previous is some(before) and target >= before {
+    result == min(target, fastest_rise(before, frames_per_second))
   }
 
   from = previous else return target
