@@ -251,9 +251,19 @@ pub fn Mapper.fit(edit self, edit frame: Frame, scene: Scene = :unknown) -> Sett
   claim @frames_since_return()
     == if cuts.is_return(old frame, (old self).signatures()) {
       0
+    } else if (old self).frames_since_return() is some(frames) and frames < @frames_per_second() {
+      frames + 1
     } else {
-      (old @detector).aged_return()
+      none
     }
+
+  // So without previews, no cut is guessed for a second after a return, whatever a strobe's flashes
+  // are like. At one frame a second there are no returns.
+  claim if (old self).previews() == []
+      and @frames_since_return() is not none
+      and @frames_per_second() > 1 {
+    (result.change is :cut) == (mark is :new or (old self).last_curve() is none)
+  }
 
   // Unless it belongs to an earlier blip or follows one, a frame starts a blip just when the
   // previews show that it does.

@@ -25,6 +25,7 @@ pub type CutDetector {
   positions: List<Size> = [],
 }
   claim @recent.size <= @frames_remembered
+  claim if @recent.is_empty() { @frames_since_return is none }
   claim @pixel_count == 0
     or (@pixel_count <= 1 << 48 and @positions == sample_positions(@pixel_count))
 
@@ -50,7 +51,7 @@ pub fn CutDetector.observe(edit self, frame: Frame) -> Bool {
 }
 
 // What `frames_since_return` becomes after a frame that isn't a return.
-pub fn CutDetector.aged_return(self) -> Size? {
+fn CutDetector.aged_return(self) -> Size? {
   frames = try @frames_since_return
   if frames < @frames_remembered { frames + 1 } else { none }
 }
