@@ -45,7 +45,7 @@ Rules 1 to 5 hold whatever was previewed, rightly or wrongly.
 - Discarding the previews ends a blip that's under way, with no restore.
 - Planning ignores a waiting blip, and a waiting run that may yet prove to be one.
 - A blip is lone unless less than a second separates it from another known blip in its scene.
-- A lone blip and its follower keep the knee from before the blip.
+- A lone blip and its follower keep the knee from before the blip, even if that clips a previewed highlight.
 - In a lone blip, the ceiling heads for the lowest of the ceiling from before it, the cap, and what all of its frames so far can afford. The budget can force it down, but it rises no faster than easing.
 - The follower gets the ceiling from before the blip, lowered only as far as its own budget and any cap need. A rise that's faster than easing is reported as restored.
 - A restore stops at the lowest cap under which any frame of its blip, or the follower, was fitted. If easing would take the follower higher than that, it's eased. From there the ceiling recovers at its usual speed.
@@ -55,5 +55,5 @@ Rules 1 to 5 hold whatever was previewed, rightly or wrongly.
 ### The cap
 - A cap is the highest that the ceiling may be, so cuts, recovery and restores stop there. It plays no part in choosing the knee.
 - A ceiling that's above a new cap eases down to it as fast as it may, even in a blip. At a cut or a forced drop it's jumping anyway, so it goes at least as far as the cap. A cap never causes either.
-- When a cap is raised or lifted, the ceiling recovers at its usual speed. A cap isn't one of the last second's demands, so it leaves no wait behind it. A lone blip still gets no more than the ceiling from before it.
+- When a cap is raised or lifted, the ceiling recovers at its usual speed. A cap isn't one of the last second's demands, so it leaves no wait behind it. A lone blip, like its follower, still gets no more than the ceiling from before it.
 - Setting, changing or lifting a cap keeps the waiting previews and the scene's history. Discarding the previews keeps the cap.

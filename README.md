@@ -65,7 +65,7 @@ fn show_oldest(edit mapper: Mapper, edit held: Deque<Frame>) {
 ```
 
 - **The curve is planned** for the scene's waiting frames, up to the next cut. If a whole scene and the second after it are previewed in time, it has no forced drop outside a blip. With less, the ceiling starts down when a bright frame is previewed. Coming down from 1,000 nits to 250 takes five and a half seconds.
-- **A blip,** such as a flash or a dark frame, is a change that's over in under a second. It's no cut if the frame after it has been previewed by the time it starts. The ceiling drops only as far as the blip needs, stays down until it's over, and is `:restored` straight afterwards. Blips less than a second apart are a strobe, and the ceiling stays down. NOTES.md has the exact rules.
+- **A blip,** such as a flash or a dark frame, is a sudden change of over a stop that's over in under a second. It's no cut if the frame after it has been previewed by the time it starts. The ceiling drops only as far as the blip needs, stays down until it's over, and is `:restored` straight afterwards. Blips less than a second apart are a strobe, and the ceiling stays down. NOTES.md has the exact rules.
 - **A fade-in can still be guessed wrongly,** as a cut, and whatever stayed lit through the dark then jumps. If you know, call `preview(frame, :same)` or `preview(frame, :new)`. That mark applies unless `fit` is given one.
 - **Ten seconds of previews may wait.** One more fails with `TooManyPreviews`, and changes nothing. `previews_waiting()` counts them. After a seek, call `discard_previews()`.
 - **A preview doesn't keep or change its frame.** It takes about 2 KB, whatever the frame's size. On the television above, one that may be over the budget takes up to 11 KB if its light is PQ. If you fit a different picture, it's still kept within the panel's limits.
@@ -149,7 +149,7 @@ Below, a cap counts as no less than the lowest possible ceiling. That's half of 
 - **Lone blips.** A lone blip, and the frame after it, keep the knee from before the blip. In the blip, the ceiling heads for the lowest of the one from before, the cap, and what all of the blip's frames so far can afford. The frame after it gets the ceiling from before, unless its own budget or the cap needs a lower one. But it can only ease above a cap that any of the blip was fitted under.
 - **Recovery and planning.** Otherwise the knee and the ceiling each move as fast as they may toward a target, and stop there. The targets come from the planned frames and the scene's last second, without its lone blips. The ceiling's is the highest that all of those frames can afford and the cap allows. The knee's depends only on their brightest pixel, but while previews wait, the knee puts off a rise that the ceiling couldn't keep up with.
 - **The cap.** If it's set before the mapper's first frame, the ceiling is never above it. If it's set later, even between two films, the ceiling may be above it for some seconds, while it eases down as fast as it may. A cut or a forced drop takes it the rest of the way, and it then stays within the cap. Setting or lifting a cap changes nothing else in the mapper, and no other call changes the cap.
-- **Cuts.** A mapper's first frame is a cut. After that, unless the caller says, a frame is a cut just when it looks unlike every frame in the last second. But a frame in a blip isn't one, and nor is a step in a fade-out that leaves any pixel above the dark tones. Nor, for a second after a return, is the start of a run that may yet prove to be a blip.
+- **Cuts.** A mapper's first frame is a cut. After that, unless the caller says, a frame is a cut just when it looks unlike every frame in the last second. But a frame in a blip isn't one, and nor is a step in a fade-out that leaves any pixel above the dark tones. Nor, for a second after a return, is the start of a run that may yet prove to be a blip. So without previews, a strobe that has a return at least once a second has no guessed cut after its first return.
 - **Where blips start.** A blip starts just where the previews show one, unless that frame is in an earlier blip or straight after it.
 - **Previews.** A preview is refused just when ten seconds are waiting, and then changes nothing. For every knee, it gives the same ceiling as its frame would.
 - **The SIMD survey** gives exactly what the plain one does, and skipping blocks changes no setting.

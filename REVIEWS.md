@@ -1,4 +1,5 @@
 # Reviews
+Each describes the program at the commit that it names. The ticket "Five ways that a lamp still flares" has since dealt with the bugs and settled the questions in both of these.
 
 ## 2027-01-08, at 0290f62
 I found two bugs. Both are jumps in the picture that take rare input, and neither breaks the budget or the peak.
