@@ -1,4 +1,4 @@
-import highlights { Mapper, Scene, nit }
+import highlights { Frame, Mapper, Pixel, Scene, nit }
 
 import ./player { Marked, jumps, play, television, wall, walls }
 
@@ -111,6 +111,54 @@ test "planning takes in a blip's follower, and the frames between two blips" {
   for shown in [between, follower] {
     expect jumps(shown) == [(1, :cut)] and shown[0].settings.curve.ceiling == 465_484
   }
+}
+
+test "a follower is restored only as far as it can afford" {
+  shown = play(walls([(30, 190), (1, 800), (30, 350)]), 2)
+  expect jumps(shown) == [(1, :cut), (31, :forced), (32, :restored)]
+
+  ceilings = shown.map(each => each.settings.curve.ceiling)
+  expect ceilings[29] == 1000 * nit and ceilings[30] == 255_669
+  expect ceilings[31..].all(ceiling => ceiling == 465_484)
+}
+
+test "a blip's highlights are clipped if it's previewed, since it keeps the knee" {
+  lamps = [Pixel.gray(4000 * nit), Pixel.gray(1100 * nit)]
+  lit = Marked { frame: Frame.of_pixels(lamps + List.filled(98, Pixel.gray(60 * nit))) }
+  night = List.filled(30, Marked { frame: wall(20, 1000) })
+  film = night + List.filled(12, lit) + night
+
+  previewed = play(film)
+  expect jumps(previewed) == [(1, :cut)]
+  for each in previewed[30..42] {
+    expect each.settings.curve.knee == 1000 * nit
+    expect each.frame.red[..2] == [1000 * nit, 1000 * nit]
+  }
+
+  blind = play(film, 0)
+  expect jumps(blind) == [(1, :cut), (31, :cut)]
+  for each in blind[30..42] {
+    expect each.settings.curve.knee == 500 * nit and each.frame.red[..2] == [937_500, 772_727]
+  }
+}
+
+test "a flash that builds up is no blip" {
+  gradual = play(walls([(30, 5), (1, 9), (1, 17), (1, 800), (30, 5)]))
+  expect jumps(gradual) == [(1, :cut), (33, :cut)]
+  expect gradual[32..34].all(each => each.lamp() == 244_341)
+
+  sudden = play(walls([(30, 5), (1, 9), (1, 800), (30, 5)]))
+  expect jumps(sudden) == [(1, :cut), (32, :forced), (33, :restored)]
+  expect sudden[32].lamp() == 937_500
+}
+
+test "a flash hides a cut to a scene like it, so the scene before is planned for both" {
+  hidden = play(walls([(30, 5), (1, 800), (12, 5), (48, 800)]))
+  expect jumps(hidden) == [(1, :cut)] and hidden.all(each => each.lamp() == 244_341)
+
+  found = play(walls([(43, 5), (48, 800)]))
+  expect jumps(found) == [(1, :cut), (44, :cut)]
+  expect found[..43].all(each => each.lamp() == 937_500) and found[43].lamp() == 244_341
 }
 
 // It has fitted a dark wall, and then the first of three bright frames.

@@ -1,7 +1,7 @@
-import highlights { CapNits, Change, FramesPerSecond, Mapper, Scene, nit }
+import highlights { CapNits, Change, FramesPerSecond, Mapper, Panel, Scene, nit }
 import random
 
-import ./player { CapChange, Marked, Shown, jumps, play, television, wall, walls }
+import ./player { CapChange, Marked, Shown, jumps, play, show, television, wall, walls }
 
 fn play_under(nits: CapNits, film: [Marked], ahead: Int = 0) -> List<Shown> {
   play(film, ahead, caps: [CapChange { frame: 1, nits }])
@@ -193,4 +193,12 @@ test "however caps come and go, the ceiling never jumps above one that its blip 
       expect caps[3..=follower].filter_map(each => each.nits).all(nits => levels[i] <= nits * nit)
     }
   }
+}
+
+test "the lowest ceiling is half of the peak on a panel with power to spare" {
+  var mapper = Mapper.new(Panel { ..television, budget_milliwatts: 1_200_000 }, 24)
+  mapper.set_cap(100)
+  shown = show(edit mapper, wall(20))
+  expect shown.settings.change == :cut and shown.settings.curve.ceiling == 500 * nit
+  expect shown.lamp() == 484_375 and mapper.cap() == 100
 }

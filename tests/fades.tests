@@ -43,3 +43,13 @@ test "a lamp only dims in a quick fade-out that's marked the same scene" {
   expect shown[29].lamp() == 314_164 and shown[30].lamp() == 264_914
   expect shown.map(each => each.lamp()).reversed().is_sorted()
 }
+
+test "no step carries on a fade at two frames a second, though one does at three" {
+  film = walls([(3, 800), (1, 500), (1, 200)])
+  slow = play(film, 0, rate: 2)
+  expect jumps(slow) == [(1, :cut), (5, :cut)]
+  expect slow[4].settings.curve.ceiling == 944_436 and slow[4].lamp() == 885_756
+
+  faster = play(film, 0, rate: 3)
+  expect jumps(faster) == [(1, :cut)] and faster[4].lamp() == 244_341
+}

@@ -28,6 +28,11 @@ pub data Shown { frame: Frame, settings: Settings }
 
 pub fn Shown.lamp(self) -> u32 { @frame.red[0] }
 
+pub fn show(edit mapper: Mapper, take frame: Frame, scene: Scene = :unknown) -> Shown {
+  settings = mapper.fit(edit frame, scene)
+  Shown { frame, settings }
+}
+
 // It's made just before this frame is fitted, counting from 1. With no nits, it lifts the cap.
 pub data CapChange { frame: Int, nits: CapNits? }
 
@@ -53,9 +58,7 @@ pub fn play(
       if change.frame == number + 1 { change_cap(edit mapper, change.nits) }
     }
 
-    var frame = copy marked.frame
-    settings = mapper.fit(edit frame, if ahead == 0 { marked.scene } else { :unknown })
-    shown.push(Shown { frame, settings })
+    shown.push(show(edit mapper, marked.frame, if ahead == 0 { marked.scene } else { :unknown }))
   }
 
   shown

@@ -1,9 +1,9 @@
 // For a second after a return, no cut is guessed for what may be one more flash.
 
-import highlights { FramesPerSecond, Scene }
+import highlights { Change, FramesPerSecond, Mapper, Scene }
 import random
 
-import ./player { jumps, play, walls }
+import ./player { Shown, jumps, play, show, television, wall, walls }
 
 test "a lamp stays down through an uneven strobe that wasn't previewed" {
   round = [(1, 800), (15, 5), (1, 150), (15, 5)]
@@ -72,4 +72,26 @@ test "a return counts whatever its mark, and a frame that's marked new is still 
   film[51].scene = :new
   cuts = jumps(play(film, 0)).filter(((_, change)) => change is :cut).map(((number, _)) => number)
   expect cuts == if mark is :new { [1, 31, 32, 52] } else { [1, 31, 52] }
+}
+
+test "a seek just after a flash is only a cut if the next frame is marked new" {
+  var mapper = Mapper.new(television, 24), shown = List<Shown>()
+  for marked in walls([(30, 5), (1, 800), (5, 5)]) { shown.push(show(edit mapper, marked.frame)) }
+  expect jumps(shown) == [(1, :cut), (31, :cut)]
+
+  for _ in 0..10 { mapper.preview(wall(5)) }
+  mapper.discard_previews()
+
+  (scene, change, lamp) =
+    each((Scene.unknown, Change.eased, 244_341), (Scene.new, Change.cut, 937_500))
+  after_seek = show(edit mapper, wall(60), scene)
+  expect after_seek.settings.change == change and after_seek.lamp() == lamp
+}
+
+test "a flash's afterglow is taken for a cut, but only before the strobe's first return" {
+  round = [(1, 800), (1, 100), (4, 5)]
+  shown = play(walls([(30, 5)] + List.filled_by(6 * round.size, i => round[i % round.size])), 0)
+  expect jumps(shown) == [(1, :cut), (31, :cut), (32, :cut), (37, :forced)]
+  expect shown[30].lamp() == 244_341 and shown[31..36].all(each => each.lamp() == 937_500)
+  expect shown[36..].all(each => each.lamp() == 244_341)
 }
