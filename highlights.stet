@@ -9,7 +9,7 @@ pub module
 import ./core/blips { Blip, frames_to_follower }
 import ./core/choosing { Outline }
 import ./core/curve
-import ./core/cuts { CutDetector }
+import ./core/likeness { History }
 import ./core/mapping
 import ./core/pacing { Pacer, Role }
 import ./core/panel
@@ -55,12 +55,12 @@ pub data Settings {
 
 pub type Mapper {
   pacer: Pacer,
-  detector: CutDetector,
+  history: History,
   waiting: Deque<Preview> = Deque(),
   // The scene's latest blip.
   blip: Blip? = none,
 }
-  claim @detector.frames_remembered == @pacer.frames_per_second
+  claim @history.frames_remembered == @pacer.frames_per_second
   claim @waiting.size <= 10 * @pacer.frames_per_second
   claim if @blip is some(blip) { blip.frames_to_follower <= @waiting.size }
 
@@ -70,10 +70,7 @@ pub fn Mapper.new(panel: Panel, frames_per_second: FramesPerSecond) -> Mapper {
   claim result.last_curve() is none and result.last_second() == [] and result.signatures() == []
   claim result.previews() == [] and result.cap() is none and result.frames_since_return() is none
 
-  Mapper {
-    pacer: Pacer.new(panel, frames_per_second),
-    detector: CutDetector.new(frames_per_second),
-  }
+  Mapper { pacer: Pacer.new(panel, frames_per_second), history: History.new(frames_per_second) }
 }
 
 pub fn Mapper.panel(self) -> Panel { @pacer.panel }
@@ -86,10 +83,10 @@ pub spec fn Mapper.last_curve(self) -> Curve? { @pacer.previous }
 pub spec fn Mapper.last_second(self) -> [pacing.Demand] { @pacer.recent.items() }
 
 // How the light was spread in the latest frames, whatever their scenes, newest first.
-pub spec fn Mapper.signatures(self) -> [cuts.Signature] { @detector.recent.items() }
+pub spec fn Mapper.signatures(self) -> [likeness.Signature] { @history.recent.items() }
 
 // From the latest return to the latest frame that was fitted, if that's no more than a second.
-pub spec fn Mapper.frames_since_return(self) -> Size? { @detector.frames_since_return }
+pub spec fn Mapper.frames_since_return(self) -> Size? { @history.frames_since_return }
 
 // The previews that are waiting, oldest first.
 internal spec fn Mapper.previews(self) -> [Preview] { @waiting.items() }
@@ -109,7 +106,7 @@ pub fn Mapper.preview(edit self, frame: Frame, scene: Scene = :unknown) fails To
     @previews().last() is some(latest)
       and @previews() == (old self).previews() + [latest]
       and latest.scene == scene
-      and latest.signature == cuts.signature_of(frame)
+      and latest.signature == likeness.signature_of(frame)
       and latest.outline.is_of(@panel(), frame.pixels())
   }
 
@@ -119,9 +116,9 @@ pub fn Mapper.preview(edit self, frame: Frame, scene: Scene = :unknown) fails To
 
   is_likely_costly = @waiting.last()?.outline.is_costly() else @pacer.was_over_budget()
   outline = Frozen.of(Outline.of(frame, @panel(), is_likely_costly))
-  signature = @detector.sample(frame)
+  signature = @history.sample(frame)
   is_like_previous =
-    @waiting.last() is some(last) and not cuts.are_unlike(last.signature, signature)
+    @waiting.last() is some(last) and not likeness.are_unlike(last.signature, signature)
   @waiting.push_back(Preview { scene, signature, is_like_previous, outline })
 }
 
@@ -243,13 +240,14 @@ pub fn Mapper.fit(edit self, edit frame: Frame, scene: Scene = :unknown) -> Sett
       or mark is :new
       or (mark is :unknown
         and not @is_in_blip()
-        and cuts.is_unlike_all(old frame, (old self).signatures())
+        and likeness.is_unlike_all(old frame, (old self).signatures())
         and not @may_be_another_flash()
         and not (@could_be_fading_out() and result.brightest_input > result.curve.dark_limit)))
-  claim @signatures()
-    == ([cuts.signature_of(old frame)] + (old self).signatures()).first_items(@frames_per_second())
+  claim @signatures() == ([likeness.signature_of(old frame)] + (old self).signatures()).first_items(
+    @frames_per_second()
+  )
   claim @frames_since_return()
-    == if cuts.is_return(old frame, (old self).signatures()) {
+    == if likeness.is_return(old frame, (old self).signatures()) {
       0
     } else if (old self).frames_since_return() is some(frames) and frames < @frames_per_second() {
       frames + 1
@@ -271,7 +269,7 @@ pub fn Mapper.fit(edit self, edit frame: Frame, scene: Scene = :unknown) -> Sett
     @is_in_blip()
       == (mark is not :new
         and (old self).signatures().first() is some(before)
-        and cuts.are_unlike(before, cuts.signature_of(old frame))
+        and likeness.are_unlike(before, likeness.signature_of(old frame))
         and any follower in 0..@previews().size {
           blips.is_blip(before, @previews(), 0, follower, @frames_per_second())
         })
@@ -316,13 +314,13 @@ pub fn Mapper.fit(edit self, edit frame: Frame, scene: Scene = :unknown) -> Sett
   previewed = @waiting.pop_front()?.scene else :unknown
   told = if scene is :unknown { previewed } else { scene }
 
-  // The detector sees every frame, so that it can take over if the caller stops saying.
-  seems_new = @detector.observe(frame)
-  prove not @detector.recent.is_empty()
-  @blip = planning.latest_blip(@blip, @waiting, @detector, @pacer.panel, @pacer.frames_per_second)
+  // The history sees every frame, so that it can take over if the caller stops saying.
+  is_unfamiliar = @history.observe(frame)
+  prove not @history.recent.is_empty()
+  @blip = planning.latest_blip(@blip, @waiting, @history, @pacer.panel, @pacer.frames_per_second)
   is_cut = told is :new
     or (told is :unknown
-      and seems_new
+      and is_unfamiliar
       and frames_to_follower(@blip) == 0
       and not @may_be_another_flash()
       and not @is_fading_with_lights_on(frame))
@@ -386,14 +384,14 @@ fn Mapper.role(self) -> Role {
 
 // The waiting frames that the latest frame's curve is meant to suit.
 fn Mapper.plan(self) -> Plan {
-  Plan.new(@waiting, @detector, frames_to_follower(@blip), @panel(), @pacer.frames_per_second)
+  Plan.new(@waiting, @history, frames_to_follower(@blip), @panel(), @pacer.frames_per_second)
 }
 
 // A flash can't be told from a cut as it starts. Within a second of a return it's taken for a
 // flash, unless the previews show that it isn't.
 fn Mapper.may_be_another_flash(self) -> Bool {
-  @detector.frames_since_return is not none
-    and blips.may_be_starting(@detector.recent, @waiting, @pacer.frames_per_second)
+  @history.frames_since_return is not none
+    and blips.may_be_starting(@history.recent, @waiting, @pacer.frames_per_second)
 }
 
 // A jump in the curve would show on whatever stays lit through a fade-out. But once only dark tones
@@ -405,7 +403,7 @@ fn Mapper.is_fading_with_lights_on(self, frame: Frame) -> Bool {
 }
 
 fn Mapper.could_be_fading_out(self) -> Bool {
-  cuts.could_be_fading_out(@detector.recent, @pacer.frames_per_second)
+  likeness.could_be_fading_out(@history.recent, @pacer.frames_per_second)
 }
 
 // Whether the vector code's arithmetic gives the plain answer for each of these pixels.

@@ -3,7 +3,7 @@
 // A *run* is a series of frames that are all unlike the frame before them. It's a *blip* if it's
 // shorter than a second, and its *follower* is like that frame again.
 
-import ./cuts { Signature, are_unlike }
+import ./likeness { Signature, are_unlike }
 import ./previews { Preview }
 
 pub type Run =

@@ -5,7 +5,7 @@ import parallel
 import ./blips { Blip }
 import ./choosing { Outline, dark_limit, lowest_knee }
 import ./curve { Curve, PanelLight }
-import ./cuts { CutDetector, are_unlike }
+import ./likeness { History, are_unlike }
 import ./panel { Panel }
 import ./previews { Preview }
 
@@ -17,17 +17,17 @@ pub data Plan {
   next_blip: Size? = none,
 }
 
-// The rest of the scene, as far as it's been previewed, without its blips. The detector has seen
+// The rest of the scene, as far as it's been previewed, without its blips. The history has seen
 // the frame that's being fitted, which is no longer waiting. If that frame is in a blip, its
 // follower is this many frames on.
 pub fn Plan.new(
   waiting: Deque<Preview>,
-  detector: CutDetector,
+  history: History,
   frames_to_follower: Size,
   panel: Panel,
   frames_per_second: u16,
 ) -> Plan {
-  require frames_to_follower <= waiting.size, not detector.recent.is_empty()
+  require frames_to_follower <= waiting.size, not history.recent.is_empty()
   claim if waiting.is_empty() { result.frames.is_empty() and not result.has_previews }
 
   var plan = Plan { has_previews: not waiting.is_empty() }, position = frames_to_follower
@@ -40,13 +40,13 @@ pub fn Plan.new(
 
     // The frame that's being fitted may not be the one that was previewed.
     is_steady = if position == 0 {
-      not are_unlike(detector.recent[0], preview.signature)
+      not are_unlike(history.recent[0], preview.signature)
     } else {
       preview.is_like_previous
     }
 
     if not is_steady {
-      before = if position == 0 { detector.recent[0] } else { waiting[position - 1].signature }
+      before = if position == 0 { history.recent[0] } else { waiting[position - 1].signature }
       match blips.judge_run(before, waiting, position + 1, frames_per_second) {
         :blip(follower) => {
           plan.next_blip = plan.next_blip else position
@@ -54,7 +54,7 @@ pub fn Plan.new(
         }
         :undecided => break
         :lasting => {
-          if preview.scene is :unknown and will_seem_a_cut(waiting, position, detector, panel) {
+          if preview.scene is :unknown and will_seem_a_cut(waiting, position, history, panel) {
             break
           }
         }
@@ -73,15 +73,15 @@ pub fn Plan.new(
 pub fn latest_blip(
   before: Blip?,
   waiting: Deque<Preview>,
-  detector: CutDetector,
+  history: History,
   panel: Panel,
   frames_per_second: u16,
 ) -> Blip? {
   earlier = before?.a_frame_later(frames_per_second)
   if earlier is some(blip) and blip.frames_to_follower >= 0 { return earlier }
 
-  length = blips.starting_now(detector.recent, waiting, frames_per_second) else return earlier
-  next = Plan.new(waiting, detector, length, panel, frames_per_second).next_blip
+  length = blips.starting_now(history.recent, waiting, frames_per_second) else return earlier
+  next = Plan.new(waiting, history, length, panel, frames_per_second).next_blip
   follower = length - 1
   is_another_near = next is some(start) and start - follower < frames_per_second
   Blip { frames_to_follower: length, is_lone: earlier is none and not is_another_near }
@@ -91,19 +91,21 @@ pub fn latest_blip(
 fn will_seem_a_cut(
   waiting: Deque<Preview>,
   position: Size,
-  detector: CutDetector,
+  history: History,
   panel: Panel,
 ) -> Bool {
   require position < waiting.size
 
-  second = detector.frames_remembered
-  var later = copy detector
-  for i in max(position - second, 0)..position { later.remember(waiting[i].signature) }
+  second = history.frames_remembered
+  var recent = copy history.recent
+  for i in max(position - second, 0)..position {
+    likeness.push_newest(edit recent, waiting[i].signature, second)
+  }
 
-  seems_new = later.seems_new(waiting[position].signature)
-  later.remember(waiting[position].signature)
+  is_unfamiliar = likeness.is_unfamiliar(waiting[position].signature, recent)
+  likeness.push_newest(edit recent, waiting[position].signature, second)
   has_lights_on = waiting[position].outline.brightest > dark_limit(panel)
-  seems_new and not (has_lights_on and cuts.could_be_fading_out(later.recent, second))
+  is_unfamiliar and not (has_lights_on and likeness.could_be_fading_out(recent, second))
 }
 
 pub fn Plan.brightest(self) -> u32 {

@@ -1,7 +1,7 @@
 // What's kept of the frames that are coming.
 
 import ./choosing { Outline }
-import ./cuts { Signature }
+import ./likeness { Signature }
 
 // How many seconds of previews may wait.
 pub const max_seconds = 10

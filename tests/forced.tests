@@ -3,7 +3,7 @@
 import highlights { CapNits, Costs, Frame, FramesPerSecond, Mapper, Panel, Pixel, Scene, nit }
 import random
 
-import ../core/cuts { CutDetector, Signature, are_unlike }
+import ../core/likeness { History, Signature, are_unlike }
 import ./player { Marked, change_cap, jumps, play, television }
 
 // Its light drifts, and sometimes jumps for a frame or for good. Its brightest pixel is often near
@@ -58,10 +58,10 @@ test "no drop is forced outside a blip, even if the scene before was wrongly pre
   film = any_film(edit rng, 10 * rate, panel.peak())
   wrong = any_film(edit rng, rng.below(rate + 1), panel.peak())
 
-  var mapper = Mapper.new(panel, FramesPerSecond(rate)), detector = CutDetector.new(1)
+  var mapper = Mapper.new(panel, FramesPerSecond(rate)), history = History.new(1)
   for marked in wrong + film[wrong.size..] { mapper.preview(marked.frame, marked.scene) }
 
-  signatures = film.map(marked => detector.sample(marked.frame))
+  signatures = film.map(marked => history.sample(marked.frame))
   var is_truly_previewed = false, has_forced_drop = false
   for number, marked in film[..=film.size - rate] {
     if has_caps and rng.below(4) == 0 {

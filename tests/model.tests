@@ -8,15 +8,15 @@ import highlights {
 import random
 
 import ../core/choosing { affordable_curve, dark_limit, ideal_knee }
-import ../core/cuts { CutDetector, Signature, are_unlike }
+import ../core/likeness { History, Signature, are_unlike }
 import ../core/survey { Survey }
 import ./player { change_cap, television, wall }
 
 data Picture { frame: Frame, signature: Signature, survey: Survey }
 
 fn Picture.of(take frame: Frame) -> Frozen<Picture> {
-  var detector = CutDetector.new(1)
-  signature = detector.sample(frame)
+  var history = History.new(1)
+  signature = history.sample(frame)
   survey = Survey.of(frame, television.costs, 0)
   Frozen.of(Picture { frame, signature, survey })
 }
@@ -86,7 +86,7 @@ fn Model.is_cut(self, number: Int) -> Bool {
   if @follows_a_return(number) and @is_short_run(number, @film.size) { return false }
 
   recent = @film[..number + 1].last_items(@rate).reversed().map(entry => entry.picture.signature)
-  not cuts.could_be_fading_out(Deque.of(recent), @rate)
+  not likeness.could_be_fading_out(Deque.of(recent), @rate)
     or @film[number].picture.survey.brightest <= dark_limit(television)
 }
 

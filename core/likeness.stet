@@ -1,6 +1,6 @@
-// Guesses where scenes start, from how a frame's light is spread between dark and bright. That
-// ignores motion. It also misses a cut between scenes that are lit alike, but those need much the
-// same curve.
+// Tells whether frames are alike, from how their light is spread between dark and bright. That
+// ignores motion. It also can't tell apart scenes that are lit alike, but those need much the same
+// curve.
 
 import random
 
@@ -13,7 +13,8 @@ const sample_count = 1024
 pub type Signature = [SampledBin; sample_count]
 type SampledBin = u16 where it < bins.count
 
-pub type CutDetector {
+// The latest frames that were fitted, whatever their scenes.
+pub type History {
   pub readonly frames_remembered: Size,
   // The newest is first, since it's the likeliest to match.
   pub readonly recent: Deque<Signature> = Deque(),
@@ -29,11 +30,10 @@ pub type CutDetector {
   claim @pixel_count == 0
     or (@pixel_count <= 1 << 48 and @positions == sample_positions(@pixel_count))
 
-pub fn CutDetector.new(frames_remembered: Size) -> CutDetector { CutDetector { frames_remembered } }
+pub fn History.new(frames_remembered: Size) -> History { History { frames_remembered } }
 
-// Returns true if the frame is unlike all of the recent ones. Comparing it with only the last would
-// make a cut of both ends of every flash in a strobe.
-pub fn CutDetector.observe(edit self, frame: Frame) -> Bool {
+// Adds a frame, and returns whether it's unfamiliar.
+pub fn History.observe(edit self, frame: Frame) -> Bool {
   claim result == is_unlike_all(frame, (old @recent).items())
   claim never panics
   claim @frames_remembered == old @frames_remembered
@@ -44,32 +44,34 @@ pub fn CutDetector.observe(edit self, frame: Frame) -> Bool {
 
   current = @sample(frame)
   is_steady = @recent.first() is some(last) and not are_unlike(last, current)
-  is_cut = not is_steady and @seems_new(current)
-  @frames_since_return = if is_steady or is_cut { @aged_return() } else { 0 }
-  @remember(current)
-  is_cut
+  seems_new = not is_steady and is_unfamiliar(current, @recent)
+  @frames_since_return = if is_steady or seems_new { @aged_return() } else { 0 }
+  push_newest(edit @recent, current, @frames_remembered)
+  seems_new
 }
 
 // What `frames_since_return` becomes after a frame that isn't a return.
-fn CutDetector.aged_return(self) -> Size? {
+fn History.aged_return(self) -> Size? {
   frames = try @frames_since_return
   if frames < @frames_remembered { frames + 1 } else { none }
 }
 
-pub fn CutDetector.seems_new(self, current: Signature) -> Bool {
-  @recent.all(earlier => are_unlike(earlier, current))
+// An *unfamiliar* frame is unlike all of the recent ones.
+pub fn is_unfamiliar(current: Signature, recent: Deque<Signature>) -> Bool {
+  recent.all(earlier => are_unlike(earlier, current))
 }
 
-pub fn CutDetector.remember(edit self, current: Signature) {
-  claim @frames_remembered == old @frames_remembered
-  claim @recent.items() == ([current] + (old @recent).items()).first_items(@frames_remembered)
+// Puts a signature first, and drops the oldest if there are then too many.
+pub fn push_newest(edit recent: Deque<Signature>, current: Signature, limit: Size) {
+  proved require recent.size <= limit
+  claim recent.items() == ([current] + (old recent).items()).first_items(limit)
 
-  @recent.push_front(current)
-  if @recent.size > @frames_remembered { _ = @recent.pop_back() }
+  recent.push_front(current)
+  if recent.size > limit { _ = recent.pop_back() }
 }
 
 // Takes a frame's signature, without counting the frame as a recent one.
-pub fn CutDetector.sample(edit self, frame: Frame) -> Signature {
+pub fn History.sample(edit self, frame: Frame) -> Signature {
   claim result == signature_of(frame)
   claim never panics
   claim @frames_remembered == old @frames_remembered and @recent == old @recent
