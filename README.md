@@ -112,7 +112,7 @@ the lamp is 937 nits
 ## How it works
 1. A SIMD pass estimates each pixel's power, and marks the blocks of 64 pixels that a curve might change. It totals those by brightness, and only adds up the rest (core/survey.stet). While a scene is within the budget, only its highlights are marked.
 2. Those totals bound the power under any curve, so the brightest safe one is known before a pixel is changed (core/choosing.stet). Its *knee* is where highlights start to bend toward the peak, and its *ceiling* comes down to save power (core/curve.stet).
-3. The curve moves toward one that suits the whole of the last second and the scene's waiting frames (core/pacing.stet, core/planning.stet), or jumps at a cut (core/likeness.stet), or is held through a blip (core/blips.stet). A preview keeps enough of the totals to find its frame's ceiling for any knee (core/outline.stet).
+3. The curve moves toward one that suits the whole of the last second and the scene's waiting frames (core/pacing.stet, core/planning.stet), or jumps at a cut (core/cuts.stet), or is held through a blip (core/blips.stet). A preview keeps enough of the totals to find its frame's ceiling for any knee (core/outline.stet).
 4. A second SIMD pass applies it, and measures the exact power of the result (core/mapping.stet). It skips the unmarked blocks if the curve leaves them alone. It works in F32 and corrects each quotient by its remainder (core/narrow.stet), or in F64 for a peak above 4,194 nits (core/wide.stet).
 
 Everything above the dark tones shares a power saving, so in a scene that's bright all over, even a small highlight stays well below the peak.

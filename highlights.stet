@@ -9,6 +9,7 @@ pub module
 import ./core/blips { Blip, frames_to_follower }
 import ./core/choosing { Outline }
 import ./core/curve
+import ./core/cuts { Clues }
 import ./core/likeness { History }
 import ./core/mapping
 import ./core/pacing { Pacer, Role }
@@ -318,12 +319,7 @@ pub fn Mapper.fit(edit self, edit frame: Frame, scene: Scene = :unknown) -> Sett
   is_unfamiliar = @history.observe(frame)
   prove not @history.recent.is_empty()
   @blip = planning.latest_blip(@blip, @waiting, @history, @pacer.panel, @pacer.frames_per_second)
-  is_cut = told is :new
-    or (told is :unknown
-      and is_unfamiliar
-      and frames_to_follower(@blip) == 0
-      and not @may_be_another_flash()
-      and not @is_fading_with_lights_on(frame))
+  is_cut = told is :new or (told is :unknown and @seems_a_cut(frame, is_unfamiliar))
   if is_cut { @blip = none }
 
   role = if is_cut { Role.cut } else { @role() }
@@ -387,23 +383,31 @@ fn Mapper.plan(self) -> Plan {
   Plan.new(@waiting, @history, frames_to_follower(@blip), @panel(), @pacer.frames_per_second)
 }
 
-// A flash can't be told from a cut as it starts. Within a second of a return it's taken for a
-// flash, unless the previews show that it isn't.
-fn Mapper.may_be_another_flash(self) -> Bool {
-  @history.frames_since_return is not none
-    and blips.may_be_starting(@history.recent, @waiting, @pacer.frames_per_second)
-}
+// The guess for the latest frame.
+fn Mapper.seems_a_cut(self, frame: Frame, is_unfamiliar: Bool) -> Bool {
+  clues = Clues {
+    recent: @history.recent,
+    is_unfamiliar,
+    is_in_blip: frames_to_follower(@blip) > 0,
+    is_within_a_second_of_a_return: @history.frames_since_return is not none,
+    waiting: @waiting,
+    next: 0,
+  }
 
-// A jump in the curve would show on whatever stays lit through a fade-out. But once only dark tones
-// are left it can't be seen, and counting that as a cut gives the next scene a fresh curve.
-fn Mapper.is_fading_with_lights_on(self, frame: Frame) -> Bool {
   panel = @panel()
-  @could_be_fading_out()
-    and Survey.of(frame, panel.costs, panel.peak()).brightest > choosing.dark_limit(panel)
+  clues.suggest_a_cut(panel, @pacer.frames_per_second, () => {
+    Survey.of(frame, panel.costs, panel.peak()).brightest
+  })
 }
 
-fn Mapper.could_be_fading_out(self) -> Bool {
-  likeness.could_be_fading_out(@history.recent, @pacer.frames_per_second)
+spec fn Mapper.may_be_another_flash(self) -> Bool {
+  @frames_since_return() is not none
+    and @signatures().get(1) is some(before)
+    and blips.may_yet_be_a_blip(before, @previews(), @frames_per_second())
+}
+
+spec fn Mapper.could_be_fading_out(self) -> Bool {
+  cuts.could_be_fading_out(@history.recent, @pacer.frames_per_second)
 }
 
 // Whether the vector code's arithmetic gives the plain answer for each of these pixels.

@@ -25,6 +25,10 @@ pub fn judge_run(
       == is_blip(before, waiting.items(), next, follower, frames_per_second)
   }
 
+  claim if next == 0 {
+    (result is :undecided) == may_yet_be_a_blip(before, waiting.items(), frames_per_second)
+  }
+
   for position in next..next + frames_per_second - 1 {
     if position >= waiting.size { return :undecided }
     if waiting[position].scene is :new { return :lasting }
@@ -47,6 +51,16 @@ pub spec fn is_blip(
     and waiting[follower].scene is not :new
     and not are_unlike(before, waiting[follower].signature)
     and every i in next..follower { carries_on(before, waiting[i]) }
+}
+
+// Whether a run that starts just before the waiting frames takes in all of them, and is still
+// short.
+pub spec fn may_yet_be_a_blip(
+  before: Signature,
+  waiting: [Preview],
+  frames_per_second: Int,
+) -> Bool {
+  1 + waiting.size < frames_per_second and every preview in waiting { carries_on(before, preview) }
 }
 
 spec fn carries_on(before: Signature, preview: Preview) -> Bool {
@@ -82,18 +96,4 @@ pub fn starting_now(
 
   :blip(follower) = judge_run(recent[1], waiting, 0, frames_per_second) else return none
   follower + 1
-}
-
-// Whether a run that starts with the newest of the recent frames may yet prove to be a blip.
-pub fn may_be_starting(
-  recent: Deque<Signature>,
-  waiting: Deque<Preview>,
-  frames_per_second: u16,
-) -> Bool {
-  claim result
-    == (recent.size >= 2
-      and 1 + waiting.size < frames_per_second
-      and every preview in waiting { carries_on(recent[1], preview) })
-
-  recent.size >= 2 and judge_run(recent[1], waiting, 0, frames_per_second) is :undecided
 }

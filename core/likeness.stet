@@ -7,7 +7,7 @@ import random
 import ./bins
 import ./picture { Frame, nit }
 
-const sample_count = 1024
+pub const sample_count = 1024
 
 // The bins of a sample of a frame's pixels, from darkest to brightest.
 pub type Signature = [SampledBin; sample_count]
@@ -100,30 +100,6 @@ pub spec fn is_return(frame: Frame, signatures: [Signature]) -> Bool {
 pub spec fn signature_of(frame: Frame) -> Signature {
   signature(frame, sample_positions(frame.pixel_count()))
 }
-
-// Near the bottom of a fade, even a small step is more than a stop. So this asks whether the newest
-// frame is like the one before it, once each rank is allowed to lose as much light again as it did
-// in the quarter of a second before. That's two steps, even at eight pictures a second.
-pub fn could_be_fading_out(recent: Deque<Signature>, frames_per_second: Size) -> Bool {
-  claim never panics
-
-  if recent.size < 2 { return false }
-
-  (current, last) = (recent[0], recent[1])
-  earlier = recent[min(1 + frames_per_second.ceil_div(4), recent.size - 1)]
-  var faded = copy last
-  for rank in 0..sample_count {
-    lost = light_of(earlier[rank]) - light_of(last[rank])
-    if lost > 0 and current[rank] < last[rank] {
-      dimmest = bins.of(u32(max(light_of(last[rank]) - lost, 0)))
-      faded[rank] = max(current[rank], u16(dimmest))
-    }
-  }
-
-  not are_unlike(faded, current)
-}
-
-fn light_of(bin: SampledBin) -> Int { bins.levels(bin).0 }
 
 // Whether samples of the same rank are more than a stop apart, on average.
 pub fn are_unlike(first: Signature, second: Signature) -> Bool {

@@ -5,6 +5,7 @@ import parallel
 import ./blips { Blip }
 import ./choosing { Outline, dark_limit, lowest_knee }
 import ./curve { Curve, PanelLight }
+import ./cuts
 import ./likeness { History, are_unlike }
 import ./panel { Panel }
 import ./previews { Preview }
@@ -54,7 +55,8 @@ pub fn Plan.new(
         }
         :undecided => break
         :lasting => {
-          if preview.scene is :unknown and will_seem_a_cut(waiting, position, history, panel) {
+          if preview.scene is :unknown
+              and cuts.will_seem_a_cut(waiting, position, history, panel, frames_per_second) {
             break
           }
         }
@@ -85,27 +87,6 @@ pub fn latest_blip(
   follower = length - 1
   is_another_near = next is some(start) and start - follower < frames_per_second
   Blip { frames_to_follower: length, is_lone: earlier is none and not is_another_near }
-}
-
-// The guess that `Mapper.fit` will make when it gets to this frame.
-fn will_seem_a_cut(
-  waiting: Deque<Preview>,
-  position: Size,
-  history: History,
-  panel: Panel,
-) -> Bool {
-  require position < waiting.size
-
-  second = history.frames_remembered
-  var recent = copy history.recent
-  for i in max(position - second, 0)..position {
-    likeness.push_newest(edit recent, waiting[i].signature, second)
-  }
-
-  is_unfamiliar = likeness.is_unfamiliar(waiting[position].signature, recent)
-  likeness.push_newest(edit recent, waiting[position].signature, second)
-  has_lights_on = waiting[position].outline.brightest > dark_limit(panel)
-  is_unfamiliar and not (has_lights_on and likeness.could_be_fading_out(recent, second))
 }
 
 pub fn Plan.brightest(self) -> u32 {

@@ -8,6 +8,7 @@ import highlights {
 import random
 
 import ../core/choosing { affordable_curve, dark_limit, ideal_knee }
+import ../core/cuts
 import ../core/likeness { History, Signature, are_unlike }
 import ../core/survey { Survey }
 import ./player { change_cap, television, wall }
@@ -86,7 +87,7 @@ fn Model.is_cut(self, number: Int) -> Bool {
   if @follows_a_return(number) and @is_short_run(number, @film.size) { return false }
 
   recent = @film[..number + 1].last_items(@rate).reversed().map(entry => entry.picture.signature)
-  not likeness.could_be_fading_out(Deque.of(recent), @rate)
+  not cuts.could_be_fading_out(Deque.of(recent), @rate)
     or @film[number].picture.survey.brightest <= dark_limit(television)
 }
 
