@@ -6,13 +6,13 @@
 
 pub module
 
-import ./core/blips { Blip, frames_to_follower }
+import ./core/blips { Phase, Role }
 import ./core/choosing { Outline }
 import ./core/curve
 import ./core/cuts { Clues }
 import ./core/likeness { History }
 import ./core/mapping
-import ./core/pacing { Pacer, Role }
+import ./core/pacing { Pacer }
 import ./core/panel
 import ./core/picture
 import ./core/planning { Plan }
@@ -58,12 +58,11 @@ pub type Mapper {
   pacer: Pacer,
   history: History,
   waiting: Deque<Preview> = Deque(),
-  // The scene's latest blip.
-  blip: Blip? = none,
+  blip_phase: Phase = :clear,
 }
   claim @history.frames_remembered == @pacer.frames_per_second
   claim @waiting.size <= 10 * @pacer.frames_per_second
-  claim if @blip is some(blip) { blip.frames_to_follower <= @waiting.size }
+  claim @blip_phase.frames_to_follower() <= @waiting.size
 
 // Round the frame rate to a whole number, such as 24 for 23.976.
 pub fn Mapper.new(panel: Panel, frames_per_second: FramesPerSecond) -> Mapper {
@@ -93,7 +92,7 @@ pub spec fn Mapper.frames_since_return(self) -> Size? { @history.frames_since_re
 internal spec fn Mapper.previews(self) -> [Preview] { @waiting.items() }
 
 // Whether the latest frame that was fitted is in a blip. Its follower is then still waiting.
-pub spec fn Mapper.is_in_blip(self) -> Bool { frames_to_follower(@blip) > 0 }
+pub spec fn Mapper.is_in_blip(self) -> Bool { @blip_phase is :in_blip(_, _) }
 
 pub fn Mapper.previews_waiting(self) -> Size { @waiting.size }
 
@@ -102,7 +101,9 @@ pub fn Mapper.previews_waiting(self) -> Size { @waiting.size }
 pub fn Mapper.preview(edit self, frame: Frame, scene: Scene = :unknown) fails TooManyPreviews {
   claim fails == ((old self).previews().size == 10 * @frames_per_second())
   claim if fails { identical(self, old self) }
-  claim @has_the_same_past(old self) and @blip == old @blip and @cap() == (old self).cap()
+  claim @has_the_same_past(old self)
+    and @blip_phase == old @blip_phase
+    and @cap() == (old self).cap()
   claim if succeeds {
     @previews().last() is some(latest)
       and @previews() == (old self).previews() + [latest]
@@ -128,9 +129,7 @@ pub fn Mapper.discard_previews(edit self) {
   claim @previews() == [] and @has_the_same_past(old self) and @cap() == (old self).cap()
 
   @waiting.clear()
-
-  // A blip that's under way ends here, with no follower.
-  if edit @blip is some(blip) { blip.frames_to_follower = min(blip.frames_to_follower, 0) }
+  @blip_phase = @blip_phase.given_up()
 }
 
 // The cap, just as it was set.
@@ -153,7 +152,7 @@ pub fn Mapper.lift_cap(edit self) {
 }
 
 spec fn Mapper.differs_only_in_its_cap(self, other: Mapper) -> Bool {
-  @has_the_same_past(other) and @previews() == other.previews() and @blip == other.blip
+  @has_the_same_past(other) and @previews() == other.previews() and @blip_phase == other.blip_phase
 }
 
 // Whether the two remember the same of the frames that have been fitted.
@@ -318,9 +317,12 @@ pub fn Mapper.fit(edit self, edit frame: Frame, scene: Scene = :unknown) -> Sett
   // The history sees every frame, so that it can take over if the caller stops saying.
   is_unfamiliar = @history.observe(frame)
   prove not @history.recent.is_empty()
-  @blip = planning.latest_blip(@blip, @waiting, @history, @pacer.panel, @pacer.frames_per_second)
+  @blip_phase = @blip_phase.next(@history.recent, @waiting, @pacer.frames_per_second, length => {
+    Plan.new(@waiting, @history, length, @pacer.panel, @pacer.frames_per_second).next_blip
+  })
+
   is_cut = told is :new or (told is :unknown and @seems_a_cut(frame, is_unfamiliar))
-  if is_cut { @blip = none }
+  if is_cut { @blip_phase = :clear }
 
   role = if is_cut { Role.cut } else { @role() }
   plan = @plan()
@@ -371,16 +373,11 @@ spec fn Mapper.lets_the_knee_wait(
 }
 
 // The latest frame's role, unless it's a cut.
-fn Mapper.role(self) -> Role {
-  blip = @blip else return :ordinary
-  if not blip.is_lone or blip.frames_to_follower < 0 { return :ordinary }
-
-  if blip.frames_to_follower > 0 { :in_lone_blip } else { :after_lone_blip }
-}
+fn Mapper.role(self) -> Role { @blip_phase.role() }
 
 // The waiting frames that the latest frame's curve is meant to suit.
 fn Mapper.plan(self) -> Plan {
-  Plan.new(@waiting, @history, frames_to_follower(@blip), @panel(), @pacer.frames_per_second)
+  Plan.new(@waiting, @history, @blip_phase.frames_to_follower(), @panel(), @pacer.frames_per_second)
 }
 
 // The guess for the latest frame.
@@ -388,7 +385,7 @@ fn Mapper.seems_a_cut(self, frame: Frame, is_unfamiliar: Bool) -> Bool {
   clues = Clues {
     recent: @history.recent,
     is_unfamiliar,
-    is_in_blip: frames_to_follower(@blip) > 0,
+    is_in_blip: @blip_phase is :in_blip(_, _),
     is_within_a_second_of_a_return: @history.frames_since_return is not none,
     waiting: @waiting,
     next: 0,

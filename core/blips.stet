@@ -1,4 +1,5 @@
-// Tells a blip, such as a flash or a dark frame, from a lasting change in the picture.
+// Tells a blip, such as a flash or a dark frame, from a lasting change in the picture, and keeps
+// track of the latest one.
 //
 // A *run* is a series of frames that are all unlike the frame before them. It's a *blip* if it's
 // shorter than a second, and its *follower* is like that frame again.
@@ -67,27 +68,80 @@ spec fn carries_on(before: Signature, preview: Preview) -> Bool {
   preview.scene is not :new and are_unlike(before, preview.signature)
 }
 
-// A blip whose first frame has been fitted.
-pub data Blip {
-  // From the latest frame that was fitted. It's above 0 in the blip, 0 at its follower, and then
-  // below.
-  frames_to_follower: Int,
-  // No other blip was known within a second of it, in its scene. Otherwise it's part of a strobe.
-  is_lone: Bool,
+// A frame's part in the film. A strobe's frames are ordinary. A pacer's first frame is a cut,
+// whatever its role.
+pub type Role = cut | ordinary | in_lone_blip | after_lone_blip
+
+// Whether the frame keeps the knee from before a lone blip. Its ceiling only heads for the one from
+// then, as far as the budget and the cap allow.
+pub fn Role.is_held(self) -> Bool { self is :in_lone_blip | :after_lone_blip }
+
+// A blip is lone if no other was known within a second of it, in its scene.
+pub type Kind = lone | strobe
+
+// Where the latest frame that was fitted stands, relative to its scene's latest blip.
+pub type Phase =
+  // The scene has had no blip, or a second separates the frame from the last one.
+  | clear
+  | in_blip(kind: Kind, frames_to_follower: FramesAhead)
+  | at_follower(kind: Kind)
+  // The blip's follower was this many frames ago, or the blip was given up then.
+  | over(frames_ago: Size)
+
+pub type FramesAhead = Size where it > 0
+
+// This is 0 unless the frame is in a blip.
+pub fn Phase.frames_to_follower(self) -> Size {
+  if self is :in_blip(_, frames) { frames } else { 0 }
 }
 
-// This is 0 unless the latest frame is in a blip.
-pub fn frames_to_follower(blip: Blip?) -> Size { max(blip?.frames_to_follower else 0, 0) }
+// The frame's role, unless it's a cut.
+pub table Phase.role(self) -> Role {
+  :in_blip(:lone, _)  => :in_lone_blip
+  :at_follower(:lone) => :after_lone_blip
+  else                => :ordinary
+}
 
-// A blip is forgotten once a second separates it from the latest frame.
-pub fn Blip.a_frame_later(self, frames_per_second: u16) -> Blip? {
-  if @frames_to_follower <= 1 - Int(frames_per_second) { return none }
+// The phase of the next frame, which is the newest of the recent ones. If that starts a blip,
+// `next_blip` is given its length, and finds where the scene's next one starts among the waiting
+// frames.
+pub fn Phase.next(
+  self,
+  recent: Deque<Signature>,
+  waiting: Deque<Preview>,
+  frames_per_second: u16,
+  next_blip: fn(Size) -> Size?,
+) -> Phase {
+  aged = @a_frame_later(frames_per_second)
+  if aged is :in_blip(_, _) | :at_follower(_) { return aged }
 
-  Blip { ..self, frames_to_follower: @frames_to_follower - 1 }
+  length = starting_now(recent, waiting, frames_per_second) else return aged
+  follower = length - 1
+  is_lone = aged is :clear
+    and not (next_blip(length) is some(start) and start - follower < frames_per_second)
+  :in_blip(if is_lone { :lone } else { :strobe }, length)
+}
+
+// Ends a blip that's under way. It has no follower, but still makes a strobe of one that comes
+// soon.
+pub fn Phase.given_up(self) -> Phase {
+  if self is :in_blip(_, _) { :over(0) } else { self }
+}
+
+fn Phase.a_frame_later(self, frames_per_second: u16) -> Phase {
+  frames_ago = match self {
+    :clear => return :clear
+    :in_blip(kind, 1) => return :at_follower(kind)
+    :in_blip(kind, frames) => return :in_blip(kind, frames - 1)
+    :at_follower(_) => 1
+    :over(frames) => frames + 1
+  }
+
+  if frames_ago < frames_per_second { :over(frames_ago) } else { :clear }
 }
 
 // The length of the blip that starts with the newest of the recent frames, if one does.
-pub fn starting_now(
+fn starting_now(
   recent: Deque<Signature>,
   waiting: Deque<Preview>,
   frames_per_second: u16,

@@ -1,5 +1,6 @@
 // Moves the curve from frame to frame, slowly enough that the picture doesn't pump.
 
+import ./blips { Role }
 import ./choosing { affordable_curve, dark_limit, ideal_knee, is_detailed_enough, lowest_knee }
 import ./curve { Curve, PanelLight }
 import ./panel { Panel, max_peak_nits }
@@ -24,13 +25,6 @@ pub type Change =
   | forced
   // Its ceiling rose faster than that, toward the one from before a lone blip that just ended.
   | restored
-
-// A frame's part in the film. A strobe's frames are ordinary. A pacer's first frame is a cut,
-// whatever its role.
-pub type Role = cut | ordinary | in_lone_blip | after_lone_blip
-
-// Whether the frame gets the curve from before a lone blip.
-pub fn Role.is_held(self) -> Bool { self is :in_lone_blip | :after_lone_blip }
 
 // What one frame asked of the curve.
 pub data Demand { brightest: u32, affordable_ceiling: PanelLight }

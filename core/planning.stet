@@ -2,7 +2,7 @@
 
 import parallel
 
-import ./blips { Blip }
+import ./blips
 import ./choosing { Outline, dark_limit, lowest_knee }
 import ./curve { Curve, PanelLight }
 import ./cuts
@@ -68,25 +68,6 @@ pub fn Plan.new(
   }
 
   plan
-}
-
-// The scene's latest blip as of the frame that's being fitted, given the one as of the frame
-// before.
-pub fn latest_blip(
-  before: Blip?,
-  waiting: Deque<Preview>,
-  history: History,
-  panel: Panel,
-  frames_per_second: u16,
-) -> Blip? {
-  earlier = before?.a_frame_later(frames_per_second)
-  if earlier is some(blip) and blip.frames_to_follower >= 0 { return earlier }
-
-  length = blips.starting_now(history.recent, waiting, frames_per_second) else return earlier
-  next = Plan.new(waiting, history, length, panel, frames_per_second).next_blip
-  follower = length - 1
-  is_another_near = next is some(start) and start - follower < frames_per_second
-  Blip { frames_to_follower: length, is_lone: earlier is none and not is_another_near }
 }
 
 pub fn Plan.brightest(self) -> u32 {
