@@ -287,15 +287,15 @@ pub fn Mapper.fit(edit self, edit frame: Frame, scene: Scene = :unknown) -> Sett
   }
 
   claim if result.change is :restored {
-    @role() is :after_lone_blip and result.curve.ceiling <= (old self).pacer.resting_ceiling
+    @role() is :after_lone_blip and result.curve.ceiling <= (old self).pacer.held.before_blip
   }
 
   // Nor does it go above a cap that any of its blip was fitted under.
   claim if @role() is :in_lone_blip and result.change is not :cut {
-    @pacer.restore_limit <= min((old self).pacer.restore_limit, cap)
+    @pacer.held.within_caps <= min((old self).pacer.held.within_caps, cap)
   }
 
-  claim if result.change is :restored { result.curve.ceiling <= (old self).pacer.restore_limit }
+  claim if result.change is :restored { result.curve.ceiling <= (old self).pacer.held.within_caps }
 
   // However a blip's light comes and goes, the ceiling never jumps up within it.
   claim if @is_in_blip() and (old self).last_curve() is some(before) {

@@ -4,6 +4,7 @@
 // A *run* is a series of frames that are all unlike the frame before them. It's a *blip* if it's
 // shorter than a second, and its *follower* is like that frame again.
 
+import ./curve { PanelLight }
 import ./likeness { Signature, are_unlike }
 import ./previews { Preview }
 
@@ -150,4 +151,27 @@ fn starting_now(
 
   :blip(follower) = judge_run(recent[1], waiting, 0, frames_per_second) else return none
   follower + 1
+}
+
+// The ceiling to go back to after a lone blip, and what the blip's frames so far have left of it.
+// Outside a lone blip, all three are just the latest frame's ceiling.
+pub data HeldCeiling {
+  before_blip: PanelLight,
+  // As much of it as every frame could afford. The ceiling heads for this until the follower.
+  within_budget: PanelLight,
+  // As much of it as every frame's cap allowed. A restore stops here.
+  within_caps: PanelLight,
+}
+
+pub fn HeldCeiling.new(ceiling: PanelLight) -> HeldCeiling {
+  HeldCeiling { before_blip: ceiling, within_budget: ceiling, within_caps: ceiling }
+}
+
+// What's left after one more frame of a lone blip.
+pub fn HeldCeiling.lowered(self, affordable: PanelLight, cap: PanelLight) -> HeldCeiling {
+  HeldCeiling {
+    ..self,
+    within_budget: min(@within_budget, affordable),
+    within_caps: min(@within_caps, cap),
+  }
 }

@@ -1,6 +1,6 @@
 // Moves the curve from frame to frame, slowly enough that the picture doesn't pump.
 
-import ./blips { Role }
+import ./blips { HeldCeiling, Role }
 import ./choosing { affordable_curve, dark_limit, ideal_knee, is_detailed_enough, lowest_knee }
 import ./curve { Curve, PanelLight }
 import ./panel { Panel, max_peak_nits }
@@ -35,12 +35,7 @@ pub type Pacer {
   // It's kept as it was set, and out of `recent`, so that it leaves no wait once it's lifted.
   pub cap: CapNits? = none,
   pub readonly previous: Curve? = none,
-  // The ceiling of the latest frame that wasn't in a lone blip.
-  pub readonly resting_ceiling: PanelLight = 0,
-  // As much of that ceiling as every frame since then could afford.
-  pub readonly blip_ceiling: PanelLight = 0,
-  // As much of the resting ceiling as the caps on those frames allowed.
-  pub readonly restore_limit: PanelLight = 0,
+  pub readonly held: HeldCeiling = HeldCeiling.new(0),
   // The scene's last second. The curve heads for what would suit all of those frames, so that it
   // holds still through a flicker or a strobe.
   pub readonly recent: Deque<Demand> = Deque(),
@@ -50,7 +45,7 @@ pub type Pacer {
     curve.peak == @panel.peak()
       and curve.dark_limit == dark_limit(@panel)
       and curve.knee >= lowest_knee(@panel)
-      and curve.ceiling <= @blip_ceiling <= @resting_ceiling
+      and curve.ceiling <= @held.within_budget <= @held.before_blip
   }
   claim every demand in @recent { demand.affordable_ceiling >= 2 * dark_limit(@panel) }
 
@@ -131,7 +126,7 @@ pub fn Pacer.next(edit self, survey: Survey, role: Role, plan: Plan = Plan {}) -
   }
 
   (ceiling, change) = if role.is_held() and @previous is some(before) {
-    @held_ceiling(role, before.ceiling, affordable.ceiling)
+    @ceiling_when_held(role, before.ceiling, affordable.ceiling)
   } else {
     needed = min(affordable.ceiling, min(wanted.ceiling, planned))
     @next_ceiling(affordable.ceiling, needed, role is :cut)
@@ -154,15 +149,12 @@ pub fn Pacer.next(edit self, survey: Survey, role: Role, plan: Plan = Plan {}) -
   @previous = curve
   if change is :cut { @recent.clear() }
   if role is :in_lone_blip and change is not :cut {
-    @blip_ceiling = min(@blip_ceiling, affordable.ceiling)
-    @restore_limit = min(@restore_limit, @highest_ceiling())
+    @held = @held.lowered(affordable.ceiling, @highest_ceiling())
 
     // It asks for nothing, but takes its turn, so that no other frame counts for over a second.
     @recent.push_back(Demand { brightest: 0, affordable_ceiling: @panel.peak() })
   } else {
-    @resting_ceiling = ceiling
-    @blip_ceiling = ceiling
-    @restore_limit = ceiling
+    @held = HeldCeiling.new(ceiling)
     @recent.push_back(Demand {
       brightest: survey.brightest,
       affordable_ceiling: affordable.ceiling,
@@ -273,7 +265,7 @@ fn Pacer.next_ceiling(
 
 // Heads for the ceiling from before a lone blip, as far as the budget and the cap allow. A drop for
 // the budget lasts until the follower, so that a burst of flashes doesn't pump.
-fn Pacer.held_ceiling(
+fn Pacer.ceiling_when_held(
   self,
   role: Role,
   before: PanelLight,
@@ -281,10 +273,10 @@ fn Pacer.held_ceiling(
 ) -> (PanelLight, Change) {
   claim (result.1 is :forced) == (affordable < fastest_fall(before, @frames_per_second))
 
-  held = if role is :in_lone_blip { @blip_ceiling } else { @resting_ceiling }
+  held = if role is :in_lone_blip { @held.within_budget } else { @held.before_blip }
   target = min(held, min(affordable, @highest_ceiling()))
   eased = step_toward(target, before, @frames_per_second)
-  restored = min(target, @restore_limit)
+  restored = min(target, @held.within_caps)
   if role is :after_lone_blip and eased < restored { return (restored, :restored) }
 
   if eased > affordable { (target, :forced) } else { (eased, :eased) }
@@ -322,12 +314,12 @@ pub spec fn Pacer.allows(
 ) -> Bool {
   earlier = if change is :cut { [] } else { @recent.items() }
   if role.is_held() and change is not :cut {
-    held = if role is :in_lone_blip { @blip_ceiling } else { @resting_ceiling }
+    held = if role is :in_lone_blip { @held.within_budget } else { @held.before_blip }
     target = min(held, min(latest.affordable_ceiling, @highest_ceiling()))
     before = @previous else return false
     eased_up = fastest_rise(before.ceiling, @frames_per_second)
     reached =
-      min(target, if role is :in_lone_blip { eased_up } else { max(eased_up, @restore_limit) })
+      min(target, if role is :in_lone_blip { eased_up } else { max(eased_up, @held.within_caps) })
 
     // Only a new cap can put the target further down than an eased frame may go.
     curve.knee == before.knee
@@ -392,11 +384,15 @@ pub spec fn Pacer.remembers(
   counts = role is not :in_lone_blip or change is :cut
   counted = if counts { latest } else { Demand { brightest: 0, affordable_ceiling: @panel.peak() } }
   @recent.items() == (earlier + [counted]).last_items(@frames_per_second)
-    and @resting_ceiling == if counts { curve.ceiling } else { before.resting_ceiling }
-    and @blip_ceiling
-      == if counts { curve.ceiling } else { min(before.blip_ceiling, latest.affordable_ceiling) }
-    and @restore_limit
-      == if counts { curve.ceiling } else { min(before.restore_limit, before.highest_ceiling()) }
+    and @held.before_blip == if counts { curve.ceiling } else { before.held.before_blip }
+    and @held.within_budget
+      == if counts {
+        curve.ceiling
+      } else {
+        min(before.held.within_budget, latest.affordable_ceiling)
+      }
+    and @held.within_caps
+      == if counts { curve.ceiling } else { min(before.held.within_caps, before.highest_ceiling()) }
 }
 
 // Neither setting moves quickly, apart from a drop in the ceiling that's reported as `:forced`, or
