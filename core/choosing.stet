@@ -16,6 +16,9 @@ import ./survey { Survey, are_loads, blocks_where, sum_by_mark }
 // half of the budget, and the other half keeps some contrast in a scene that's bright all over.
 pub fn dark_limit(panel: Panel) -> PanelLight { panel.full_screen_white() / 4 }
 
+// At this ceiling, a curve is the dim shoulder alone, which any frame can afford.
+pub fn lowest_ceiling(panel: Panel) -> PanelLight { 2 * dark_limit(panel) }
+
 // A picture that's past the peak needs a lower knee the further past it is. For one that fits, the
 // knee is as low as leaves it unchanged, so that a new highlight finds a shoulder and isn't
 // clipped.
@@ -40,7 +43,7 @@ fn bright_curve(panel: Panel, knee: PanelLight) -> Curve {
 fn dim_curve(panel: Panel, knee: PanelLight) -> Curve {
   require panel.peak() / 2 <= knee <= panel.peak()
 
-  Curve { ..bright_curve(panel, knee), ceiling: 2 * dark_limit(panel) }
+  Curve { ..bright_curve(panel, knee), ceiling: lowest_ceiling(panel) }
 }
 
 // Whether a survey tells `affordable_curve` all that one with a lower floor would. It does if every
@@ -84,7 +87,7 @@ fn ceiling_between(panel: Panel, dim_load: i128, bright_load: i128, allowed: i12
   if bright_load <= allowed { return panel.peak() }
 
   // Any frame can afford this. On a tiny budget, rounding may keep the bound from showing it.
-  lowest = 2 * dark_limit(panel)
+  lowest = lowest_ceiling(panel)
   if dim_load >= allowed { return lowest }
 
   // Every tone moves in a straight line as the ceiling goes from one to the other, so the load does

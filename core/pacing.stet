@@ -1,7 +1,9 @@
 // Moves the curve from frame to frame, slowly enough that the picture doesn't pump.
 
 import ./blips { HeldCeiling, Role }
-import ./choosing { affordable_curve, dark_limit, ideal_knee, is_detailed_enough, lowest_knee }
+import ./choosing {
+  affordable_curve, dark_limit, ideal_knee, is_detailed_enough, lowest_ceiling, lowest_knee,
+}
 import ./curve { Curve, PanelLight }
 import ./panel { Panel, max_peak_nits }
 import ./picture { Frame, nit }
@@ -60,7 +62,7 @@ pub fn Pacer.highest_ceiling(self) -> PanelLight {
   claim result == rules.highest_level_under(@panel, @cap)
 
   nits = @cap else return @panel.peak()
-  (nits * nit).clamp(2 * dark_limit(@panel), @panel.peak())
+  (nits * nit).clamp(lowest_ceiling(@panel), @panel.peak())
 }
 
 // Surveys a frame in just enough detail for `next`. A frame that's within the budget needs only its
