@@ -32,6 +32,12 @@ pub fn ideal_knee(panel: Panel, brightest: u32) -> PanelLight {
 // The lowest that a knee can be. Only a lowered ceiling changes anything darker.
 pub fn lowest_knee(panel: Panel) -> PanelLight { panel.peak() / 2 }
 
+pub fn curve_with(panel: Panel, knee: PanelLight, ceiling: PanelLight) -> Curve {
+  require panel.peak() / 2 <= knee <= panel.peak(), lowest_ceiling(panel) <= ceiling <= panel.peak()
+
+  Curve { ..bright_curve(panel, knee), ceiling }
+}
+
 // The curve with this knee that saves no power.
 fn bright_curve(panel: Panel, knee: PanelLight) -> Curve {
   require panel.peak() / 2 <= knee <= panel.peak()
@@ -46,8 +52,8 @@ fn dim_curve(panel: Panel, knee: PanelLight) -> Curve {
   Curve { ..bright_curve(panel, knee), ceiling: lowest_ceiling(panel) }
 }
 
-// Whether a survey tells `affordable_curve` all that one with a lower floor would. It does if every
-// curve that has to be tried leaves its unmarked blocks alone.
+// Whether a survey tells `affordable_ceiling` all that one with a lower floor would. It does if
+// every curve that has to be tried leaves its unmarked blocks alone.
 pub fn is_detailed_enough(panel: Panel, knee: PanelLight, survey: Survey) -> Bool {
   require panel.peak() / 2 <= knee <= panel.peak()
   proved require survey.is_in_range()
@@ -58,23 +64,20 @@ pub fn is_detailed_enough(panel: Panel, knee: PanelLight, survey: Survey) -> Boo
     and load_at_most(bright_curve(panel, knee), survey) <= panel.allowed_load(survey.pixel_count)
 }
 
-// The curve with this knee and the highest ceiling that the frame is sure to afford.
-pub fn affordable_curve(panel: Panel, knee: PanelLight, survey: Survey) -> Curve {
+// The highest ceiling that the frame is sure to afford with this knee.
+pub fn affordable_ceiling(panel: Panel, knee: PanelLight, survey: Survey) -> PanelLight {
   require panel.peak() / 2 <= knee <= panel.peak()
   proved require survey.is_in_range()
   claim never panics
-  claim result.dark_limit == dark_limit(panel)
-    and result.knee == knee
-    and result.peak == panel.peak()
-  claim result.ceiling == surveyed_ceiling(panel, knee, survey)
+  claim result == surveyed_ceiling(panel, knee, survey)
+  claim 2 * dark_limit(panel) <= result <= panel.peak()
 
   allowed = panel.allowed_load(survey.pixel_count)
-  bright = bright_curve(panel, knee)
-  bright_load = load_at_most(bright, survey)
-  if bright_load <= allowed { return bright }
+  bright_load = load_at_most(bright_curve(panel, knee), survey)
+  if bright_load <= allowed { return panel.peak() }
 
   dim_load = load_at_most(dim_curve(panel, knee), survey)
-  Curve { ..bright, ceiling: ceiling_between(panel, dim_load, bright_load, allowed) }
+  ceiling_between(panel, dim_load, bright_load, allowed)
 }
 
 // The highest ceiling that's allowed, given a frame's load at the lowest one and at the peak.

@@ -6,7 +6,8 @@ import ./samples { any_panel, is_within_budget, noise, patches, television, tota
 
 fn curve_for(panel: Panel, pixels: [Pixel]) -> Curve {
   survey = Survey.of(Frame.of_pixels(pixels), panel.costs, dark_limit(panel))
-  affordable_curve(panel, ideal_knee(panel, survey.brightest), survey)
+  knee = ideal_knee(panel, survey.brightest)
+  curve_with(panel, knee, affordable_ceiling(panel, knee, survey))
 }
 
 test "the knee is highest for a picture that just fits" {
@@ -79,7 +80,7 @@ test "an outline gives the same ceiling as the frame itself, for any knee" (
   expect outline.brightest == survey.brightest
   for rise in [0, 1, rng.below(lowest_knee(panel)), lowest_knee(panel)] {
     knee = lowest_knee(panel) + rise
-    expect outline.affordable_ceiling(panel, knee) == affordable_curve(panel, knee, survey).ceiling
+    expect outline.affordable_ceiling(panel, knee) == affordable_ceiling(panel, knee, survey)
   }
 }
 

@@ -61,7 +61,7 @@ pub spec fn Outline.is_of(self, panel: Panel, pixels: [Pixel]) -> Bool {
 // Whether some curve would take the frame over the budget.
 pub fn Outline.is_costly(self) -> Bool { @loads is not none }
 
-// What `affordable_curve` will find when the frame is fitted with this knee.
+// What the frame's survey will give when it's fitted with this knee.
 pub fn Outline.affordable_ceiling(self, panel: Panel, knee: PanelLight) -> PanelLight {
   require lowest_knee(panel) <= knee <= panel.peak()
   claim 2 * dark_limit(panel) <= result <= panel.peak()

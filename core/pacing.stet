@@ -2,7 +2,8 @@
 
 import ./blips { HeldCeiling, Role }
 import ./choosing {
-  affordable_curve, dark_limit, ideal_knee, is_detailed_enough, lowest_ceiling, lowest_knee,
+  affordable_ceiling, curve_with, dark_limit, ideal_knee, is_detailed_enough, lowest_ceiling,
+  lowest_knee,
 }
 import ./curve { Curve, PanelLight }
 import ./panel { Panel, max_peak_nits }
@@ -30,6 +31,12 @@ pub type Change =
 
 // What one frame asked of the curve.
 pub data Demand { brightest: u32, affordable_ceiling: PanelLight }
+
+// A frame's curve, and what the pacer has to remember of the frame.
+data Choice { curve: Curve, change: Change, demand: Demand }
+
+// A knee that a frame could have, and the highest ceiling that it could then afford.
+data KneeOption { knee: PanelLight, affordable_ceiling: PanelLight }
 
 pub type Pacer {
   pub readonly panel: Panel,
@@ -84,109 +91,119 @@ pub fn Pacer.was_over_budget(self) -> Bool {
   @recent.last() is some(demand) and demand.affordable_ceiling < @panel.peak()
 }
 
+// Chooses the next frame's curve, and adds the frame to the scene's last second.
 pub fn Pacer.next(edit self, survey: Survey, role: Role, plan: Plan = Plan {}) -> (Curve, Change) {
-  spec latest = Demand {
-    brightest: survey.brightest,
-    affordable_ceiling: choosing.surveyed_ceiling(old @panel, result.0.knee, survey),
-  }
-
-  spec wanted_knee = (old self).next_knee(survey.brightest, role, plan)
   proved require survey.is_in_range()
-  claim @panel == old @panel and @frames_per_second == old @frames_per_second and @cap == old @cap
-  claim @previous == result.0
-  claim lowest_knee(@panel) <= result.0.knee <= wanted_knee
-  claim result.0.peak == @panel.peak() and result.0.dark_limit == dark_limit(@panel)
-  claim (result.1 is :cut) == (role is :cut or old @previous is none)
-  claim if role is not :cut and old @previous is some(before) {
-    moves_slowly(before, result.0, result.1, @frames_per_second)
-      and (result.1 is :forced)
-        == (latest.affordable_ceiling < fastest_fall(before.ceiling, @frames_per_second))
+
+  Choice { curve, change, demand } = @choose(survey, role, plan)
+  @remember(role, demand, curve, change)
+  (curve, change)
+}
+
+fn Pacer.choose(self, survey: Survey, role: Role, plan: Plan) -> Choice {
+  spec wanted_knee = @next_knee(survey.brightest, role, plan)
+  proved require survey.is_in_range()
+  claim lowest_knee(@panel) <= result.curve.knee <= wanted_knee
+  claim result.curve.peak == @panel.peak() and result.curve.dark_limit == dark_limit(@panel)
+  claim result.demand.brightest == survey.brightest
+    and result.demand.affordable_ceiling
+      == choosing.surveyed_ceiling(@panel, result.curve.knee, survey)
+  claim (result.change is :cut) == (role is :cut or @previous is none)
+  claim if role is not :cut and @previous is some(before) {
+    moves_slowly(before, result.curve, result.change, @frames_per_second)
+      and (result.change is :forced)
+        == (result.demand.affordable_ceiling < fastest_fall(before.ceiling, @frames_per_second))
   }
 
-  claim result.0.ceiling <= @highest_ceiling()
-    or (result.1 is :eased
-      and old @previous is some(before)
-      and result.0.ceiling == fastest_fall(before.ceiling, @frames_per_second))
+  claim result.curve.ceiling <= @highest_ceiling()
+    or (result.change is :eased
+      and @previous is some(before)
+      and result.curve.ceiling == fastest_fall(before.ceiling, @frames_per_second))
 
-  claim (old self).allows(role, latest, plan, result.0, result.1)
-    or (result.1 is :eased | :forced
-      and (old self).lets_the_knee_wait(
-        latest,
-        plan,
-        result.0,
-        wanted_knee,
-        choosing.surveyed_ceiling(@panel, wanted_knee, survey),
-      ))
-  claim @remembers(old self, role, latest, result.0, result.1)
+  claim if result.curve.knee == wanted_knee {
+    @allows(role, result.demand, plan, result.curve, result.change)
+  } by {
+    cases role
+  }
 
-  wanted = affordable_curve(@panel, @next_knee(survey.brightest, role, plan), survey)
-  planned = plan.ceiling(@panel, wanted.knee)
-  affordable = if role is :ordinary {
-    @wait_for_ceiling(wanted, planned, survey, plan)
+  claim if result.curve.knee != wanted_knee {
+    affordable = choosing.surveyed_ceiling(@panel, wanted_knee, survey)
+    result.change is :eased | :forced
+      and @lets_the_knee_wait(result.demand, plan, result.curve, wanted_knee, affordable)
+  }
+
+  wanted = KneeOption.of(@panel, @next_knee(survey.brightest, role, plan), survey)
+  planned_ceiling = plan.ceiling(@panel, wanted.knee)
+  KneeOption { knee, affordable_ceiling: frame_limit } = if role is :ordinary {
+    @wait_for_ceiling(wanted, planned_ceiling, survey, plan)
   } else {
     wanted
   }
 
   (ceiling, change) = if role.is_held() and @previous is some(before) {
-    @ceiling_when_held(role, before.ceiling, affordable.ceiling)
+    @ceiling_when_held(role, before.ceiling, frame_limit)
   } else {
-    needed = min(affordable.ceiling, min(wanted.ceiling, planned))
-    @next_ceiling(affordable.ceiling, needed, role is :cut)
+    // If the knee is waiting, the ceiling still heads for what the wanted one needs.
+    scene_limit = min(frame_limit, min(wanted.affordable_ceiling, planned_ceiling))
+    @next_ceiling(frame_limit, scene_limit, role is :cut)
   }
 
-  prove 2 * dark_limit(@panel) <= ceiling <= @panel.peak()
-  curve = Curve { ..affordable, ceiling }
+  demand = Demand { brightest: survey.brightest, affordable_ceiling: frame_limit }
+  Choice { curve: curve_with(@panel, knee, ceiling), change, demand }
+}
 
-  // The prover needs the rule and its exception one at a time.
-  spec demand = Demand { brightest: survey.brightest, affordable_ceiling: affordable.ceiling }
-  prove if curve.knee == wanted.knee { @allows(role, demand, plan, curve, change) } by {
-    cases role
+fn Pacer.remember(edit self, role: Role, demand: Demand, curve: Curve, change: Change) {
+  proved require curve.peak == @panel.peak(), curve.dark_limit == dark_limit(@panel)
+  proved require curve.knee >= lowest_knee(@panel), curve.ceiling <= demand.affordable_ceiling
+  proved require if role is :in_lone_blip and change is not :cut {
+    curve.ceiling <= @held.within_budget <= @held.before_blip
   }
 
-  prove if curve.knee != wanted.knee {
-    change is :eased | :forced
-      and @lets_the_knee_wait(demand, plan, curve, wanted.knee, wanted.ceiling)
+  claim @panel == old @panel and @frames_per_second == old @frames_per_second and @cap == old @cap
+  claim @previous == curve and @remembers(old self, role, demand, curve, change)
+
+  var counted = demand
+  if role is :in_lone_blip and change is not :cut {
+    @held = @held.lowered(demand.affordable_ceiling, @highest_ceiling())
+
+    // It asks for nothing, but takes its turn, so that no other frame counts for over a second.
+    counted = Demand { brightest: 0, affordable_ceiling: @panel.peak() }
+  } else {
+    @held = HeldCeiling.new(curve.ceiling)
   }
 
   @previous = curve
   if change is :cut { @recent.clear() }
-  if role is :in_lone_blip and change is not :cut {
-    @held = @held.lowered(affordable.ceiling, @highest_ceiling())
-
-    // It asks for nothing, but takes its turn, so that no other frame counts for over a second.
-    @recent.push_back(Demand { brightest: 0, affordable_ceiling: @panel.peak() })
-  } else {
-    @held = HeldCeiling.new(ceiling)
-    @recent.push_back(Demand {
-      brightest: survey.brightest,
-      affordable_ceiling: affordable.ceiling,
-    })
-  }
-
+  @recent.push_back(counted)
   if @recent.size > @frames_per_second { _ = @recent.pop_front() }
-  (curve, change)
+}
+
+fn KneeOption.of(panel: Panel, knee: PanelLight, survey: Survey) -> KneeOption {
+  proved require survey.is_in_range()
+
+  KneeOption { knee, affordable_ceiling: affordable_ceiling(panel, knee, survey) }
 }
 
 // A higher knee draws more power, so it may need a lower ceiling. The ceiling keeps up with that
 // easily, unless its steps are so small that rounding matters. Then the knee has to wait for it, or
-// a drop could be forced in a scene that was previewed. Like `wanted`, the result has the highest
-// ceiling that this frame can afford.
+// a drop could be forced in a scene that was previewed.
 fn Pacer.wait_for_ceiling(
   self,
-  wanted: Curve,
-  planned: PanelLight,
+  wanted: KneeOption,
+  planned_ceiling: PanelLight,
   survey: Survey,
   plan: Plan,
-) -> Curve {
+) -> KneeOption {
   proved require survey.is_in_range()
 
   before = @previous else return wanted
   if not plan.has_previews or wanted.knee <= before.knee { return wanted }
 
-  unmoved = affordable_curve(@panel, before.knee, survey)
+  unmoved = KneeOption.of(@panel, before.knee, survey)
   lowest = step_toward(0, before.ceiling, @frames_per_second)
-  outruns_this_frame = wanted.ceiling < lowest and before.ceiling <= unmoved.ceiling
-  outruns_plan = planned < lowest and before.ceiling <= plan.ceiling(@panel, before.knee)
+  outruns_this_frame =
+    wanted.affordable_ceiling < lowest and before.ceiling <= unmoved.affordable_ceiling
+  outruns_plan = planned_ceiling < lowest and before.ceiling <= plan.ceiling(@panel, before.knee)
   if outruns_this_frame or outruns_plan { unmoved } else { wanted }
 }
 
@@ -223,46 +240,47 @@ pub fn Pacer.next_knee(self, brightest: u32, role: Role, plan: Plan) -> PanelLig
   step_toward(ideal_knee(@panel, recent_brightest), @previous?.knee, @frames_per_second)
 }
 
-// This frame can afford the one ceiling, and it and the planned frames can all afford the other.
-// Only the budget can force a drop, so a ceiling that's above a new cap eases down to it.
+// `frame_limit` is the highest ceiling that this frame can afford, and only it can force a drop.
+// `scene_limit` suits the planned frames too. The ceiling eases toward that, or toward the cap or a
+// recent frame's demand if one is lower.
 fn Pacer.next_ceiling(
   self,
-  affordable: PanelLight,
-  needed: PanelLight,
+  frame_limit: PanelLight,
+  scene_limit: PanelLight,
   is_cut: Bool,
 ) -> (PanelLight, Change) {
-  proved require needed <= affordable
+  proved require scene_limit <= frame_limit
   claim (result.1 is :cut) == (is_cut or @previous is none)
   claim if not is_cut and @previous is some(before) {
     is_slow(before.ceiling, result.0, @frames_per_second) == (result.1 is :eased)
       and (result.1 is :eased or (result.1 is :forced and result.0 < before.ceiling))
-      and (result.1 is :forced) == (affordable < fastest_fall(before.ceiling, @frames_per_second))
+      and (result.1 is :forced) == (frame_limit < fastest_fall(before.ceiling, @frames_per_second))
   }
 
-  claim result.0 <= affordable
+  claim result.0 <= frame_limit
   claim if result.1 is :eased {
     heads_for(
-      min(min(needed, @highest_ceiling()), lowest_ceiling_of(@recent.items())),
+      min(min(scene_limit, @highest_ceiling()), lowest_ceiling_of(@recent.items())),
       @previous?.ceiling,
       result.0,
       @frames_per_second,
     )
   } else {
-    result.0 == min(@highest_ceiling(), if result.1 is :cut { needed } else { affordable })
+    result.0 == min(@highest_ceiling(), if result.1 is :cut { scene_limit } else { frame_limit })
   }
 
   highest = @highest_ceiling()
-  var target = min(needed, highest)
+  var target = min(scene_limit, highest)
   if is_cut or @previous is none { return (target, :cut) }
 
   for done, demand in @recent {
-    invariant target == min(min(needed, highest), lowest_ceiling_of(@recent.items()[..done]))
+    invariant target == min(min(scene_limit, highest), lowest_ceiling_of(@recent.items()[..done]))
 
     target = min(target, demand.affordable_ceiling)
   }
 
   eased = step_toward(target, @previous?.ceiling, @frames_per_second)
-  if eased > affordable { (min(affordable, highest), :forced) } else { (eased, :eased) }
+  if eased > frame_limit { (min(frame_limit, highest), :forced) } else { (eased, :eased) }
 }
 
 // Heads for the ceiling from before a lone blip, as far as the budget and the cap allow. A drop for
@@ -271,17 +289,17 @@ fn Pacer.ceiling_when_held(
   self,
   role: Role,
   before: PanelLight,
-  affordable: PanelLight,
+  frame_limit: PanelLight,
 ) -> (PanelLight, Change) {
-  claim (result.1 is :forced) == (affordable < fastest_fall(before, @frames_per_second))
+  claim (result.1 is :forced) == (frame_limit < fastest_fall(before, @frames_per_second))
 
   held = if role is :in_lone_blip { @held.within_budget } else { @held.before_blip }
-  target = min(held, min(affordable, @highest_ceiling()))
+  target = min(held, min(frame_limit, @highest_ceiling()))
   eased = step_toward(target, before, @frames_per_second)
   restored = min(target, @held.within_caps)
   if role is :after_lone_blip and eased < restored { return (restored, :restored) }
 
-  if eased > affordable { (target, :forced) } else { (eased, :eased) }
+  if eased > frame_limit { (target, :forced) } else { (eased, :eased) }
 }
 
 // One frame's move toward a target. The first frame of a scene goes straight there.

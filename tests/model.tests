@@ -7,7 +7,7 @@ import highlights {
 }
 import random
 
-import ../core/choosing { affordable_curve, dark_limit, ideal_knee }
+import ../core/choosing { affordable_ceiling, dark_limit, ideal_knee }
 import ../core/cuts
 import ../core/likeness { History, Signature, are_unlike }
 import ../core/survey { Survey }
@@ -110,7 +110,7 @@ fn Model.look_ahead(self, now: Int) -> (List<Int>, List<Span>) {
 }
 
 fn Model.affordable(self, number: Int, knee: Int) -> Int {
-  affordable_curve(television, PanelLight(knee), @film[number].picture.survey).ceiling
+  affordable_ceiling(television, PanelLight(knee), @film[number].picture.survey)
 }
 
 fn Model.ease(self, from: Int, target: Int) -> Int {

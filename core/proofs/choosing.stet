@@ -31,7 +31,7 @@ spec fn gain(curve: Curve, bin: bins.Bin) -> Int {
   min(curve.at(highest), lowest)
 }
 
-// `is_detailed_enough` and `affordable_curve`, likewise.
+// `is_detailed_enough` and `affordable_ceiling`, likewise.
 pub spec fn has_enough_detail(panel: Panel, knee: PanelLight, survey: Survey) -> Bool {
   require lowest_knee(panel) <= knee <= panel.peak()
 
