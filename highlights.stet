@@ -6,6 +6,8 @@
 
 pub module
 
+part core/promises, core/proofs/fitting
+
 import ./core/blips { Phase, Role }
 import ./core/choosing { Outline }
 import ./core/curve
@@ -13,7 +15,7 @@ import ./core/cuts { Clues }
 import ./core/likeness { History }
 import ./core/mapping
 import ./core/pacing { Pacer }
-import ./core/panel
+import ./core/panel { is_power_of, milliwatts, rounding_keeps_the_budget }
 import ./core/picture
 import ./core/planning { Plan }
 import ./core/previews { Preview }
@@ -163,217 +165,61 @@ pub spec fn Mapper.has_the_same_past(self, other: Mapper) -> Bool {
 }
 
 // Replaces the frame's light with what the panel should show. It uses up the oldest preview, if one
-// is waiting, and goes by that one's mark unless `scene` says new or same.
+// is waiting, and goes by that one's mark unless `scene` says new or same. What's proved about it
+// is in core/promises.stet.
 pub fn Mapper.fit(edit self, edit frame: Frame, scene: Scene = :unknown) -> Settings {
-  spec input = (old frame).pixels()
-  spec fits = rules.keeps_the_peak((old self).panel(), input)
-    and rules.keeps_the_budget((old self).panel(), input)
-  spec latest = Demand {
-    brightest: result.brightest_input,
-    affordable_ceiling: choosing.plain_ceiling(result.curve, (old self).panel(), input),
-  }
-
-  spec cap = rules.highest_level_under((old self).panel(), (old self).cap())
-  spec mark = if scene is :unknown and (old self).previews().first() is some(own) {
-    own.scene
-  } else {
-    scene
-  }
-
-  claim @previews() == (old self).previews()[min(1, (old self).previews().size)..]
-  claim @panel() == (old self).panel() and @frames_per_second() == (old self).frames_per_second()
-  claim @last_curve() == result.curve and @cap() == (old self).cap()
+  spec fit = Fit { before: old self, scene, input: old frame, settings: result }
   claim never panics except [over_budget]
   claim terminates
-  claim result.curve.peak == @panel().peak_nits * 1000
-  claim result.curve.dark_limit == @panel().full_screen_white() / 4
-  claim result.brightest_input == picture.highest_level(input)
+  claim fit.uses_one_preview_and_keeps_the_setup(self)
+  claim fit.reports_what_it_did(self, frame)
+  claim fit.keeps_the_budget(frame)
+  claim fit.keeps_the_cap()
+  claim fit.keeps_the_pixel_rules_if_floats_are_exact(frame)
+  claim fit.is_forced_only_by_the_budget()
+  claim fit.leaves_a_fitting_picture_alone(@plan())
+  claim fit.jumps_no_further_than_it_must(@plan())
+  claim fit.finds_cuts(self)
+  claim fit.guesses_no_cut_in_a_strobe(self)
+  claim fit.finds_blips(self)
+  claim fit.plans_and_holds_only_with_previews(self, @plan())
+  claim fit.remembers_the_frame(self)
+  claim fit.does_not_pump(self)
+  claim fit.restores_within_limits(self)
+  claim fit.keeps_up_with_the_scene(self, @plan())
 
-  // The curve keeps the frame within the budget, and what comes out is measured too.
-  claim @panel().affords(choosing.load_under(result.curve, @panel().costs, input), input.size)
-  claim rules.keeps_the_budget(@panel(), frame.pixels())
-  claim panel.is_power_of(result.milliwatts, @panel().costs.total_load(frame.pixels()), input.size)
+  role = @take_in(frame, scene)
+  plan = @plan()
+  survey = @pacer.survey(frame, role, plan)
+  spec pacer_before = @pacer
+  (chosen, change) = @pacer.next(survey, role, plan)
+  prove identical(@plan(), plan)
+  proof the_survey_suits_the_curve(pacer_before, role, plan, survey, chosen, frame.pixels())
 
-  // That the floats are exact for every curve and pixel is the one thing that's left to tests.
-  claim if floats_are_exact(result.curve, input) {
-    rules.is_plain_answer(result.curve, input, frame.pixels())
-      and rules.keeps_the_peak(@panel(), frame.pixels())
-      and rules.keeps_the_ceiling(result.curve.ceiling, frame.pixels())
-      and rules.keeps_grays_in_order(input, frame.pixels())
-      and rules.keeps_dark_tones(@panel(), input, frame.pixels())
-      and rules.keeps_colors(input, frame.pixels())
-  }
+  power = apply(chosen, @panel(), survey, edit frame)
+  Settings { curve: chosen, change, brightest_input: survey.brightest, milliwatts: power }
+}
 
-  // A film that starts under a cap stays under it. A ceiling can only be above a cap that came
-  // later, while it's easing down as fast as it may.
-  claim if ((old self).last_curve()?.ceiling else 0) <= cap { result.curve.ceiling <= cap }
-  claim result.curve.ceiling <= cap
-    or (result.change is :eased
-      and (old self).last_curve() is some(before)
-      and result.curve.ceiling == pacing.fastest_fall(before.ceiling, @pacer.frames_per_second))
-
-  // Whatever is done with the cap, only the budget forces a drop.
-  claim if result.change is :forced {
-    (old self).last_curve() is some(before)
-      and latest.affordable_ceiling < pacing.fastest_fall(before.ceiling, @pacer.frames_per_second)
-  }
-
-  // At a cut, a picture that the panel can show as it is gets a curve that leaves it alone, if its
-  // scene's waiting frames fit too, and no cap dims it.
-  claim if result.change is :cut and fits and @plan().fits(@panel()) and cap == @panel().peak() {
-    result.brightest_input <= result.curve.unchanged_up_to()
-  }
-
-  // A ceiling jumps only as far as it has to, since any higher one would be above the cap, or spend
-  // the whole budget, in this frame or, at a cut, in one that's waiting.
-  claim if result.change is :cut | :forced {
-    choosing.is_affordable_ceiling(result.curve.ceiling, result.curve, @panel(), input)
-      or (result.curve.ceiling == cap and cap < @panel().peak())
-      or (result.change is :cut and @plan().needs(@panel(), result.curve))
-  }
-
-  // Unless the caller says, a cut is a frame that's unlike every one in the last second, apart from
-  // a blip's frames, what may be a strobe's next flash, and a step in a fade-out that leaves
-  // something above the dark tones.
-  claim (result.change is :cut)
-    == ((old self).last_curve() is none
-      or mark is :new
-      or (mark is :unknown
-        and not @is_in_blip()
-        and likeness.is_unlike_all(old frame, (old self).signatures())
-        and not @may_be_another_flash()
-        and not (@could_be_fading_out() and result.brightest_input > result.curve.dark_limit)))
-  claim @signatures() == ([likeness.signature_of(old frame)] + (old self).signatures()).first_items(
-    @frames_per_second()
-  )
-  claim @frames_since_return()
-    == if likeness.is_return(old frame, (old self).signatures()) {
-      0
-    } else if (old self).frames_since_return() is some(frames) and frames < @frames_per_second() {
-      frames + 1
-    } else {
-      none
-    }
-
-  // So without previews, no cut is guessed for a second after a return, whatever a strobe's flashes
-  // are like. At one frame a second there are no returns.
-  claim if (old self).previews() == []
-      and @frames_since_return() is not none
-      and @frames_per_second() > 1 {
-    (result.change is :cut) == (mark is :new or (old self).last_curve() is none)
-  }
-
-  // Unless it belongs to an earlier blip or follows one, a frame starts a blip just when the
-  // previews show that it does.
-  claim if not (old self).is_in_blip() {
-    @is_in_blip()
-      == (mark is not :new
-        and (old self).signatures().first() is some(before)
-        and likeness.are_unlike(before, likeness.signature_of(old frame))
-        and any follower in 0..@previews().size {
-          blips.is_blip(before, @previews(), 0, follower, @frames_per_second())
-        })
-  }
-
-  // Without previews, nothing is planned or held.
-  claim if (old self).previews() == [] {
-    @plan().frames.is_empty() and not @plan().has_previews and @role() is :ordinary
-  }
-
-  // The picture doesn't pump, and a restore goes no higher than the ceiling from before its blip.
-  claim if result.change is not :cut {
-    (old self).last_curve() is some(before)
-      and pacing.moves_slowly(before, result.curve, result.change, @frames_per_second())
-  }
-
-  claim if result.change is :restored {
-    @role() is :after_lone_blip and result.curve.ceiling <= (old self).pacer.held.before_blip
-  }
-
-  // Nor does it go above a cap that any of its blip was fitted under.
-  claim if @role() is :in_lone_blip and result.change is not :cut {
-    @pacer.held.within_caps <= min((old self).pacer.held.within_caps, cap)
-  }
-
-  claim if result.change is :restored { result.curve.ceiling <= (old self).pacer.held.within_caps }
-
-  // However a blip's light comes and goes, the ceiling never jumps up within it.
-  claim if @is_in_blip() and (old self).last_curve() is some(before) {
-    result.curve.ceiling <= pacing.fastest_rise(before.ceiling, @pacer.frames_per_second)
-  }
-
-  // The curve keeps up with the scene's last second and its waiting frames, and so recovers from
-  // anything before them. But it's held through a lone blip, as far as the budget and the cap let
-  // it.
-  claim choosing.is_affordable_ceiling(latest.affordable_ceiling, result.curve, @panel(), input)
-  claim (old self).pacer.allows(@role(), latest, @plan(), result.curve, result.change)
-    or (result.change is :eased | :forced
-      and (old self).lets_the_knee_wait(latest, @plan(), result.curve, input))
-  claim @pacer.remembers((old self).pacer, @role(), latest, result.curve, result.change)
+// Uses up the frame's preview, adds the frame to the history, and finds its part in the film.
+fn Mapper.take_in(edit self, frame: Frame, scene: Scene) -> Role {
+  claim identical(@pacer, old @pacer) and (result is :cut or result == @role())
 
   previewed = @waiting.pop_front()?.scene else :unknown
-  told = if scene is :unknown { previewed } else { scene }
+  mark = if scene is :unknown { previewed } else { scene }
 
-  // The history sees every frame, so that it can take over if the caller stops saying.
+  // The history sees every frame, so that guessing can take over if the caller stops saying.
   is_unfamiliar = @history.observe(frame)
   prove not @history.recent.is_empty()
   @blip_phase = @blip_phase.next(@history.recent, @waiting, @pacer.frames_per_second, length => {
     Plan.new(@waiting, @history, length, @pacer.panel, @pacer.frames_per_second).next_blip
   })
 
-  is_cut = told is :new or (told is :unknown and @seems_a_cut(frame, is_unfamiliar))
-  if is_cut { @blip_phase = :clear }
+  is_cut = mark is :new or (mark is :unknown and @seems_a_cut(frame, is_unfamiliar))
+  if not is_cut { return @blip_phase.role() }
 
-  role = if is_cut { Role.cut } else { @role() }
-  plan = @plan()
-  survey = @pacer.survey(frame, role, plan)
-  spec wanted_knee = @pacer.next_knee(survey.brightest, role, plan)
-  (chosen, change) = @pacer.next(survey, role, plan)
-  spec wanted = Curve { ..chosen, knee: wanted_knee }
-  prove identical(@plan(), plan)
-  prove change is :cut or @role() == role
-  proof {
-    choosing.a_lower_knee_needs_no_more_detail(@panel(), chosen.knee, wanted.knee, survey)
-    choosing.a_survey_gives_the_right_ceiling(@panel(), chosen, survey, input)
-    choosing.a_survey_gives_the_right_ceiling(@panel(), wanted, survey, input)
-  }
-
-  proof if change is :cut and fits and plan.fits(@panel()) {
-    // Nothing but a cap can then keep the ceiling from the peak.
-    choosing.a_frame_that_fits_affords_the_peak(@panel(), chosen, input)
-    prove plan.ceiling(@panel(), chosen.knee) == @panel().peak()
-    prove chosen.ceiling == cap
-  }
-
-  load = mapping.map_frame(chosen, @panel().costs, survey, edit frame)
-
-  proof if floats_are_exact(chosen, input) {
-    rules.the_plain_answer_keeps_the_rules(@panel(), chosen, input, frame.pixels())
-  }
-
-  milliwatts = panel.milliwatts(load, frame.pixel_count())
-  proof panel.rounding_keeps_the_budget(@panel(), milliwatts, load, input.size)
-  if milliwatts > @panel().budget_milliwatts {
-    over_budget(proof_only(floats_are_exact(chosen, input)))
-  }
-
-  Settings { curve: chosen, change, brightest_input: survey.brightest, milliwatts }
+  @blip_phase = :clear
+  :cut
 }
-
-spec fn Mapper.lets_the_knee_wait(
-  self,
-  latest: Demand,
-  plan: Plan,
-  curve: Curve,
-  input: [Pixel],
-) -> Bool {
-  knee = @pacer.next_knee(latest.brightest, :ordinary, plan)
-  affordable = choosing.plain_ceiling(Curve { ..curve, knee }, @panel(), input)
-  @pacer.lets_the_knee_wait(latest, plan, curve, knee, affordable)
-}
-
-// The latest frame's role, unless it's a cut.
-fn Mapper.role(self) -> Role { @blip_phase.role() }
 
 // The waiting frames that the latest frame's curve is meant to suit.
 fn Mapper.plan(self) -> Plan {
@@ -397,14 +243,29 @@ fn Mapper.seems_a_cut(self, frame: Frame, is_unfamiliar: Bool) -> Bool {
   })
 }
 
-spec fn Mapper.may_be_another_flash(self) -> Bool {
-  @frames_since_return() is not none
-    and @signatures().get(1) is some(before)
-    and blips.may_yet_be_a_blip(before, @previews(), @frames_per_second())
-}
+// Maps the frame, and returns the power of what came out.
+fn apply(curve: Curve, panel: Panel, survey: Survey, edit frame: Frame) -> Int {
+  spec input = (old frame).pixels()
+  proved require survey.is_of(panel.costs, input)
+  proved require curve.peak == panel.peak(), curve.dark_limit == panel.full_screen_white() / 4
+  proved require panel.affords(choosing.load_under(curve, panel.costs, input), input.size)
+  claim never panics except [over_budget]
+  claim rules.keeps_the_budget(panel, frame.pixels())
+  claim is_power_of(result, panel.costs.total_load(frame.pixels()), input.size)
+  claim if floats_are_exact(curve, input) {
+    rules.keeps_the_pixel_rules(panel, curve, input, frame.pixels())
+  }
 
-spec fn Mapper.could_be_fading_out(self) -> Bool {
-  cuts.could_be_fading_out(@history.recent, @pacer.frames_per_second)
+  load = mapping.map_frame(curve, panel.costs, survey, edit frame)
+  proof if floats_are_exact(curve, input) {
+    rules.the_plain_answer_keeps_the_rules(panel, curve, input, frame.pixels())
+  }
+
+  power = milliwatts(load, frame.pixel_count())
+  proof rounding_keeps_the_budget(panel, power, load, input.size)
+  if power > panel.budget_milliwatts { over_budget(proof_only(floats_are_exact(curve, input))) }
+
+  power
 }
 
 // Whether the vector code's arithmetic gives the plain answer for each of these pixels.

@@ -69,6 +69,21 @@ pub spec fn is_plain_answer(curve: Curve, input: [Pixel], output: [Pixel]) -> Bo
   output.size == input.size and every i, pixel in input { output[i] == curve.map(pixel) }
 }
 
+// All of the rules that say what becomes of each pixel.
+pub spec fn keeps_the_pixel_rules(
+  panel: Panel,
+  curve: Curve,
+  input: [Pixel],
+  output: [Pixel],
+) -> Bool {
+  is_plain_answer(curve, input, output)
+    and keeps_the_peak(panel, output)
+    and keeps_the_ceiling(curve.ceiling, output)
+    and keeps_grays_in_order(input, output)
+    and keeps_dark_tones(panel, input, output)
+    and keeps_colors(input, output)
+}
+
 pub proof fn the_plain_answer_keeps_the_rules(
   panel: Panel,
   curve: Curve,
