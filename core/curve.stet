@@ -81,11 +81,6 @@ pub proof fn no_pixel_is_above_the_peak(curve: Curve, pixel: Pixel) {
   claim shown.red <= curve.peak and shown.green <= curve.peak and shown.blue <= curve.peak
 }
 
-pub proof fn dark_tones_are_unchanged(curve: Curve, pixel: Pixel) {
-  require pixel.level() <= curve.dark_limit
-  claim curve.map(pixel) == pixel
-}
-
 pub proof fn low_tones_are_unchanged(curve: Curve, pixel: Pixel) {
   require pixel.level() <= curve.unchanged_up_to()
   claim curve.map(pixel) == pixel

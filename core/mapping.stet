@@ -6,13 +6,11 @@ import masks
 import parallel
 
 import ./blocks { block_size }
-import ./curve { Curve, PanelLight, low_tones_are_unchanged }
+import ./curve { Curve, PanelLight }
 import ./narrow
 import ./panel { Costs }
 import ./picture { Frame, Pixel, pixel_at, pixels_of, pixels_of_part }
-import ./survey {
-  Survey, are_marks, blocks_where, is_marked, join_blocks, marks_of_part, next_block, stretch_size,
-}
+import ./survey { Survey, are_marks, blocks_where, is_marked, join_blocks, stretch_size }
 import ./wide
 
 // The pixels in one job for a core.

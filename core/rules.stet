@@ -1,10 +1,7 @@
 // The rules in NOTES.md that are about one frame, in terms of the pixels that go in and come out.
 
 import ./choosing { load_under }
-import ./curve {
-  Curve, a_brighter_gray_is_never_darker, a_gray_stays_gray, colors_keep_their_proportions,
-  dark_tones_are_unchanged, no_pixel_is_above_the_peak,
-}
+import ./curve { Curve, a_brighter_gray_is_never_darker }
 import ./panel { Panel }
 import ./picture { Pixel }
 

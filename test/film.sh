@@ -1,6 +1,6 @@
 #!/bin/sh
-# Every pixel and setting of the 4K film has to stay as it was before the package was tuned. This
-# makes its own builds, so that it runs optimized code, both with AVX-512 and without.
+# The digest pins every pixel and setting of the 4K film. This makes its own builds, so that it runs
+# optimized code, both with AVX-512 and without.
 set -e
 folder=$(mktemp -d)
 trap 'rm -rf "$folder"' EXIT

@@ -1,10 +1,8 @@
-// A slow, plain model of previews, planning, blips and caps, written from the rules in NOTES.md. It
-// keeps the whole film, and works everything out afresh for each frame. It shares only what was
-// there before previews: likeness, the test for a fade, and the best curve for a single frame.
+// A slow, plain model of previews, planning, blips and caps, written from the rules in README.md
+// and NOTES.md. It keeps the whole film, and works everything out afresh for each frame. It shares
+// only likeness, the test for a fade, and the best knee and ceiling for a single frame.
 
-import highlights {
-  CapNits, Change, Curve, Frame, FramesPerSecond, Mapper, PanelLight, Scene, TooManyPreviews, nit,
-}
+import highlights { CapNits, Change, Curve, Frame, FramesPerSecond, Mapper, PanelLight, Scene, nit }
 import random
 
 import ../core/choosing { affordable_ceiling, dark_limit, ideal_knee }

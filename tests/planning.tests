@@ -1,4 +1,4 @@
-import highlights { Frame, Pixel, nit }
+import highlights { nit }
 
 import ./player { Marked, jumps, play, wall, walls }
 
