@@ -1,11 +1,12 @@
-// The rules in NOTES.md, checked on the frames that a caller gets back.
+// The rules that must always hold, checked on the frames that a caller gets back. Tests
+// of one feature, such as fades or the cap, are in tests/.
 
 import random
 
 import ./core/bins
 import ./core/survey { Survey, stretch_size }
 import ./core/samples {
-  any_light, any_panel, is_within_budget, noise, patches, television, total_microwatts,
+  any_light, any_panel, brighter_television, is_within_budget, noise, patches, total_microwatts,
 }
 
 fn Mapper.show(edit self, pixels: [Pixel], scene: Scene) -> (List<Pixel>, Settings) {
@@ -119,7 +120,7 @@ test "a jump from black to a full screen keeps the rules, on the most extreme pa
 
 test "a scene that the panel can show as it is comes out unchanged" {
   pixels = List.filled(90, Pixel.gray(100 * nit)) + List.filled(10, Pixel.gray(1000 * nit))
-  var mapper = Mapper.new(television, 24)
+  var mapper = Mapper.new(brighter_television, 24)
   (shown, settings) = mapper.show(pixels, :new)
   expect shown == pixels
   expect settings.milliwatts == 228_000 and settings.brightest_input == 1000 * nit
@@ -133,7 +134,7 @@ test "steady patches move under 60% a second, unless they dim to keep the budget
   rate: FilmRate,
 ) {
   grays = [100, 250, 600, 900].map(nits => Pixel.gray(u32(nits * nit)))
-  var rng = random.new(seed), mapper = Mapper.new(television, rate), before = List<Pixel>()
+  var rng = random.new(seed), mapper = Mapper.new(brighter_television, rate), before = List<Pixel>()
   for _ in 0..4 {
     pixels = grays + List.filled(20, Pixel.gray(u32(rng.below((200 * nit) << rng.below(6)))))
     for _ in 0..1 + rng.below(90) {
@@ -148,134 +149,6 @@ test "steady patches move under 60% a second, unless they dim to keep the budget
       before = copy shown[..grays.size]
     }
   }
-}
-
-test "a lamp takes as long to recover from a flash at any frame rate" {
-  rate = FramesPerSecond(each(24, 60, 120, 240))
-  var mapper = Mapper.new(television, rate)
-  dimmed = mapper.show(room(3000), :new).1.curve.ceiling
-
-  // After a second's wait, a second at 25% compounds to 28%.
-  for _ in 1..2 * rate { _ = mapper.show(room(5), :same) }
-  expect mapper.show(room(5), :same).1.curve.ceiling * 100 / dimmed == 128
-}
-
-fn room(wall_nits: u32) -> List<Pixel> {
-  [Pixel.gray(4000 * nit)] + List.filled(99, Pixel.gray(wall_nits * nit))
-}
-
-test "the caller's word on cuts overrides the guess" {
-  var mapper = Mapper.new(television, 24)
-  expect mapper.show(room(5), :same).1.change == :cut
-  expect mapper.show(room(5), :unknown).1.change == :eased
-  expect mapper.show(room(5), :new).1.change == :cut
-  expect mapper.show(room(900), :same).1.change == :forced
-  expect mapper.show(room(900), :unknown).1.change == :eased
-  expect mapper.show(room(50), :unknown).1.change == :cut
-}
-
-test "a lamp doesn't pump with a strobe behind it" {
-  var mapper = Mapper.new(television, 24)
-  _ = mapper.show(room(5), :unknown)
-  lamp = mapper.show(room(900), :unknown).0[0]
-  for i in 1..72 {
-    expect mapper.show(room(if i % 6 == 0 { 900 } else { 5 }), :unknown).0[0] == lamp
-  }
-}
-
-test "a flash is a cut only if the last second had no flash or return, at any frame rate" {
-  rate = FramesPerSecond(each(24, 60, 120))
-
-  // The frame after each flash is a return, unless that flash opens the film.
-  flashes: List<(Int, Change)> = if each(false, true) {
-    [(rate + 1, :cut)]
-  } else {
-    [(rate, :eased), (rate + 1, :eased), (rate + 2, :cut)]
-  }
-
-  var mapper = Mapper.new(television, rate)
-  _ = mapper.show(room(900), :unknown)
-  for (period, change) in flashes {
-    for _ in 1..period { _ = mapper.show(room(5), :same) }
-    expect mapper.show(room(900), :unknown).1.change == change
-  }
-}
-
-test "a lamp doesn't jump when the room around it fades to black" {
-  var mapper = Mapper.new(television, 24)
-  lamp = mapper.show(room(960), :unknown).0[0]
-  for step in reverse 0..24 {
-    expect mapper.show(room(u32(40 * step)), :unknown).0[0] == lamp
-  }
-}
-
-// The pictures of a fade-out that takes this many steps. A wall of any light, perhaps with grain
-// and black bars, fades evenly in light or in a video signal. It ends in black or in a dim scene,
-// and lamps may stay lit in front of it. With a pace above 1, it starts slowly and speeds up.
-fn any_fade_out(edit rng: random.Rng, steps: Size, pace: F64) -> List<List<Pixel>> {
-  gamma = [1.0, 2.4][rng.below(2)]
-  grain = [0.0, 0.08][rng.below(2)]
-  brightest = (250 * nit) << rng.below(5)
-  dimmest = [0, 10 * nit][rng.below(2)]
-  var wall = List<(F64, F64)>(), steady = List.filled(rng.below(20), Pixel.gray(0))
-  for _ in 0..40 {
-    wall.push((F64(brightest - rng.below(brightest / 2)), F64(rng.below(dimmest + 1))))
-  }
-
-  for _ in 0..rng.below(3) { steady.push(Pixel.gray(u32(rng.below(4000 * nit)))) }
-
-  var pictures = List<List<Pixel>>()
-  for step in reverse 0..=steps {
-    share = (1.0 - (F64(steps - step) / F64(steps)).pow(pace)).pow(gamma)
-    var pixels = copy steady
-    for (from, to) in wall {
-      light = to + (from - to) * share * (1.0 - grain * rng.float())
-      pixels.push(Pixel.gray(u32(light.to_int() else panic("a fade's light is finite"))))
-    }
-
-    pictures.push(pixels)
-  }
-
-  pictures
-}
-
-test "a viewer sees the same fade-out, whether or not the caller says that it isn't a cut" (
-  seed: Int,
-) {
-  var rng = random.new(seed)
-
-  // A film's pictures are repeated if the screen is faster. The fade takes 0.5 to 2 seconds.
-  films = [(24, 12), (24, 24), (25, 25), (60, 24), (60, 60), (120, 24)]
-  cartoons = [(24, 8), (24, 10), (25, 8), (30, 8), (50, 8), (60, 10)]
-  (rate, film_rate) = each(films, cartoons)[rng.below(6)]
-  steps = film_rate.ceil_div(2) + rng.below(3 * film_rate / 2)
-  pictures = any_fade_out(edit rng, steps, each(1.0, 2.0))
-
-  var guessing = Mapper.new(television, FramesPerSecond(rate)), told = copy guessing
-  for number in 0..pictures.size * rate / film_rate {
-    pixels = pictures[number * film_rate / rate]
-    expect guessing.show(pixels, :unknown).0 == told.show(pixels, :same).0
-  }
-}
-
-test "the scene after a fade through black starts with its own curve" {
-  var mapper = Mapper.new(television, 24), fresh = copy mapper
-  for step in reverse 0..=12 {
-    _ = mapper.show([Pixel.gray(u32(80 * step * nit))], :unknown)
-  }
-
-  expect mapper.show(room(5), :unknown).0 == fresh.show(room(5), :unknown).0
-}
-
-test "a cut to a dark scene is found, even if the scene before it was dimming or flickering" {
-  rate = each(24, 60)
-  (dimming, flicker) = each((0, 0), (600, 0), (0, 200))
-  var mapper = Mapper.new(television, FramesPerSecond(rate))
-  for i in 0..rate {
-    _ = mapper.show(room(u32(900 - dimming * i / rate - flicker * (i % 3) / 2)), :unknown)
-  }
-
-  expect mapper.show(room(40), :unknown).1.change == :cut
 }
 
 type Caps = no_cap | one_cap | changing

@@ -2,7 +2,9 @@ import random
 
 import ./panel { Costs }
 import ./picture { Frame, Pixel, nit }
-import ./samples { any_panel, is_within_budget, noise, patches, television, total_microwatts }
+import ./samples {
+  any_panel, brighter_television, is_within_budget, noise, patches, total_microwatts,
+}
 
 fn curve_for(panel: Panel, pixels: [Pixel]) -> Curve {
   survey = Survey.of(Frame.of_pixels(pixels), panel.costs, dark_limit(panel))
@@ -11,29 +13,29 @@ fn curve_for(panel: Panel, pixels: [Pixel]) -> Curve {
 }
 
 test "the knee is highest for a picture that just fits" {
-  expect ideal_knee(television, 0) == 500 * nit
-  expect ideal_knee(television, 800 * nit) == 800 * nit
-  expect ideal_knee(television, 1000 * nit) == 1000 * nit
-  expect ideal_knee(television, 1100 * nit) == 900 * nit
-  expect ideal_knee(television, u32.max_value()) == 500 * nit
+  expect ideal_knee(brighter_television, 0) == 500 * nit
+  expect ideal_knee(brighter_television, 800 * nit) == 800 * nit
+  expect ideal_knee(brighter_television, 1000 * nit) == 1000 * nit
+  expect ideal_knee(brighter_television, 1100 * nit) == 900 * nit
+  expect ideal_knee(brighter_television, u32.max_value()) == 500 * nit
 }
 
 test "a small highlight gets the whole peak" {
   pixels = List.filled(99, Pixel.gray(20 * nit)) + [Pixel.gray(4000 * nit)]
-  expect curve_for(television, pixels).ceiling == 1000 * nit
+  expect curve_for(brighter_television, pixels).ceiling == 1000 * nit
 }
 
 test "a screen of one bright color uses 99% to 100% of the budget" (extra: u32) {
   light = u32(260 * nit + extra % (each(100, 10_000, 1_000_000) * nit))
   pixel = each(Pixel.gray(light), Pixel { red: 0, green: 0, blue: 3 * light })
-  shown = curve_for(television, [pixel]).map(pixel)
-  expect 297_000_000 <= total_microwatts(television, [shown]) <= 300_000_000
+  shown = curve_for(brighter_television, [pixel]).map(pixel)
+  expect 297_000_000 <= total_microwatts(brighter_television, [shown]) <= 300_000_000
 }
 
 test "a wall that's just over the budget doesn't crush the lamp in front of it" {
   lamp = Pixel.gray(4000 * nit)
-  within = curve_for(television, List.filled(999, Pixel.gray(248 * nit)) + [lamp])
-  over = curve_for(television, List.filled(999, Pixel.gray(253 * nit)) + [lamp])
+  within = curve_for(brighter_television, List.filled(999, Pixel.gray(248 * nit)) + [lamp])
+  over = curve_for(brighter_television, List.filled(999, Pixel.gray(253 * nit)) + [lamp])
   expect within.ceiling == 1000 * nit and over.ceiling < 1000 * nit
   expect over.map(lamp).level() >= within.map(lamp).level() / 100 * 97
 }
@@ -55,10 +57,11 @@ test "the bound is never below the load, even before rounding, for a lone pixel 
     (lowest, highest) = bins.levels(bin)
     for level in [lowest, highest] {
       pixel = Pixel.gray(level)
-      survey = Survey.of(Frame.of_pixels([pixel]), television.costs, 0)
+      survey = Survey.of(Frame.of_pixels([pixel]), brighter_television.costs, 0)
       bound = load_at_most(curve, survey)
-      expect bound >= television.costs.load(curve.map(pixel))
-      expect bound * lowest >= i128(television.costs.load(pixel)) * min(curve.at(level), lowest)
+      expect bound >= brighter_television.costs.load(curve.map(pixel))
+      expect bound * lowest
+        >= i128(brighter_television.costs.load(pixel)) * min(curve.at(level), lowest)
     }
   }
 }
@@ -86,7 +89,7 @@ test "an outline gives the same ceiling as the frame itself, for any knee" (
 
 test "an outline knows of a frame that only a high knee takes over the budget" {
   pixels = List.filled(72, Pixel.gray(0)) + List.filled(28, Pixel.gray(1000 * nit))
-  outline = Outline.of(Frame.of_pixels(pixels), television, each(false, true))
-  expect outline.affordable_ceiling(television, 500 * nit) == 1000 * nit
-  expect outline.affordable_ceiling(television, 1000 * nit) < 900 * nit
+  outline = Outline.of(Frame.of_pixels(pixels), brighter_television, each(false, true))
+  expect outline.affordable_ceiling(brighter_television, 500 * nit) == 1000 * nit
+  expect outline.affordable_ceiling(brighter_television, 1000 * nit) < 900 * nit
 }

@@ -1,26 +1,24 @@
 import ./picture { Frame, Pixel, nit }
-import ./samples { television }
+import ./samples { brighter_television, wall }
 
-// A wall with a small lamp on it.
-fn room(wall_nits: u32, lamp_nits: u32) -> Survey {
-  pixels = List.filled(99, Pixel.gray(wall_nits * nit)) + [Pixel.gray(lamp_nits * nit)]
-  Survey.of(Frame.of_pixels(pixels), television.costs, dark_limit(television))
+fn surveyed(frame: Frame) -> Survey {
+  Survey.of(frame, brighter_television.costs, dark_limit(brighter_television))
 }
 
 test "a cut forgets the scene before it" {
-  var pacer = Pacer.new(television, 24)
-  (first, change) = pacer.next(room(10, 800), :ordinary)
+  var pacer = Pacer.new(brighter_television, 24)
+  (first, change) = pacer.next(surveyed(wall(10, 800)), :ordinary)
   expect change == :cut and first.knee == 800 * nit and first.ceiling == 1000 * nit
-  _ = pacer.next(room(3000, 4000), :cut)
-  expect pacer.next(room(10, 800), :cut) == (first, :cut)
+  _ = pacer.next(surveyed(wall(3000)), :cut)
+  expect pacer.next(surveyed(wall(10, 800)), :cut) == (first, :cut)
 }
 
 test "a flash drops the ceiling at once, and it waits a second and then takes five to recover" {
   rate = FramesPerSecond(each(24, 60))
-  night = room(10, 4000)
-  var pacer = Pacer.new(television, rate)
+  night = surveyed(wall(10))
+  var pacer = Pacer.new(brighter_television, rate)
   _ = pacer.next(night, :ordinary)
-  (dropped, change) = pacer.next(room(3000, 4000), :ordinary)
+  (dropped, change) = pacer.next(surveyed(wall(3000)), :ordinary)
   expect change == :forced and dropped.ceiling < 300 * nit
 
   for _ in 0..rate { expect pacer.next(night, :ordinary) == (dropped, :eased) }
@@ -34,9 +32,9 @@ test "a flash drops the ceiling at once, and it waits a second and then takes fi
 
 test "the curve holds still through a strobe" {
   period = each(2, 7, 24)
-  night = room(10, 600)
-  flash = room(900, 900)
-  var pacer = Pacer.new(television, 24)
+  night = surveyed(wall(10, 600))
+  flash = surveyed(wall(900, 900))
+  var pacer = Pacer.new(brighter_television, 24)
   (first, _) = pacer.next(flash, :ordinary)
   for i in 1..72 {
     expect pacer.next(if i % period == 0 { flash } else { night }, :ordinary) == (first, :eased)
@@ -44,9 +42,9 @@ test "the curve holds still through a strobe" {
 }
 
 test "a lamp that lights up moves the knee slowly, and gets there" {
-  var pacer = Pacer.new(television, 25)
-  _ = pacer.next(room(10, 800), :ordinary)
-  lit = room(10, 4000)
+  var pacer = Pacer.new(brighter_television, 25)
+  _ = pacer.next(surveyed(wall(10, 800)), :ordinary)
+  lit = surveyed(wall(10))
   expect pacer.next(lit, :ordinary).0.knee == 792 * nit
   for _ in 0..50 { _ = pacer.next(lit, :ordinary) }
   expect pacer.next(lit, :ordinary).0.knee == 500 * nit
@@ -54,10 +52,10 @@ test "a lamp that lights up moves the knee slowly, and gets there" {
 
 test "the knee waits a second after a lamp dims, and then rises all the way back" {
   rate = FramesPerSecond(each(24, 120))
-  var pacer = Pacer.new(television, rate)
-  expect pacer.next(room(10, 4000), :ordinary).0.knee == 500 * nit
+  var pacer = Pacer.new(brighter_television, rate)
+  expect pacer.next(surveyed(wall(10)), :ordinary).0.knee == 500 * nit
 
-  dimmed = room(10, 900)
+  dimmed = surveyed(wall(10, 900))
   for _ in 0..rate { expect pacer.next(dimmed, :ordinary).0.knee == 500 * nit }
   for _ in 0..2 * rate {
     expect 500 * nit < pacer.next(dimmed, :ordinary).0.knee < 900 * nit
@@ -69,7 +67,7 @@ test "the knee waits a second after a lamp dims, and then rises all the way back
 
 // With so little light and so many frames, the curve moves by a thousandth of a nit in each.
 test "a curve that suits a planned frame keeps suiting it as the knee rises, despite rounding" {
-  panel = Panel { peak_nits: 1, budget_milliwatts: 240, costs: television.costs }
+  panel = Panel { peak_nits: 1, budget_milliwatts: 240, costs: brighter_television.costs }
   lit = Frame.of_pixels(List.filled(27, Pixel.gray(nit)) + List.filled(73, Pixel.gray(0)))
   plan = Plan { has_previews: true, frames: [Frozen.of(choosing.Outline.of(lit, panel, true))] }
   var pacer = Pacer.new(panel, 120)

@@ -2,13 +2,22 @@
 
 import random
 import ./panel { Costs, Panel }
-import ./picture { Pixel }
+import ./picture { Frame, Pixel, nit }
 
-// It can show 1,000 nits in a highlight, and 250 on the whole screen.
+// README.md's. It can show 1,000 nits in a highlight, and 200 on the whole screen.
 pub const television = Panel {
   peak_nits: 1000,
-  budget_milliwatts: 300_000,
+  budget_milliwatts: 240_000,
   costs: Costs { red: 350, green: 300, blue: 550 },
+}
+
+// It can show 250 nits on the whole screen.
+pub const brighter_television = Panel { ..television, budget_milliwatts: 300_000 }
+
+// A lamp, which is the first pixel, in front of a wall.
+pub fn wall(nits: Int, lamp_nits: Int = 4000) -> Frame {
+  lamp = Pixel.gray(u32(lamp_nits * nit))
+  Frame.of_pixels([lamp] + List.filled(99, Pixel.gray(u32(nits * nit))))
 }
 
 // Each power of two up to 2^bits is as likely as any other, so shadows come up as often as

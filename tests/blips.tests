@@ -1,6 +1,7 @@
 import highlights { Frame, Mapper, Pixel, Scene, nit }
 
-import ./player { Marked, jumps, play, television, wall, walls }
+import ../core/samples { television, wall }
+import ./player { Marked, jumps, play, walls }
 
 test "the curve is restored straight after a flash" {
   (ahead, scene) = each((240, Scene.unknown), (2, Scene.unknown), (240, Scene.same))

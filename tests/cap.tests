@@ -1,7 +1,8 @@
 import highlights { CapNits, Change, FramesPerSecond, Mapper, Panel, Scene, nit }
 import random
 
-import ./player { CapChange, Marked, Shown, jumps, play, show, television, wall, walls }
+import ../core/samples { television, wall }
+import ./player { CapChange, Marked, Shown, jumps, play, show, walls }
 
 fn play_under(nits: CapNits, film: [Marked], ahead: Int = 0) -> List<Shown> {
   play(film, ahead, caps: [CapChange { frame: 1, nits }])

@@ -1,6 +1,8 @@
-import highlights { FramesPerSecond, Scene, nit }
+import highlights { Frame, FramesPerSecond, Mapper, Pixel, Scene, nit }
+import random
 
-import ./player { Marked, jumps, play, wall, walls }
+import ../core/samples { brighter_television, wall }
+import ./player { Marked, jumps, play, show, walls }
 
 test "a lamp doesn't flare in a fade-out whose pictures are each held for three frames" {
   steps = [700, 600, 500, 400, 300, 200, 102].map(nits => (3, nits))
@@ -52,4 +54,79 @@ test "no step carries on a fade at two frames a second, though one does at three
 
   faster = play(film, 0, rate: 3)
   expect jumps(faster) == [(1, :cut)] and faster[4].lamp() == 244_341
+}
+
+test "a lamp doesn't jump when the room around it fades to black" {
+  var mapper = Mapper.new(brighter_television, 24)
+  lamp = show(edit mapper, wall(960)).lamp()
+  for step in reverse 0..24 { expect show(edit mapper, wall(40 * step)).lamp() == lamp }
+}
+
+// The pictures of a fade-out that takes this many steps. A wall of any light, perhaps with grain
+// and black bars, fades evenly in light or in a video signal. It ends in black or in a dim scene,
+// and lamps may stay lit in front of it. With a pace above 1, it starts slowly and speeds up.
+fn any_fade_out(edit rng: random.Rng, steps: Size, pace: F64) -> List<Frame> {
+  gamma = [1.0, 2.4][rng.below(2)]
+  grain = [0.0, 0.08][rng.below(2)]
+  brightest = (250 * nit) << rng.below(5)
+  dimmest = [0, 10 * nit][rng.below(2)]
+  var spots = List<(F64, F64)>(), steady = List.filled(rng.below(20), Pixel.gray(0))
+  for _ in 0..40 {
+    spots.push((F64(brightest - rng.below(brightest / 2)), F64(rng.below(dimmest + 1))))
+  }
+
+  for _ in 0..rng.below(3) { steady.push(Pixel.gray(u32(rng.below(4000 * nit)))) }
+
+  var pictures = List<Frame>()
+  for step in reverse 0..=steps {
+    share = (1.0 - (F64(steps - step) / F64(steps)).pow(pace)).pow(gamma)
+    var pixels = copy steady
+    for (from, to) in spots {
+      light = to + (from - to) * share * (1.0 - grain * rng.float())
+      pixels.push(Pixel.gray(u32(light.to_int() else panic("a fade's light is finite"))))
+    }
+
+    pictures.push(Frame.of_pixels(pixels))
+  }
+
+  pictures
+}
+
+test "a viewer sees the same fade-out, whether or not the caller says that it isn't a cut" (
+  seed: Int,
+) {
+  var rng = random.new(seed)
+
+  // A film's pictures are repeated if the screen is faster. The fade takes 0.5 to 2 seconds.
+  films = [(24, 12), (24, 24), (25, 25), (60, 24), (60, 60), (120, 24)]
+  cartoons = [(24, 8), (24, 10), (25, 8), (30, 8), (50, 8), (60, 10)]
+  (rate, film_rate) = each(films, cartoons)[rng.below(6)]
+  steps = film_rate.ceil_div(2) + rng.below(3 * film_rate / 2)
+  pictures = any_fade_out(edit rng, steps, each(1.0, 2.0))
+
+  var guessing = Mapper.new(brighter_television, FramesPerSecond(rate)), told = copy guessing
+  for number in 0..pictures.size * rate / film_rate {
+    picture = pictures[number * film_rate / rate]
+    expect show(edit guessing, picture).frame == show(edit told, picture, :same).frame
+  }
+}
+
+test "the scene after a fade through black starts with its own curve" {
+  var mapper = Mapper.new(brighter_television, 24), fresh = copy mapper
+  for step in reverse 0..=12 {
+    _ = show(edit mapper, Frame.of_pixels([Pixel.gray(u32(80 * step * nit))]))
+  }
+
+  expect show(edit mapper, wall(5)).frame == show(edit fresh, wall(5)).frame
+}
+
+test "a cut to a dark scene is found, even if the scene before it was dimming or flickering" {
+  rate = each(24, 60)
+  (dimming, flicker) = each((0, 0), (600, 0), (0, 200))
+  var mapper = Mapper.new(brighter_television, FramesPerSecond(rate))
+  for i in 0..rate {
+    _ = show(edit mapper, wall(900 - dimming * i / rate - flicker * (i % 3) / 2))
+  }
+
+  expect show(edit mapper, wall(40)).settings.change == :cut
 }

@@ -4,7 +4,8 @@ import highlights { CapNits, Costs, Frame, FramesPerSecond, Mapper, Panel, Pixel
 import random
 
 import ../core/likeness { History, Signature, are_unlike }
-import ./player { Marked, change_cap, jumps, play, television }
+import ../core/samples { television }
+import ./player { Marked, change_cap, jumps, play }
 
 // Its light drifts, and sometimes jumps for a frame or for good. Its brightest pixel is often near
 // the peak, so that the knee moves.

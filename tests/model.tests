@@ -9,7 +9,8 @@ import ../core/choosing { affordable_ceiling, dark_limit, ideal_knee }
 import ../core/cuts
 import ../core/likeness { History, Signature, are_unlike }
 import ../core/survey { Survey }
-import ./player { change_cap, television, wall }
+import ../core/samples { television, wall }
+import ./player { change_cap }
 
 data Picture { frame: Frame, signature: Signature, survey: Survey }
 

@@ -1,6 +1,7 @@
 import highlights { nit }
 
-import ./player { Marked, jumps, play, wall, walls }
+import ../core/samples { wall }
+import ./player { Marked, jumps, play, walls }
 
 test "a slow brightening starts with the curve that it ends with" {
   film = List.filled_by(36, i => Marked { frame: wall(100 + 20 * i) })

@@ -1,6 +1,6 @@
 import highlights { Change, FramesPerSecond, Mapper, Scene, TooManyPreviews }
 
-import ./player { television, wall }
+import ../core/samples { television, wall }
 
 test "ten seconds of previews may wait, and one more is refused and changes nothing" {
   rate = each(1, 24, 60)

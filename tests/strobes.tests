@@ -1,9 +1,11 @@
-// For a second after a return, no cut is guessed for what may be one more flash.
+// A lamp holds still through a strobe. For a second after a return, no cut is guessed for what may
+// be one more flash.
 
 import highlights { Change, FramesPerSecond, Mapper, Scene }
 import random
 
-import ./player { Shown, jumps, play, show, television, wall, walls }
+import ../core/samples { brighter_television, television, wall }
+import ./player { Shown, jumps, play, show, walls }
 
 test "a lamp stays down through an uneven strobe that wasn't previewed" {
   round = [(1, 800), (15, 5), (1, 150), (15, 5)]
@@ -94,4 +96,31 @@ test "a flash's afterglow is taken for a cut, but only before the strobe's first
   expect jumps(shown) == [(1, :cut), (31, :cut), (32, :cut), (37, :forced)]
   expect shown[30].lamp() == 244_341 and shown[31..36].all(each => each.lamp() == 937_500)
   expect shown[36..].all(each => each.lamp() == 244_341)
+}
+
+test "a lamp doesn't pump with a strobe behind it" {
+  var mapper = Mapper.new(brighter_television, 24)
+  _ = show(edit mapper, wall(5))
+  lamp = show(edit mapper, wall(900)).lamp()
+  for i in 1..72 {
+    expect show(edit mapper, wall(if i % 6 == 0 { 900 } else { 5 })).lamp() == lamp
+  }
+}
+
+test "a flash is a cut only if the last second had no flash or return, at any frame rate" {
+  rate = FramesPerSecond(each(24, 60, 120))
+
+  // The frame after each flash is a return, unless that flash opens the film.
+  flashes: List<(Int, Change)> = if each(false, true) {
+    [(rate + 1, :cut)]
+  } else {
+    [(rate, :eased), (rate + 1, :eased), (rate + 2, :cut)]
+  }
+
+  var mapper = Mapper.new(brighter_television, rate)
+  _ = show(edit mapper, wall(900))
+  for (period, change) in flashes {
+    for _ in 1..period { _ = show(edit mapper, wall(5), :same) }
+    expect show(edit mapper, wall(900)).settings.change == change
+  }
 }
