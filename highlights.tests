@@ -6,8 +6,10 @@ import random
 import ./core/bins
 import ./core/survey { Survey, stretch_size }
 import ./core/samples {
-  any_light, any_panel, brighter_television, is_within_budget, noise, patches, total_microwatts,
+  any_light, any_panel, any_tight_panel, brighter_television, is_within_budget, noise, patches,
+  total_microwatts,
 }
+import ./tests/player { CapChange, any_cap_changes, any_mark, change_cap }
 
 fn Mapper.show(edit self, pixels: [Pixel], scene: Scene) -> (List<Pixel>, Settings) {
   var frame = Frame.of_pixels(pixels)
@@ -81,10 +83,7 @@ test "skipping blocks changes no answer, as a film goes in and out of its budget
   costs: Costs,
 ) {
   var rng = random.new(seed)
-  peak_nits = any_panel(edit rng, costs).peak_nits
-  white_cost = Int(costs.red + costs.green + costs.blue)
-  budget_milliwatts = u32(rng.below(white_cost * peak_nits / 2 + 1))
-  panel = Panel { peak_nits, budget_milliwatts, costs }
+  panel = any_tight_panel(edit rng, costs, percent: 50)
   rate = FramesPerSecond(1 + rng.below(3))
 
   var mapper = Mapper.new(panel, rate), plain = Pacer.new(panel, rate)
@@ -167,28 +166,26 @@ test "whatever was previewed, rightly or wrongly, or capped, every frame keeps t
       + List.filled_by(5, _ => Pixel.gray(any_light(edit rng, bits)))
   })
 
-  marks: List<Scene> = [:new, :same, :same] + List.filled(9, Scene.unknown)
   var mapper = Mapper.new(panel, FramesPerSecond(rate))
   var coming = Deque<Int>()
   var curves = List<Curve>()
-  if caps is :one_cap { mapper.set_cap(CapNits(1 + rng.below(panel.peak_nits))) }
-  for _ in 0..16 {
-    if caps is :changing {
-      match rng.below(6) {
-        0 => mapper.lift_cap()
-        1 | 2 => mapper.set_cap(CapNits(1 + rng.below(panel.peak_nits)))
-        else => {}
-      }
-    }
+  frame_count = 16
+  changes: List<CapChange> = match caps {
+    :no_cap => []
+    :one_cap => [CapChange { frame: 1, nits: CapNits(1 + rng.below(panel.peak_nits)) }]
+    :changing => any_cap_changes(edit rng, frame_count, panel.peak_nits, one_in: 2, lifts_one_in: 3)
+  }
 
+  for number in 1..=frame_count {
+    change_cap(edit mapper, changes, number)
     while coming.size < rng.below(2 * rate + 2) {
       choice = rng.below(pictures.size)
-      mapper.preview(Frame.of_pixels(pictures[choice]), marks[rng.below(marks.size)])
+      mapper.preview(Frame.of_pixels(pictures[choice]), any_mark(edit rng, same: 2, unknown: 9))
       coming.push_back(if rng.below(4) == 0 { rng.below(pictures.size) } else { choice })
     }
 
     pixels = pictures[coming.pop_front() else 0]
-    (shown, settings) = mapper.show(pixels, marks[rng.below(marks.size)])
+    (shown, settings) = mapper.show(pixels, any_mark(edit rng, same: 2, unknown: 9))
     expect_rules_of_any_curve(panel, pixels, shown, settings)
     if mapper.cap() is some(nits) and (caps is :one_cap or settings.change is not :eased) {
       expect shown.all(pixel => pixel.level() <= max(nits * nit, panel.full_screen_white() / 4 * 2))

@@ -3,7 +3,8 @@ import random
 import ./panel { Costs }
 import ./picture { Frame, Pixel, nit }
 import ./samples {
-  any_panel, brighter_television, is_within_budget, noise, patches, total_microwatts,
+  any_panel, any_tight_panel, brighter_television, is_within_budget, noise, patches,
+  total_microwatts,
 }
 
 fn curve_for(panel: Panel, pixels: [Pixel]) -> Curve {
@@ -72,9 +73,7 @@ test "an outline gives the same ceiling as the frame itself, for any knee" (
   is_likely_costly: Bool,
 ) {
   var rng = random.new(seed)
-  peak_nits = any_panel(edit rng, costs).peak_nits
-  white_cost = Int(costs.red + costs.green + costs.blue)
-  panel = Panel { peak_nits, budget_milliwatts: u32(rng.below(white_cost * peak_nits)), costs }
+  panel = any_tight_panel(edit rng, costs)
   pixels = patches(edit rng, 1 + rng.below(200), rng.below(panel.peak()))
   frame = Frame.of_pixels(pixels)
 

@@ -76,3 +76,10 @@ pub fn any_panel(edit rng: random.Rng, costs: Costs) -> Panel {
   peak_nits = 1 + Int(any_light(edit rng, 14)) % 16_000
   Panel { peak_nits, budget_milliwatts: any_light(edit rng, 24), costs }
 }
+
+// Its budget is at most this share of what a full screen at its peak would draw.
+pub fn any_tight_panel(edit rng: random.Rng, costs: Costs, percent: Int = 100) -> Panel {
+  panel = any_panel(edit rng, costs)
+  full_power = Int(costs.red + costs.green + costs.blue) * panel.peak_nits
+  Panel { ..panel, budget_milliwatts: u32(rng.below(full_power * percent / 100 + 1)) }
+}

@@ -2,7 +2,7 @@ import highlights { CapNits, Change, FramesPerSecond, Mapper, Panel, Scene, nit 
 import random
 
 import ../core/samples { television, wall }
-import ./player { CapChange, Marked, Shown, jumps, play, show, walls }
+import ./player { CapChange, Marked, Shown, any_cap_changes, cap_at, jumps, play, show, walls }
 
 fn play_under(nits: CapNits, film: [Marked], ahead: Int = 0) -> List<Shown> {
   play(film, ahead, caps: [CapChange { frame: 1, nits }])
@@ -177,14 +177,8 @@ test "however caps come and go, the ceiling never jumps above one that its blip 
   rate = 2 + rng.below(11)
   blip = List.filled_by(1 + rng.below(rate - 1), _ => (1, [0, 20, 350, 800][rng.below(4)]))
   film = walls([(3, 100)] + blip + [(3, 100)])
-  var cap: CapNits? = none, caps = List<CapChange>()
-  for frame in 1..=film.size {
-    if rng.below(3) == 0 {
-      cap = if rng.below(2) == 0 { none } else { CapNits(1 + rng.below(1100)) }
-    }
-
-    caps.push(CapChange { frame, nits: cap })
-  }
+  changes = any_cap_changes(edit rng, film.size, 1100, one_in: 3, lifts_one_in: 2)
+  caps = List.filled_by(film.size, i => CapChange { frame: i + 1, nits: cap_at(changes, i + 1) })
 
   levels = ceilings(play(film, film.size, rate: FramesPerSecond(rate), caps: caps))
   follower = 3 + blip.size

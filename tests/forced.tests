@@ -1,11 +1,11 @@
 // A scene that was previewed in full has no forced drop, except in a blip.
 
-import highlights { CapNits, Costs, Frame, FramesPerSecond, Mapper, Panel, Pixel, Scene, nit }
+import highlights { Costs, Frame, FramesPerSecond, Mapper, Panel, Pixel, nit }
 import random
 
 import ../core/likeness { History, Signature, are_unlike }
-import ../core/samples { television }
-import ./player { Marked, change_cap, jumps, play }
+import ../core/samples { any_tight_panel, television }
+import ./player { Marked, any_cap_changes, any_mark, change_cap, jumps, play }
 
 // Its light drifts, and sometimes jumps for a frame or for good. Its brightest pixel is often near
 // the peak, so that the knee moves.
@@ -21,12 +21,7 @@ fn any_film(edit rng: random.Rng, size: Size, peak: Int) -> List<Marked> {
     if rng.below(6) == 0 { lamp = rng.below(2 * peak) }
     level = if rng.below(8) == 0 { rng.below(peak) >> rng.below(8) } else { light }
     pixels = [Pixel.gray(u32(lamp))] + List.filled(9, Pixel.gray(u32(level)))
-    scene = match rng.below(20) {
-      0 => Scene.new
-      1..=4 => Scene.same
-      else => Scene.unknown
-    }
-
+    scene = any_mark(edit rng, same: 4, unknown: 15)
     film.push(Marked { frame: Frame.of_pixels(pixels), scene })
   }
 
@@ -52,12 +47,11 @@ test "no drop is forced outside a blip, even if the scene before was wrongly pre
 ) {
   has_caps = each(false, true)
   var rng = random.new(seed)
-  peak_nits = 1 + rng.below(1 << rng.below(14))
-  white_cost = Int(costs.red + costs.green + costs.blue)
-  panel = Panel { peak_nits, budget_milliwatts: u32(rng.below(white_cost * peak_nits)), costs }
+  panel = any_tight_panel(edit rng, costs)
   rate = 1 + rng.below(5)
   film = any_film(edit rng, 10 * rate, panel.peak())
   wrong = any_film(edit rng, rng.below(rate + 1), panel.peak())
+  caps = any_cap_changes(edit rng, film.size, panel.peak_nits, one_in: 4, lifts_one_in: 2)
 
   var mapper = Mapper.new(panel, FramesPerSecond(rate)), history = History.new(1)
   for marked in wrong + film[wrong.size..] { mapper.preview(marked.frame, marked.scene) }
@@ -65,12 +59,7 @@ test "no drop is forced outside a blip, even if the scene before was wrongly pre
   signatures = film.map(marked => history.sample(marked.frame))
   var is_truly_previewed = false, has_forced_drop = false
   for number, marked in film[..=film.size - rate] {
-    if has_caps and rng.below(4) == 0 {
-      change_cap(
-        edit mapper,
-        if rng.below(2) == 0 { none } else { CapNits(1 + rng.below(peak_nits)) },
-      )
-    }
+    if has_caps { change_cap(edit mapper, caps, number + 1) }
 
     var frame = copy marked.frame
     change = mapper.fit(edit frame).change

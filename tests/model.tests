@@ -10,7 +10,7 @@ import ../core/cuts
 import ../core/likeness { History, Signature, are_unlike }
 import ../core/survey { Survey }
 import ../core/samples { television, wall }
-import ./player { change_cap }
+import ./player { any_cap_changes, any_mark, cap_at, change_cap }
 
 data Picture { frame: Frame, signature: Signature, survey: Survey }
 
@@ -210,14 +210,6 @@ fn Model.hold(self, blip: Span, now: Int) -> (Int, Int) {
   (before.knee, min(before.ceiling, limit))
 }
 
-fn any_mark(edit rng: random.Rng) -> Scene {
-  match rng.below(24) {
-    0 => :new
-    1..=4 => :same
-    else => :unknown
-  }
-}
-
 test "the mapper agrees with the model, whatever is previewed, fitted, discarded or capped" (
   seed: Int,
 ) {
@@ -232,7 +224,9 @@ test "the mapper agrees with the model, whatever is previewed, fitted, discarded
   rate = 1 + rng.below(6)
   ahead = rng.below(3 * rate + 2)
   var mapper = Mapper.new(television, FramesPerSecond(rate)), model = Model { rate }, showing = 0
-  for _ in 0..40 {
+  frame_count = 40
+  caps = any_cap_changes(edit rng, frame_count, 1100, one_in: 5, lifts_one_in: 3)
+  for number in 1..=frame_count {
     if rng.below(30) == 0 {
       mapper.discard_previews()
       model.discard()
@@ -241,14 +235,14 @@ test "the mapper agrees with the model, whatever is previewed, fitted, discarded
     while mapper.previews_waiting() < ahead - rng.below(2) {
       if rng.below(12) == 0 { showing = rng.below(pictures.size) }
       picture = pictures[if rng.below(4) == 0 { rng.below(pictures.size) } else { showing }]
-      scene = any_mark(edit rng)
+      scene = any_mark(edit rng, same: 4, unknown: 19)
       mapper.preview(picture.frame, scene)
       model.film.push(Entry { picture, scene })
     }
 
-    if has_caps and rng.below(5) == 0 {
-      model.cap = if rng.below(3) == 0 { none } else { CapNits(1 + rng.below(1100)) }
-      change_cap(edit mapper, model.cap)
+    if has_caps {
+      change_cap(edit mapper, caps, number)
+      model.cap = cap_at(caps, number)
     }
 
     picture = if rng.below(10) > 0 and model.film.get(model.fitted.size) is some(entry) {
@@ -257,7 +251,7 @@ test "the mapper agrees with the model, whatever is previewed, fitted, discarded
       pictures[rng.below(pictures.size)]
     }
 
-    scene = any_mark(edit rng)
+    scene = any_mark(edit rng, same: 4, unknown: 19)
     var frame = copy picture.frame
     settings = mapper.fit(edit frame, scene)
     expect (settings.curve, settings.change) == model.fit(picture, scene)

@@ -1,10 +1,17 @@
 // Plays small films through the package, as a player that sees ahead would.
 
 import highlights { CapNits, Change, Frame, FramesPerSecond, Mapper, Panel, Scene, Settings }
+import random
 
 import ../core/samples { television, wall }
 
 pub data Marked { frame: Frame, scene: Scene = :unknown }
+
+// For each frame that's marked new, about this many are marked the same scene, or not marked.
+pub fn any_mark(edit rng: random.Rng, same: Int, unknown: Int) -> Scene {
+  drawn = rng.below(1 + same + unknown)
+  if drawn == 0 { :new } else if drawn <= same { :same } else { :unknown }
+}
 
 // A film of runs, each a count of frames and their wall's nits.
 pub fn walls(runs: [(Int, Int)], scene: Scene = :unknown) -> List<Marked> {
@@ -23,8 +30,34 @@ pub fn show(edit mapper: Mapper, take frame: Frame, scene: Scene = :unknown) -> 
 // It's made just before this frame is fitted, counting from 1. With no nits, it lifts the cap.
 pub data CapChange { frame: Int, nits: CapNits? }
 
-pub fn change_cap(edit mapper: Mapper, cap: CapNits?) {
-  if cap is some(nits) { mapper.set_cap(nits) } else { mapper.lift_cap() }
+// Makes the changes that are due just before this frame.
+pub fn change_cap(edit mapper: Mapper, caps: [CapChange], frame: Int) {
+  for change in caps.filter(change => change.frame == frame) {
+    if change.nits is some(nits) { mapper.set_cap(nits) } else { mapper.lift_cap() }
+  }
+}
+
+pub fn cap_at(caps: [CapChange], frame: Int) -> CapNits? {
+  caps.last_where(change => change.frame <= frame)?.nits
+}
+
+// About one frame in `one_in` has a change, and one change in `lifts_one_in` lifts the cap.
+pub fn any_cap_changes(
+  edit rng: random.Rng,
+  frame_count: Size,
+  highest_nits: Int,
+  one_in: Int,
+  lifts_one_in: Int,
+) -> List<CapChange> {
+  var caps = List<CapChange>()
+  for frame in 1..=frame_count {
+    if rng.below(one_in) > 0 { continue }
+
+    nits = if rng.below(lifts_one_in) == 0 { none } else { CapNits(1 + rng.below(highest_nits)) }
+    caps.push(CapChange { frame, nits })
+  }
+
+  caps
 }
 
 // Keeps `ahead` previews waiting at each fit, or as many as are left.
@@ -41,10 +74,7 @@ pub fn play(
       mapper.preview(coming.frame, coming.scene)
     }
 
-    for change in caps {
-      if change.frame == number + 1 { change_cap(edit mapper, change.nits) }
-    }
-
+    change_cap(edit mapper, caps, number + 1)
     shown.push(show(edit mapper, marked.frame, if ahead == 0 { marked.scene } else { :unknown }))
   }
 
