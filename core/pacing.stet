@@ -403,16 +403,12 @@ pub spec fn Pacer.remembers(
   earlier = if change is :cut { [] } else { before.recent.items() }
   counts = role is not :in_lone_blip or change is :cut
   counted = if counts { latest } else { Demand { brightest: 0, affordable_ceiling: @panel.peak() } }
+  within_budget = min(before.held.within_budget, latest.affordable_ceiling)
+  within_caps = min(before.held.within_caps, before.highest_ceiling())
   @recent.items() == (earlier + [counted]).last_items(@frames_per_second)
     and @held.before_blip == if counts { curve.ceiling } else { before.held.before_blip }
-    and @held.within_budget
-      == if counts {
-        curve.ceiling
-      } else {
-        min(before.held.within_budget, latest.affordable_ceiling)
-      }
-    and @held.within_caps
-      == if counts { curve.ceiling } else { min(before.held.within_caps, before.highest_ceiling()) }
+    and @held.within_budget == if counts { curve.ceiling } else { within_budget }
+    and @held.within_caps == if counts { curve.ceiling } else { within_caps }
 }
 
 // Neither setting moves quickly, apart from a drop in the ceiling that's reported as `:forced`, or
