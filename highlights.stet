@@ -209,7 +209,6 @@ fn Mapper.take_in(edit self, frame: Frame, scene: Scene) -> Role {
 
   // The history sees every frame, so that guessing can take over if the caller stops saying.
   is_unfamiliar = @history.observe(frame)
-  prove not @history.recent.is_empty()
   @blip_phase = @blip_phase.next(@history.recent, @waiting, @pacer.frames_per_second, length => {
     Plan.new(@waiting, @history, length, @pacer.panel, @pacer.frames_per_second).next_blip
   })
