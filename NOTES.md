@@ -21,14 +21,13 @@ Rules 1 to 5 hold whatever was previewed, rightly or wrongly.
 - The peak limits each channel, and not a pixel's luminance.
 - A budget of 0 gives a black picture.
 - `Frame.new` refuses planes that are empty or of different sizes.
-- If a scene's brightest pixel is right at the peak, a brighter highlight that wasn't previewed in time is clipped, with its hue kept, until the knee eases down.
 
 ### Cuts
 - Two frames are alike if their spreads of light are within a stop of each other.
 - A frame that's marked new is always a cut, and ends any blip. No other frame of a blip is one.
 - The last second that a frame is compared with includes a blip's frames. So going back to a scene within a second is no cut.
 - A return counts whatever the frames' marks are, and its second runs on across a cut or a seek. In that second, the start of a run is only guessed to be a cut if the previews show the run lasting a second, or reaching a frame that's marked new.
-- A frame carries on a fade-out if it loses no more light than the picture did in the quarter of a second before, rounded up to whole frames. So a cut to a darker scene that soon after a flash can be missed. At one or two frames a second, no frame counts as a fade's. Once nothing is left above the dark tones, a fade's step can count as a cut, which can't be seen and gives the next scene a fresh curve.
+- A frame carries on a fade-out if it loses no more light than the picture did in the quarter of a second before, rounded up to whole frames. At one or two frames a second, no frame counts as a fade's. Once nothing is left above the dark tones, a fade's step can count as a cut, which can't be seen and gives the next scene a fresh curve.
 
 ### Previews
 - The picture that's fitted is the one that's judged and remembered, even if a different one was previewed.
@@ -40,8 +39,7 @@ Rules 1 to 5 hold whatever was previewed, rightly or wrongly.
 - Blips don't overlap: the earliest start wins, and a follower can't start the next blip. Each is judged from what's been previewed when its first frame is fitted.
 - Discarding the previews ends a blip that's under way, with no restore.
 - A blip is lone unless less than a second separates it from another known blip in its scene. Other blips are a strobe, and their frames are fitted like ordinary ones.
-- A lone blip and its follower keep the knee from before the blip, even if that clips a previewed highlight.
-- In a lone blip, the ceiling heads for the lowest of the ceiling from before it, the cap, and what all of its frames so far can afford.
+- In a lone blip, the ceiling heads for the lowest of the ceiling from before it, the cap, and what all of its frames so far can afford. The knee from before it is kept for the follower too.
 - A lone blip asks nothing of the curve in the second after it, though its frames count toward that second.
 
 ### The cap
