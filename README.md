@@ -175,7 +175,7 @@ Pixels above 16,777 nits go through code without SIMD, and a 4K frame full of th
 
 ### Proved
 - **Power.** The chosen curve keeps the frame within the budget, and `milliwatts` is the modeled power of what came out, rounded up.
-- **No needless dimming.** Only the budget forces a drop. At a cut or a forced drop, the ceiling is as high as the cap and the budget allow for that knee, to within about 1% of the power. At a cut, an uncapped picture within the peak and the budget is left alone. Both allow for the waiting frames that are planned for.
+- **No needless dimming.** Only the budget forces a drop. At a cut or a forced drop, the ceiling is as high as the cap and the budget allow for that knee, to within 1% of the power, apart from rounding. At a cut, an uncapped picture within the peak and the budget is left alone. Both allow for the waiting frames that are planned for.
 - **No pumping.** In each frame, the knee and the ceiling move by at most 25% divided by the frame rate, or a thousandth of a nit if that's more. Both may jump at a cut. The ceiling may also be forced down or restored, but it never jumps up within a blip.
 - **Recovery.** Outside a lone blip, both move as fast as they may toward what suits the last second and the plan. The knee may put off a rise that the ceiling couldn't keep up with.
 - **Blips.** A blip starts just where the previews show one, unless it would touch an earlier one. A lone blip keeps the knee from before it. The old ceiling is then restored, as far as the next frame's budget allows, and never past a cap that it or the blip was fitted under.
